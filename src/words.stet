@@ -1,0 +1,94 @@
+// The words and values that records and scripts are both written in, and mistakes in either.
+import scan { Scanner }
+import unicode
+import ./value { Value }
+
+// Something wrong with a text, at a byte offset.
+pub data Mistake { offset: Size, message: Text }
+
+pub fn scanner(text: Str) -> Scanner { scan.new(text, scan.Comments { line: "#" }) }
+
+// Skips spaces and comments, and returns the offset of what follows them.
+pub fn next_offset(edit input: Scanner) -> Size {
+  _ = input.skip_to_token()
+  input.offset()
+}
+
+pub fn is_finished(edit input: Scanner) -> Bool { input.skip_to_token() is none }
+
+// Punctuation is left out, so that a word processor's curly quotes are noticed.
+fn is_name_char(c: Char) -> Bool {
+  if Int(c) < 128 { return c is 'a'..='z' | 'A'..='Z' | '0'..='9' | '_' | '-' }
+  not (c.is_space() or c.is_unsafe_to_print() or unicode.is_punctuation_or_symbol(c))
+}
+
+fn is_word_char(c: Char) -> Bool { is_name_char(c) or c is '.' | '/' }
+
+// Says that `wanted` should have come next, and what came instead.
+pub fn expected(edit input: Scanner, wanted: Str) -> Mistake {
+  offset = next_offset(edit input)
+  next = input.peek() else return Mistake { offset, message: "expected {wanted} at the end" }
+  word = input.eat_chars_while(is_word_char)
+  found: Text = if word.is_empty() { "{next}" } else { word }
+  Mistake { offset, message: "expected {wanted}, but found `{found}`" }
+}
+
+// Reads a word, such as the name of a layer: 104, A.12 or T3/7.
+pub fn read_word(edit input: Scanner, wanted: Str) -> Text {
+  _ = input.skip_to_token()
+  word: Text = input.eat_chars_while(is_word_char)
+  if word.is_empty() { fail expected(edit input, wanted) }
+  word
+}
+
+// Reads a word that ends before any `.` or `/`.
+pub fn read_name(edit input: Scanner, wanted: Str) -> Text {
+  _ = input.skip_to_token()
+  name: Text = input.eat_chars_while(is_name_char)
+  if name.is_empty() { fail expected(edit input, wanted) }
+  name
+}
+
+// Case is ignored, so that a coin that's entered with `Year=335` isn't taken to be undated.
+pub fn read_detail_name(edit input: Scanner) -> Text {
+  unicode.name_key(read_name(edit input, "the name of a detail"))
+}
+
+// Consumes `keyword` if it's the whole of the next word.
+pub fn eat_keyword(edit input: Scanner, keyword: Str) -> Bool {
+  _ = input.skip_to_token()
+  var ahead = copy input
+  ahead.eat_chars_while(is_word_char) == keyword and input.eat(keyword)
+}
+
+pub fn expect_keyword(edit input: Scanner, keyword: Str) {
+  if not eat_keyword(edit input, keyword) { fail expected(edit input, "`{keyword}`") }
+}
+
+pub fn expect_symbol(edit input: Scanner, symbol: Str) {
+  if not input.eat_token(symbol) { fail expected(edit input, "`{symbol}`") }
+}
+
+const ends_quoted_text = ascii_set("\"\n")
+
+// Reads text in quotes, if that comes next. A quote inside it is written twice.
+pub fn eat_quoted(edit input: Scanner) -> Text? {
+  offset = next_offset(edit input)
+  if not input.eat(`"`) { return none }
+
+  var text = ""
+  loop {
+    text.add(input.eat_until_one_of(ends_quoted_text))
+    if not input.eat(`"`) {
+      fail Mistake { offset, message: "this quote is never closed" }
+    }
+
+    if not input.eat(`"`) { return text }
+    text.add(`"`)
+  }
+}
+
+pub fn read_value(edit input: Scanner, wanted: Str) -> Value {
+  if eat_quoted(edit input) is some(text) { return Value.quoted(text) }
+  Value.bare(read_word(edit input, wanted))
+}
