@@ -1,0 +1,79 @@
+// One line of the records.
+import scan { Scanner }
+import ./site { Item, Relation }
+import ./value { Value }
+import ./words { Mistake }
+
+pub type Entry =
+  | layer(Item)                                          // layer 104 wall trench=A
+  | find(Item, layer: Text)                              // find C1 coin in 106 year=335
+  | links(subject: Text, Relation, objects: List<Text>)  // 104 covers 106, 107
+
+// Returns none for a line that's blank, or only a comment.
+pub fn parse(line: Str) -> Entry? {
+  var input = words.scanner(line)
+  if words.is_finished(edit input) { return none }
+  if words.eat_keyword(edit input, "layer") { return parse_layer(edit input) }
+  if words.eat_keyword(edit input, "find") { return parse_find(edit input) }
+  parse_links(edit input)
+}
+
+fn parse_layer(edit input: Scanner) -> Entry {
+  offset = words.next_offset(edit input)
+  name = words.read_word(edit input, "the layer's name")
+  if name is "layer" | "find" {
+    fail Mistake { offset, message: "a layer can't be named `{name}`" }
+  }
+
+  kind = words.read_value(edit input, "the layer's kind")
+  :layer(Item { name, sort: :layer, details: parse_details(edit input, kind) })
+}
+
+fn parse_find(edit input: Scanner) -> Entry {
+  name = words.read_word(edit input, "the find's name")
+  kind = words.read_value(edit input, "the find's kind")
+  words.expect_keyword(edit input, "in")
+  layer = words.read_word(edit input, "a layer's name")
+  :find(Item { name, sort: :find, details: parse_details(edit input, kind) }, layer)
+}
+
+fn parse_details(edit input: Scanner, kind: Value) -> Map<Text, Value> {
+  var details = Map<Text, Value>()
+  details["kind"] = kind
+  while not words.is_finished(edit input) {
+    offset = words.next_offset(edit input)
+    name = words.read_detail_name(edit input)
+    words.expect_symbol(edit input, "=")
+    value = words.read_value(edit input, "a value")
+    if details.has(name) { fail Mistake { offset, message: "`{name}` is given twice" } }
+
+    // Otherwise `newest` would silently pass over a coin with year=330-335.
+    if name == "year" and not (value.number is some(year) and year.is_whole()) {
+      fail Mistake { offset, message: "a year is one whole number, such as 335, or -44 for 44 BC" }
+    }
+
+    details[name] = value
+  }
+
+  details
+}
+
+fn parse_links(edit input: Scanner) -> Entry {
+  subject = words.read_word(edit input, "`layer`, `find` or a layer's name")
+  relation = parse_relation(edit input)
+  var objects: List<Text> = [words.read_word(edit input, "a layer's name")]
+  while not words.is_finished(edit input) {
+    words.expect_symbol(edit input, ",")
+    objects.push(words.read_word(edit input, "a layer's name"))
+  }
+
+  :links(subject, relation, objects)
+}
+
+fn parse_relation(edit input: Scanner) -> Relation {
+  for relation in [Relation.covers, Relation.cuts, Relation.equals] {
+    if words.eat_keyword(edit input, relation.name) { return relation }
+  }
+
+  fail words.expected(edit input, "`covers`, `cuts` or `equals`")
+}

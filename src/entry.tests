@@ -1,0 +1,33 @@
+fn complaint(line: Str) -> Text {
+  _ = parse(line) catch mistake { return mistake.message }
+  "accepted"
+}
+
+test "each kind of line is read" {
+  expect parse(each("", "  ", "# a comment")) is none
+  expect parse("104 cuts 106, A.7  # seen in section") == :links("104", :cuts, ["106", "A.7"])
+
+  some(:layer(wall)) = parse(`layer 104 wall Note="row #2"`) else panic("not a layer")
+  expect wall.name == "104"
+  expect wall.details
+    == Map.of_pairs([("kind", Value.bare("wall")), ("note", Value.quoted("row #2"))])
+
+  some(:find(coin, layer)) = parse("find C1 coin in 106 year=-44") else panic("not a find")
+  expect coin.name == "C1" and layer == "106"
+  expect coin.details.get("year") == Value.bare("-44")
+}
+
+test "a malformed line is explained" {
+  expect complaint("layer 104") == "expected the layer's kind at the end"
+  expect complaint("layer find fill") == "a layer can't be named `find`"
+  expect complaint("layer 104 wall kind=floor") == "`kind` is given twice"
+  expect complaint("find C1 coin 106") == "expected `in`, but found `106`"
+  expect complaint("104 abuts 105") == "expected `covers`, `cuts` or `equals`, but found `abuts`"
+  expect complaint("104 covers 105 covers 106") == "expected `,`, but found `covers`"
+  expect complaint("104 covers 105,") == "expected a layer's name at the end"
+}
+
+test "a year that can't be compared is refused" {
+  expect complaint("find C1 coin in 106 year={each("330-335", "c.330", "3.5", `"335"`)}")
+    == "a year is one whole number, such as 335, or -44 for 44 BC"
+}
