@@ -1,0 +1,51 @@
+fn complaints(lines: [Str]) -> List<Text> {
+  _ = read(lines.join("\n")) catch bad {
+    return bad.problems.map(problem => "{problem.line}: {problem.message}")
+  }
+
+  []
+}
+
+test "links keep their lines, and may come before their layers" {
+  dig = read("b covers a, b\r\n\r\nlayer a fill\nfind f coin in a\nlayer b wall")
+  expect dig.items.map(item => item.name) == ["a", "f", "b"]
+  expect dig.links == [
+    Link { subject: 2, relation: :covers, object: 0, line: 1 },
+    Link { subject: 2, relation: :covers, object: 2, line: 1 },
+    Link { subject: 0, relation: :holds, object: 1, line: 4 },
+  ]
+}
+
+test "empty records are a site with nothing in it" { expect read("").items.is_empty() }
+
+test "a find that's entered under two equal layers is one find" {
+  dig = read("layer a fill\nlayer b fill\nfind f coin in a\nfind f Coin in b\na equals b")
+  expect dig.places(:find).size == 1
+}
+
+test "a find can't be in two places, or have two descriptions" {
+  expect complaints(["layer a fill", "layer b fill", "find f coin in a", "find f coin in b"])
+    == ["4: find f is already in a, which doesn't equal b"]
+  again = each("find f coin in a", "find f coin in a year=2", "find f pot in a year=1")
+  expect complaints(["layer a fill", "find f coin in a year=1", again])
+    == ["3: find f was already entered with other details"]
+}
+
+test "every wrong name is reported, in order" {
+  expect complaints([
+    "x covers y, a", "layer a fill", "layer a wall", "find f pot in z", "a cuts f",
+  ])
+    == [
+      "1: there is no layer x",
+      "1: there is no layer y",
+      "3: there is already a layer a",
+      "4: there is no layer z",
+      "5: there is no layer f",
+    ]
+  expect complaints(["layer a fill", "find a pot in a"]) == ["2: there is already a layer a"]
+}
+
+test "a malformed layer isn't also reported as missing" {
+  expect complaints(["layer a", "a covers a", "find"])
+    == ["1: expected the layer's kind at the end", "3: expected the find's name at the end"]
+}
