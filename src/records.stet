@@ -7,7 +7,7 @@ pub data Problem { line: Int, message: Text }
 // The problems are in the order of their lines.
 pub data BadRecords { problems: List<Problem> }
 
-pub fn read(text: Str) -> Site {
+pub fn read(text: Str) -> Frozen<Site> {
   entries = parse_lines(text)
 
   var draft = Draft {}
@@ -29,7 +29,7 @@ pub fn read(text: Str) -> Site {
     fail BadRecords { problems: problems.sorted_by(problem => problem.line) }
   }
 
-  dig
+  Frozen.of(dig)
 }
 
 // Returns each entry with its line's number. Malformed lines are reported before any names are

@@ -1,0 +1,120 @@
+// Routes through a site. Only this module can make one, and it's proved to use recorded links
+// alone, so nothing that a script does can lead to a route that wasn't recorded.
+import ./site { Direction, Hop, Id, Link, Place, Relation, Site }
+
+pub type Move = start(Id) | hop(Hop)
+
+pub fn Move.end(self) -> Id {
+  match self {
+    :start(id) => id
+    :hop(hop) => hop.end()
+  }
+}
+
+// Whether someone who is at `here` can make this move.
+pub spec fn can_move(links: [Link], here: Id, move: Move) -> Bool {
+  match move {
+    :start(_) => false
+    :hop(hop) => links.has(hop.link) and hop.start() == here
+  }
+}
+
+// A linked list, so that routes that branch share the part that they have in common.
+type Trail = first(Id) | later(Frozen<Trail>, Move)
+
+fn Trail.end(self) -> Id {
+  match self {
+    :first(id) => id
+    :later(_, move) => move.end()
+  }
+}
+
+spec fn follows_links(trail: Trail, links: [Link]) -> Bool {
+  match trail {
+    :first(_) => true
+    :later(before, move) =>
+      can_move(links, before.value.end(), move) and follows_links(before.value, links)
+  }
+}
+
+pub type Route { pub readonly site: Frozen<Site>, trail: Frozen<Trail> }
+  claim follows_links(@trail.value, @site.links)
+
+pub fn Route.new(dig: Frozen<Site>, start: Id) -> Route {
+  Route { site: dig, trail: Frozen.of(Trail.first(start)) }
+}
+
+pub fn Route.end(self) -> Id { @trail.value.end() }
+
+pub fn Route.place(self) -> Place { @site.place_of(@end()) }
+
+pub fn Route.moves(self) -> List<Move> {
+  claim result.size > 0, result[0] is :start(_), result[result.size - 1].end() == @end()
+  claim every i in 1..result.size { can_move(@site.links, result[i - 1].end(), result[i]) }
+
+  var latest_first = List<Move>(), rest = @trail
+  while rest.value is :later(before, move) {
+    latest_first.push(move)
+    rest = before
+  }
+
+  latest_first.push(:start(rest.value.end()))
+  latest_first.reversed()
+}
+
+// A sort of link and a direction to walk it in. For example, `covers` backward leads to the layers
+// that cover this one.
+pub data Way { relation: Relation, direction: Direction }
+
+pub const downward: List<Way> = [
+  Way { relation: :covers, direction: :forward },
+  Way { relation: :cuts, direction: :forward },
+]
+
+pub const sideways: List<Way> = [
+  Way { relation: :equals, direction: :forward },
+  Way { relation: :equals, direction: :backward },
+]
+
+// Continues the route by each link of the very layer or find where it ends.
+pub fn Route.branches(self, ways: [Way]) -> List<Route> {
+  var longer = List<Route>()
+  for hop in @site.hops_from(@end()) {
+    if ways.has(Way { relation: hop.link.relation, direction: hop.direction }) {
+      longer.push(@then(:hop(hop)))
+    }
+  }
+
+  longer
+}
+
+// Continues the route to each member of its place, nearest first.
+fn Route.across_place(self) -> List<Route> {
+  var routes: List<Route> = [self], reached = Set<Id>(), next = 0
+  while next < routes.size {
+    for route in routes[next].branches(sideways) {
+      if route.end() != @end() and reached.add(route.end()) { routes.push(route) }
+    }
+
+    next += 1
+  }
+
+  routes
+}
+
+// Continues the route to each place that's one link away, in the order of the records. The link may
+// belong to any layer of this place, and the route gets there by the fewest `equals` links.
+pub fn Route.follow(self, ways: [Way]) -> List<Route> {
+  var onward = @across_place().flat_map(route => route.branches(ways))
+
+  // The sort is stable, so the shortest route to each place is the one that's kept.
+  onward.sort_by(route => route.place().first_member)
+  onward.dedup_by(route => route.place())
+  onward
+}
+
+fn Route.then(self, move: Move) -> Route {
+  proved require can_move(@site.links, @end(), move)
+
+  Route { site: @site, trail: Frozen.of(Trail.later(@trail, move)) }
+}
