@@ -66,6 +66,10 @@ pub fn Route.moves(self) -> List<Move> {
 // that cover this one.
 pub data Way { relation: Relation, direction: Direction }
 
+pub fn way_of(hop: Hop) -> Way {
+  Way { relation: hop.link.relation, direction: hop.direction }
+}
+
 pub const downward: List<Way> = [
   Way { relation: :covers, direction: :forward },
   Way { relation: :cuts, direction: :forward },
@@ -80,9 +84,7 @@ pub const sideways: List<Way> = [
 pub fn Route.branches(self, ways: [Way]) -> List<Route> {
   var longer = List<Route>()
   for hop in @site.hops_from(@end()) {
-    if ways.has(Way { relation: hop.link.relation, direction: hop.direction }) {
-      longer.push(@then(:hop(hop)))
-    }
+    if ways.has(way_of(hop)) { longer.push(@then(:hop(hop))) }
   }
 
   longer

@@ -1,0 +1,48 @@
+import ./records
+import ./small_site { Fact, layer_count }
+
+// The layers that each tangle's example passes.
+fn loops_in(links: Str) -> List<Text> {
+  dig = records.read("layer a x\nlayer b x\nlayer c x\nlayer d x\n{links}")
+  find_tangles(dig)
+    .map(tangle => tangle.example.moves().map(move => dig.name(move.end())).join(" "))
+}
+
+test "a loop may be made of any kinds of link" {
+  expect loops_in("a covers b\nb cuts c\nc covers a") == ["a b c a"]
+  expect loops_in("a covers a") == ["a a"]
+  expect loops_in("a equals b\nb cuts a") == ["b a b"]
+  expect loops_in("a covers b\nc equals b\nc covers d\na equals d") == ["a b c d a"]
+}
+
+test "separate loops are each reported" {
+  expect loops_in("a covers b\nb covers a, c\nc cuts d\nd cuts c") == ["a b a", "c d c"]
+}
+
+test "neither a diamond nor a ring of equal layers is a contradiction" {
+  expect loops_in("a covers b, c\nb covers d\nc cuts d").is_empty()
+  expect loops_in("a equals a, b\nb equals c\nc equals a").is_empty()
+}
+
+test "two layers share a tangle exactly if each is later than the other" (facts: List<Fact>) {
+  tangles = find_tangles(records.read(small_site.write_layers(facts)))
+  later = small_site.later_pairs(facts)
+  for a in 0..layer_count {
+    for b in 0..layer_count {
+      expect tangles.count(tangle => tangle.layers.has(a) and tangle.layers.has(b))
+        == Int(later.has((a, b)) and later.has((b, a)))
+    }
+  }
+}
+
+test "a tangle's example goes down, and comes back to where it began" (facts: List<Fact>) {
+  for tangle in find_tangles(records.read(small_site.write_layers(facts))) {
+    moves = tangle.example.moves()
+    expect moves[0].end() == tangle.example.end()
+    expect moves.all(move => tangle.layers.has(move.end()))
+    expect moves[1] is :hop(hop) and hop.link.relation != :equals
+    expect moves[1..].all(
+      move => move is :hop(hop) and (hop.direction == :forward or hop.link.relation == :equals)
+    )
+  }
+}
