@@ -1,0 +1,41 @@
+// Puts what the program finds into words.
+import printf
+import ./loops { Tangle }
+import ./route { Move, Route }
+import ./site { Hop, Site }
+
+// Everything is printed through this, since quoted text in the records could control a terminal.
+pub fn line(text: Str) -> Text { printf.replace_control_chars(text) + "\n" }
+
+pub fn summary(dig: Site, tangles: [Tangle]) -> Text {
+  layers = dig.items.count(item => item.sort is :layer).with_noun("layer", "layers")
+  places = dig.places(:layer).size.with_noun("place", "places")
+  finds = dig.places(:find).size.with_noun("find", "finds")
+  contradictions = tangles.size.with_noun("contradiction", "contradictions")
+  line("{layers} in {places}, {finds}, {contradictions}")
+}
+
+pub fn contradiction(file_name: Str, tangle: Tangle) -> Text {
+  names = tangle.layers.map(id => tangle.example.site.name(id)).join(", ")
+  line("{file_name}: contradictory loop among {names}") + route_lines(tangle.example)
+}
+
+fn route_lines(walked: Route) -> Text {
+  walked.moves().map(move => line("    {describe_move(walked.site.value, move)}")).join("")
+}
+
+fn describe_move(dig: Site, move: Move) -> Text {
+  match move {
+    :start(id) => "start at {dig.name(id)}"
+    :hop(hop) => describe_hop(dig, hop)
+  }
+}
+
+fn describe_hop(dig: Site, hop: Hop) -> Text {
+  verb = match hop.direction {
+    :forward => hop.link.relation.name
+    :backward => hop.link.relation.backward_phrase
+  }
+
+  "{dig.name(hop.start())} {verb} {dig.name(hop.end())} (line {hop.link.line})"
+}
