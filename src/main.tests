@@ -1,7 +1,6 @@
 // These tests run the real main on a simulated machine.
 import server/scenarios { CommandResult, run_command, start_command, write_file }
-
-const bypass: [u8] = embed "../examples/bypass.dig"
+import ./bypass
 
 const looped = """
   layer 1 wall
@@ -24,7 +23,7 @@ const loop_report = """
 
 fn with_tool(scene: fn()) {
   scenarios.run(main, autostart: false, () => {
-    write_file("bypass", bypass)
+    write_file("bypass", bypass.contents)
     write_file("looped", looped)
     scene()
   })

@@ -1,0 +1,84 @@
+// Reads the text of a script. Names are looked up in the site, so that a typo is an error and not
+// just a question with no answers.
+import scan { Scanner }
+import ./route { Way }
+import ./script { Count, Question, Step, Walk }
+import ./site { Id, Site, Sort }
+import ./words { Mistake }
+
+type Parser { input: Scanner, dig: Frozen<Site> }
+
+// Reads a question by itself, as in `at 104 | covers | finds`.
+pub fn parse_question(dig: Frozen<Site>, text: Str) -> Question {
+  var parser = Parser { input: words.scanner(text), dig }
+  question = parser.question()
+  if not words.is_finished(edit parser.input) { fail words.expected(edit parser.input, "`|`") }
+  question
+}
+
+fn Parser.eat(edit self, keyword: Str) -> Bool { words.eat_keyword(edit @input, keyword) }
+
+fn Parser.offset(edit self) -> Size { words.next_offset(edit @input) }
+
+fn Parser.question(edit self) -> Question {
+  starts = @starts()
+  walk = if @input.eat_token("|") { @walk() } else { [] }
+  Question { starts, walk }
+}
+
+fn Parser.starts(edit self) -> List<Id> {
+  if @eat("all") { return @dig.places(@sort()).map(place => place.first_member) }
+  if not @eat("at") { fail words.expected(edit @input, "`at` or `all`") }
+
+  var starts: List<Id> = [@item()]
+  while @input.eat_token(",") { starts.push(@item()) }
+  starts
+}
+
+fn Parser.sort(edit self) -> Sort {
+  if @eat("layers") { return :layer }
+  if @eat("finds") { return :find }
+  fail words.expected(edit @input, "`layers` or `finds`")
+}
+
+fn Parser.item(edit self) -> Id {
+  offset = @offset()
+  name = words.read_word(edit @input, "the name of a layer or a find")
+  @dig.id_of(name) else fail Mistake { offset, message: "there is no layer or find {name}" }
+}
+
+fn Parser.walk(edit self) -> Walk {
+  var walk: Walk = [Frozen.of(@step())]
+  while @input.eat_token("|") { walk.push(Frozen.of(@step())) }
+  walk
+}
+
+// The steps that follow one sort of link.
+table way_named(word: Str) -> Way? {
+  "covers"     => Way { relation: :covers, direction: :forward }
+  "covered_by" => Way { relation: :covers, direction: :backward }
+  "cuts"       => Way { relation: :cuts, direction: :forward }
+  "cut_by"     => Way { relation: :cuts, direction: :backward }
+  "finds"      => Way { relation: :holds, direction: :forward }
+  "found_in"   => Way { relation: :holds, direction: :backward }
+  else         => none
+}
+
+fn Parser.step(edit self) -> Step {
+  offset = @offset()
+  word = words.read_word(edit @input, "a step")
+  match word {
+    "first" => :first(@count())
+    else => {
+      way = way_named(word) else fail Mistake { offset, message: "there is no step `{word}`" }
+      :follow([way])
+    }
+  }
+}
+
+fn Parser.count(edit self) -> Count {
+  offset = @offset()
+  word = words.read_word(edit @input, "a count")
+  if word.to_int() is some(number) and number >= 1 { return number }
+  fail Mistake { offset, message: "expected a count from 1 to 2^63 - 1, but found `{word}`" }
+}

@@ -1,0 +1,32 @@
+import ./bypass
+
+// The mistake in a question, after its offset.
+fn complaint(question: Str) -> Text {
+  _ = parse_question(bypass.load(), question) catch mistake {
+    return "{mistake.offset}: {mistake.message}"
+  }
+
+  "accepted"
+}
+
+test "a question is its starts and then its steps, however it's spaced" {
+  question = parse_question(bypass.load(), "at 101,104|cut_by # a comment\n  | first 2")
+  expect question.starts == [1, 4]
+  expect question.walk.map(step => step.value)
+    == [Step.follow([Way { relation: :cuts, direction: :backward }]), Step.first(2)]
+}
+
+test "mistakes in starts and steps are explained" {
+  expect complaint("") == "0: expected `at` or `all` at the end"
+  expect complaint("all walls") == "4: expected `layers` or `finds`, but found `walls`"
+  expect complaint("at 104, 999") == "8: there is no layer or find 999"
+  expect complaint("at 104 covers") == "7: expected `|`, but found `covers`"
+  expect complaint("at 104 | cover") == "9: there is no step `cover`"
+  expect complaint("at 104 |") == "8: expected a step at the end"
+}
+
+test "a count has to be in range" {
+  count = each("0", "-1", "1.5", "few", "9223372036854775808")
+  expect complaint("at 104 | first {count}")
+    == "15: expected a count from 1 to 2^63 - 1, but found `{count}`"
+}
