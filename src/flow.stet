@@ -1,0 +1,76 @@
+// Runs a walk lazily. Each step is a stage, which only asks the one before it for a walker when it
+// has nothing more to pass on.
+import ./script { Question, Step, Walk }
+import ./site { Site }
+import ./walker { Sieve, Walker }
+
+pub type Flow { starts: Deque<Walker>, stages: List<Stage> }
+
+pub fn answers(dig: Frozen<Site>, question: Question) -> Flow {
+  var starts = question.starts.map(id => Walker(dig, id)), sieve = Sieve()
+  starts.retain(start => sieve.admit(start))
+  Flow(question.walk, starts)
+}
+
+// The starts have to be in different states.
+pub fn Flow.new(walk: Walk, take starts: List<Walker>) -> Flow {
+  Flow { starts: Deque.of(starts), stages: walk.map(step => Stage { step }) }
+}
+
+// Does just enough work to find the next walker that finishes the walk.
+pub fn Flow.next(edit self) -> Walker? {
+  // The stages from this index on are waiting for a walker.
+  var waiting = @stages.size
+  loop {
+    output = if waiting == 0 {
+      @starts.pop_front()
+    } else {
+      :output(polled) = @stages[waiting - 1].poll() else {
+        waiting -= 1
+        continue
+      }
+
+      polled
+    }
+
+    if waiting == @stages.size { return output }
+    @stages[waiting].feed(output)
+    waiting += 1
+  }
+}
+
+// An output of none means that the stage has finished.
+type Poll = output(Walker?) | needs_input
+
+type Stage {
+  step: Frozen<Step>,
+  has_input_ended: Bool = false,
+  ready: Deque<Walker> = Deque(),
+  passed: Sieve = Sieve(),
+}
+
+// Takes the next walker from the stage before, or none if there are no more.
+fn Stage.feed(edit self, take input: Walker?) {
+  arrival = input else {
+    @has_input_ended = true
+    return
+  }
+
+  match @step.value {
+    :follow(ways) => @ready = Deque.of(arrival.follow(ways))
+    :first(count) => {
+      @ready.push_back(arrival)
+      @has_input_ended = @passed.seen.size + 1 == count
+    }
+  }
+}
+
+// Walkers that meet in the same state go on as one, by the route of the first to arrive. That's
+// what counts each find once, and keeps a site's many diamonds from multiplying the work.
+fn Stage.poll(edit self) -> Poll {
+  while @ready.pop_front() is some(candidate) {
+    if @passed.admit(candidate) { return :output(candidate) }
+  }
+
+  if @has_input_ended { :output(none) } else { :needs_input }
+}

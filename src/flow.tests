@@ -1,0 +1,36 @@
+import ./bypass { names, routes }
+import ./parser
+
+test "each sort of link is followed both ways" {
+  expect names("at 101 | covers") == "104" and names("at 104 | covered_by") == "101"
+  expect names("at 103 | cuts") == "105" and names("at 105 | cut_by") == "103"
+  expect names("at 106 | finds") == "SF4" and names("at SF4 | found_in") == "106"
+  expect names("at 103 | covers") == "" and names("at SF4 | finds") == ""
+}
+
+test "equal layers act as one place" {
+  expect names("at {each("105", "201")} | covers") == "106 202"
+  expect names("at 201, 105, 201") == "105"
+  expect routes("at 104 | covers | covers | finds") == ["104 105 106 SF4", "104 105 201 202 SF5"]
+}
+
+test "a find that several routes lead to is given once" {
+  expect names("at 105 | finds") == "SF3"
+  expect names("at 104, 200 | covers | finds") == "SF3 SF1 SF2"
+  expect names("all layers | finds") == names("all finds")
+}
+
+test "first counts different answers" {
+  expect names("at 104, 200 | covers | first 2") == "105 101"
+  expect names("at 104 | covers | first 9") == "105"
+}
+
+test "a walker only sets out when it's needed" {
+  dig = bypass.load()
+  var lazy = answers(dig, parser.parse_question(dig, "at 100, 101, 102 | covers | first 2"))
+  expect lazy.starts.size == 3
+  expect lazy.next() is not none
+  expect lazy.next() is not none
+  expect lazy.next() is none
+  expect lazy.starts.size == 2
+}

@@ -1,0 +1,31 @@
+// Walkers, and what makes two of them the same.
+import ./route { Route, Way }
+import ./site { Id, Place, Site }
+
+pub type Walker { pub readonly route: Route }
+
+pub fn Walker.new(dig: Frozen<Site>, start: Id) -> Walker { Walker { route: Route(dig, start) } }
+
+pub fn Walker.follow(self, ways: [Way]) -> List<Walker> {
+  @route.follow(ways).map(longer => Walker { route: longer })
+}
+
+// All that decides where a walker can go next. Its route is left out, so a site has only so many
+// states, even if it has a loop.
+pub data State { place: Place }
+
+pub fn Walker.state(self) -> State { State { place: @route.place() } }
+
+// Lets through only the first walker in each state.
+pub type Sieve { pub readonly seen: Set<State> }
+
+pub fn Sieve.new() -> Sieve { Sieve { seen: Set() } }
+
+pub fn Sieve.admit(edit self, candidate: Walker) -> Bool {
+  claim result == not (old @seen).has(candidate.state())
+  claim every state: State {
+    @seen.has(state) == ((old @seen).has(state) or state == candidate.state())
+  }
+
+  @seen.add(candidate.state())
+}
