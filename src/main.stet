@@ -1,14 +1,21 @@
 // The dig command. This is the only module that reads or prints.
 import cli
 import io
+import scan
+import ./flow
 import ./loops { Tangle }
+import ./parser
 import ./records
 import ./report
+import ./script { Question }
 import ./site { Site }
+import ./tally { Tally }
+import ./words { Mistake }
 
 // Answers questions about an excavation's layers and finds.
 type Command =
   | check(records: cli.File)  // look for mistakes and contradictory loops in the records
+  | ask(records: cli.File, question: Text)  // answer a question, such as 'at 104 | covers | finds'
 
 Command is cli.Cli
 
@@ -39,6 +46,11 @@ fn read_records(file: cli.File) -> Frozen<Site> {
   }
 }
 
+fn bad_script(source_name: Str, text: Str, mistake: Mistake) -> BadInput {
+  at = scan.position(text, mistake.offset)
+  BadInput { explanation: report.line("{source_name}:{at.line}:{at.column}: {mistake.message}") }
+}
+
 fn exit_code(tangles: [Tangle]) -> u8 {
   if tangles.is_empty() { 0 } else { exit_contradiction }
 }
@@ -51,9 +63,38 @@ fn check_records(file: cli.File) -> u8 {
   exit_code(tangles)
 }
 
+// Prints each answer as soon as it's found.
+fn print_answers(dig: Frozen<Site>, question: Question) {
+  var answers = flow.answers(dig, question), counted = Tally()
+  while answers.next() is some(found) {
+    io.write_stdout(report.answer(found))
+    counted.add(dig.value, found.route.end())
+  }
+
+  io.write_stdout(report.total(counted))
+}
+
+fn warn_of_loops(file: cli.File, dig: Frozen<Site>) -> List<Tangle> {
+  tangles = loops.find_tangles(dig)
+  for tangle in tangles { complain(report.contradiction(file.text(), tangle)) }
+  tangles
+}
+
+fn ask(file: cli.File, text: Str) -> u8 {
+  dig = read_records(file)
+  tangles = warn_of_loops(file, dig)
+  question = parser.parse_question(dig, text) catch mistake {
+    fail bad_script("question", text, mistake)
+  }
+
+  print_answers(dig, question)
+  exit_code(tangles)
+}
+
 fn run(command: Command) -> u8 {
   match command {
     :check(file) => check_records(file)
+    :ask(file, question) => ask(file, question)
   }
 }
 

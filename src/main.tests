@@ -60,3 +60,58 @@ test "a reader that goes away ends the tool with 141" with scenarios {
     expect process.wait_for_exit(1m) == 141
   })
 }
+
+test "ask prints each answer with its route" with scenarios {
+  stdout = """
+    SF4 coin (year=119 ruler=Hadrian)
+        start at 105
+        105 covers 106 (line 17)
+        106 holds SF4 (line 23)
+    SF5 coin (year=335 ruler="Constantine I")
+        start at 105
+        105 equals 201 (line 43)
+        201 covers 202 (line 33)
+        202 holds SF5 (line 39)
+    Total: 2 finds
+
+    """
+  with_tool(() => {
+    expect run_command("ask bypass 'at 105 | covers | finds'") == CommandResult { stdout }
+    expect run_command("ask bypass 'at 107 | covers'") == CommandResult { stdout: "No answers\n" }
+  })
+}
+
+test "a place is shown with all its layers" with scenarios {
+  stdout = """
+    105 floor (trench=A) = 201 floor (trench=B)
+        start at SF3
+        SF3 was found in 105 (line 22)
+    Total: 1 place
+
+    """
+  with_tool(() => {
+    expect run_command("ask bypass 'at SF3 | found_in'") == CommandResult { stdout }
+  })
+}
+
+test "a loop is reported even if the question doesn't touch it" with scenarios {
+  with_tool(() => {
+    stdout = "C coin (year=100)\n    start at C\nTotal: 1 find\n"
+    expect run_command("ask looped 'all finds'")
+      == CommandResult { exit_code: 1, stdout, stderr: loop_report }
+  })
+}
+
+test "a mistake in a question is located" with scenarios {
+  with_tool(() => {
+    expect run_command("ask bypass 'at 104 | cover'")
+      == CommandResult { exit_code: 2, stderr: "question:1:10: there is no step `cover`\n" }
+  })
+}
+
+test "the records can't control the terminal" with scenarios {
+  with_tool(() => {
+    write_file("odd", "layer 1 \"a\u{1b}[2J\"")
+    expect run_command("ask odd 'at 1'").stdout.starts_with("1 \"a\u{fffd}[2J\"\n")
+  })
+}

@@ -2,7 +2,9 @@
 import printf
 import ./loops { Tangle }
 import ./route { Move, Route }
-import ./site { Hop, Site }
+import ./site { Hop, Item, Site }
+import ./tally { Tally }
+import ./walker { Walker }
 
 // Everything is printed through this, since quoted text in the records could control a terminal.
 pub fn line(text: Str) -> Text { printf.replace_control_chars(text) + "\n" }
@@ -18,6 +20,32 @@ pub fn summary(dig: Site, tangles: [Tangle]) -> Text {
 pub fn contradiction(file_name: Str, tangle: Tangle) -> Text {
   names = tangle.layers.map(id => tangle.example.site.name(id)).join(", ")
   line("{file_name}: contradictory loop among {names}") + route_lines(tangle.example)
+}
+
+pub fn answer(found: Walker) -> Text {
+  dig = found.route.site
+  heading = dig.members_of(found.route.place()).map(id => describe_item(dig.items[id])).join(" = ")
+  line(heading) + route_lines(found.route)
+}
+
+pub fn total(counted: Tally) -> Text {
+  var parts = List<Text>()
+  if counted.layers.size > 0 { parts.push(counted.layers.size.with_noun("place", "places")) }
+  if counted.finds.size > 0 { parts.push(counted.finds.size.with_noun("find", "finds")) }
+  line(if parts.is_empty() { "No answers" } else { "Total: {parts.join(" and ")}" })
+}
+
+fn describe_item(item: Item) -> Text {
+  var text = item.name, details = List<Text>()
+  for name, value in item.details {
+    if name == "kind" {
+      text.add(" {value.spelling}")
+    } else {
+      details.push("{name}={value.spelling}")
+    }
+  }
+
+  if details.is_empty() { text } else { "{text} ({details.join(" ")})" }
 }
 
 fn route_lines(walked: Route) -> Text {
