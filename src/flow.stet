@@ -45,8 +45,10 @@ type Poll = output(Walker?) | needs_input
 type Stage {
   step: Frozen<Step>,
   has_input_ended: Bool = false,
-  ready: Deque<Walker> = Deque(),
   passed: Sieve = Sieve(),
+  ready: Deque<Walker> = Deque(),
+  // the walks of an `either` that the latest walker hasn't finished
+  branches: Deque<Flow> = Deque(),
 }
 
 // Takes the next walker from the stage before, or none if there are no more.
@@ -58,6 +60,7 @@ fn Stage.feed(edit self, take input: Walker?) {
 
   match @step.value {
     :follow(ways) => @ready = Deque.of(arrival.follow(ways))
+    :either(walks) => @branches = Deque.of(walks.map(walk => Flow(walk, [arrival])))
     :first(count) => {
       @ready.push_back(arrival)
       @has_input_ended = @passed.seen.size + 1 == count
@@ -68,9 +71,18 @@ fn Stage.feed(edit self, take input: Walker?) {
 // Walkers that meet in the same state go on as one, by the route of the first to arrive. That's
 // what counts each find once, and keeps a site's many diamonds from multiplying the work.
 fn Stage.poll(edit self) -> Poll {
-  while @ready.pop_front() is some(candidate) {
+  while @next_candidate() is some(candidate) {
     if @passed.admit(candidate) { return :output(candidate) }
   }
 
   if @has_input_ended { :output(none) } else { :needs_input }
+}
+
+fn Stage.next_candidate(edit self) -> Walker? {
+  while not @branches.is_empty() {
+    if @branches[0].next() is some(found) { return found }
+    @branches.pop_front()
+  }
+
+  @ready.pop_front()
 }

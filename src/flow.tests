@@ -34,3 +34,14 @@ test "a walker only sets out when it's needed" {
   expect lazy.next() is none
   expect lazy.starts.size == 2
 }
+
+test "a walker takes every branch, and those that meet go on as one" {
+  expect names("at 105 | either(cut_by, covered_by, finds)") == "103 100 104 SF3"
+  expect names("at 103, 104 | either(covers, cuts)") == "105"
+  expect names("at 104 | maybe(covers | covers)") == "104 106 202"
+}
+
+test "a nested walk starts afresh for each walker" {
+  expect names("at 100, 105 | each(covers | first 1)") == "101 106"
+  expect names("at 100, 105 | covers | first 1") == "101"
+}

@@ -22,7 +22,7 @@ fn Parser.offset(edit self) -> Size { words.next_offset(edit @input) }
 
 fn Parser.question(edit self) -> Question {
   starts = @starts()
-  walk = if @input.eat_token("|") { @walk() } else { [] }
+  walk = if @input.eat_token("|") { @outermost_walk() } else { [] }
   Question { starts, walk }
 }
 
@@ -47,10 +47,33 @@ fn Parser.item(edit self) -> Id {
   @dig.id_of(name) else fail Mistake { offset, message: "there is no layer or find {name}" }
 }
 
+fn Parser.outermost_walk(edit self) -> Walk {
+  @walk() catch TooDeep(_) {
+    fail Mistake { offset: @offset(), message: "this is nested too deeply" }
+  }
+}
+
 fn Parser.walk(edit self) -> Walk {
+  max_depth script.max_nesting
+
   var walk: Walk = [Frozen.of(@step())]
   while @input.eat_token("|") { walk.push(Frozen.of(@step())) }
   walk
+}
+
+fn Parser.nested_walk(edit self) -> Walk {
+  words.expect_symbol(edit @input, "(")
+  walk = @walk()
+  words.expect_symbol(edit @input, ")")
+  walk
+}
+
+fn Parser.branches(edit self) -> List<Walk> {
+  words.expect_symbol(edit @input, "(")
+  var walks: List<Walk> = [@walk()]
+  while @input.eat_token(",") { walks.push(@walk()) }
+  words.expect_symbol(edit @input, ")")
+  walks
 }
 
 // The steps that follow one sort of link.
@@ -68,6 +91,9 @@ fn Parser.step(edit self) -> Step {
   offset = @offset()
   word = words.read_word(edit @input, "a step")
   match word {
+    "either" => :either(@branches())
+    "maybe" => :either([[], @nested_walk()])
+    "each" => :either([@nested_walk()])
     "first" => :first(@count())
     else => {
       way = way_named(word) else fail Mistake { offset, message: "there is no step `{word}`" }

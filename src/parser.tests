@@ -30,3 +30,10 @@ test "a count has to be in range" {
   expect complaint("at 104 | first {count}")
     == "15: expected a count from 1 to 2^63 - 1, but found `{count}`"
 }
+
+test "brackets have to match, and can't overflow the stack" {
+  expect complaint("at 104 | either covers") == "16: expected `(`, but found `covers`"
+  expect complaint("at 104 | each(covers, cuts)") == "20: expected `)`, but found `,`"
+  expect bypass.names("at 104 | {"each(".repeat(199)}covers{")".repeat(199)}") == "105"
+  expect complaint("at 104 | {"each(".repeat(100_000)}") == "1009: this is nested too deeply"
+}

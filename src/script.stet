@@ -8,6 +8,12 @@ pub data Question { starts: List<Id>, walk: Walk }
 // Steps are shared, since a nested walk is set up again for each walker that reaches it.
 pub type Walk = List<Frozen<Step>>
 
+// Nested walks are read and run by recursion, so this keeps them well within the stack.
+pub const max_nesting = 200
+
 pub type Count = Int where it >= 1
 
-pub type Step = follow(List<Way>) | first(Count)
+pub type Step =
+  | follow(List<Way>)
+  | either(List<Walk>)  // Each walker takes every one of the walks, apart from other walkers.
+  | first(Count)
