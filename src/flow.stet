@@ -1,5 +1,6 @@
 // Runs a walk lazily. Each step is a stage, which only asks the one before it for a walker when it
 // has nothing more to pass on.
+import ./repetition { Repetition }
 import ./script { Question, Step, Walk }
 import ./site { Site }
 import ./walker { Sieve, Walker }
@@ -49,6 +50,7 @@ type Stage {
   ready: Deque<Walker> = Deque(),
   // the walks of an `either` that the latest walker hasn't finished
   branches: Deque<Flow> = Deque(),
+  repetition: Repetition = Repetition(),
 }
 
 // Takes the next walker from the stage before, or none if there are no more.
@@ -61,6 +63,7 @@ fn Stage.feed(edit self, take input: Walker?) {
   match @step.value {
     :follow(ways) => @ready = Deque.of(arrival.follow(ways))
     :either(walks) => @branches = Deque.of(walks.map(walk => Flow(walk, [arrival])))
+    :repeat(rule) => @repetition.feed(rule, arrival)
     :first(count) => {
       @ready.push_back(arrival)
       @has_input_ended = @passed.seen.size + 1 == count
@@ -79,6 +82,8 @@ fn Stage.poll(edit self) -> Poll {
 }
 
 fn Stage.next_candidate(edit self) -> Walker? {
+  if @step.value is :repeat(rule) { return @repetition.next(rule) }
+
   while not @branches.is_empty() {
     if @branches[0].next() is some(found) { return found }
     @branches.pop_front()

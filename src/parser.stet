@@ -2,7 +2,7 @@
 // just a question with no answers.
 import scan { Scanner }
 import ./route { Way }
-import ./script { Count, Question, Step, Walk }
+import ./script { Count, Question, Repeat, Step, Walk }
 import ./site { Id, Site, Sort }
 import ./words { Mistake }
 
@@ -94,12 +94,23 @@ fn Parser.step(edit self) -> Step {
     "either" => :either(@branches())
     "maybe" => :either([[], @nested_walk()])
     "each" => :either([@nested_walk()])
+    "repeat" => :repeat(@repeat())
+    "below" => all_the_way(route.downward)
+    "above" => all_the_way(route.upward)
     "first" => :first(@count())
     else => {
       way = way_named(word) else fail Mistake { offset, message: "there is no step `{word}`" }
       :follow([way])
     }
   }
+}
+
+fn all_the_way(ways: [Way]) -> Step { :repeat(Repeat { body: [Frozen.of(Step.follow(ways))] }) }
+
+fn Parser.repeat(edit self) -> Repeat {
+  body = @nested_walk()
+  max_rounds: Count? = if @eat("max") { @count() } else { none }
+  Repeat { body, max_rounds }
 }
 
 fn Parser.count(edit self) -> Count {

@@ -75,6 +75,11 @@ pub const downward: List<Way> = [
   Way { relation: :cuts, direction: :forward },
 ]
 
+pub const upward: List<Way> = [
+  Way { relation: :covers, direction: :backward },
+  Way { relation: :cuts, direction: :backward },
+]
+
 pub const sideways: List<Way> = [
   Way { relation: :equals, direction: :forward },
   Way { relation: :equals, direction: :backward },

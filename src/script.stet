@@ -16,4 +16,8 @@ pub type Count = Int where it >= 1
 pub type Step =
   | follow(List<Way>)
   | either(List<Walk>)  // Each walker takes every one of the walks, apart from other walkers.
+  | repeat(Repeat)
   | first(Count)
+
+// Takes a walk once or more, and passes on the walkers that finish each round.
+pub data Repeat { body: Walk, max_rounds: Count? = none }

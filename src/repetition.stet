@@ -1,0 +1,63 @@
+// Runs a `repeat` breadth first, so that each walker's nearest answers come first.
+import ./flow { Flow }
+import ./script { Repeat }
+import ./walker { State, Walker }
+
+// A walker that has been through the body of a `repeat` this many times.
+data Entrant { walker: Walker, rounds: Size }
+
+// The walkers that are waiting for another round. This is why a loop can't trap a walker: a site
+// has only so many states, and a walker that comes back to one is turned away.
+type Frontier {
+  waiting: Deque<Entrant> = Deque(),
+  fewest_rounds: Map<State, Size> = Map(),  // for each state that has been let in
+}
+
+fn Frontier.offer(edit self, take entrant: Entrant, max_rounds: Int?) {
+  state = entrant.walker.state()
+  if not earns_round(entrant.rounds, @fewest_rounds.get(state), max_rounds) { return }
+  @fewest_rounds[state] = entrant.rounds
+  @waiting.push_back(entrant)
+}
+
+// `earlier` is the fewest rounds in which a walker has reached the same state, if one has.
+fn earns_round(rounds: Size, earlier: Size?, max_rounds: Int?) -> Bool {
+  // A walker that has come round a loop, and so has only used up rounds, never goes round again.
+  claim if earlier is some(fewest) and fewest <= rounds { not result }
+
+  // A walker in a new state is only stopped by the script's own limit.
+  claim if earlier is none {
+    result == not (max_rounds is some(limit) and rounds >= limit)
+  }
+
+  limit = max_rounds else return earlier is none
+
+  // If the rounds are limited, a walker that reaches a known state in fewer of them can get further
+  // than the earlier one did, so it has to be let in too.
+  rounds < min(limit, earlier else limit)
+}
+
+// One walker's trip through the body, and which round that is for it.
+type Round { flow: Flow, number: Size }
+
+pub type Repetition { frontier: Frontier, round: Round? }
+
+pub fn Repetition.new() -> Repetition { Repetition { frontier: Frontier {}, round: none } }
+
+pub fn Repetition.feed(edit self, rule: Repeat, take arrival: Walker) {
+  @frontier.offer(Entrant { walker: arrival, rounds: 0 }, rule.max_rounds)
+}
+
+// Returns the next walker to finish a round, or none if it needs another to be fed in.
+pub fn Repetition.next(edit self, rule: Repeat) -> Walker? {
+  loop {
+    if edit @round is some(round) and round.flow.next() is some(found) {
+      @frontier.offer(Entrant { walker: found, rounds: round.number }, rule.max_rounds)
+      return found
+    }
+
+    @round = none
+    entrant = try @frontier.waiting.pop_front()
+    @round = Round { number: entrant.rounds + 1, flow: Flow(rule.body, [entrant.walker]) }
+  }
+}
