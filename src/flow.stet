@@ -1,5 +1,6 @@
 // Runs a walk lazily. Each step is a stage, which only asks the one before it for a walker when it
 // has nothing more to pass on.
+import ./filter
 import ./repetition { Repetition }
 import ./script { Question, Step, Walk }
 import ./site { Site }
@@ -64,6 +65,9 @@ fn Stage.feed(edit self, take input: Walker?) {
     :follow(ways) => @ready = Deque.of(arrival.follow(ways))
     :either(walks) => @branches = Deque.of(walks.map(walk => Flow(walk, [arrival])))
     :repeat(rule) => @repetition.feed(rule, arrival)
+    :filter(condition) => if filter.apply(condition, arrival) is some(kept) {
+      @ready.push_back(kept)
+    }
     :first(count) => {
       @ready.push_back(arrival)
       @has_input_ended = @passed.seen.size + 1 == count

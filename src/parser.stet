@@ -1,9 +1,12 @@
 // Reads the text of a script. Names are looked up in the site, so that a typo is an error and not
 // just a question with no answers.
+part parse_conditions
+
 import scan { Scanner }
 import ./route { Way }
-import ./script { Count, Question, Repeat, Step, Walk }
+import ./script { Comparison, Condition, Count, Question, Repeat, Step, Walk }
 import ./site { Id, Site, Sort }
+import ./value { Value }
 import ./words { Mistake }
 
 type Parser { input: Scanner, dig: Frozen<Site> }
@@ -97,6 +100,7 @@ fn Parser.step(edit self) -> Step {
     "repeat" => :repeat(@repeat())
     "below" => all_the_way(route.downward)
     "above" => all_the_way(route.upward)
+    "where" => :filter(@condition())
     "first" => :first(@count())
     else => {
       way = way_named(word) else fail Mistake { offset, message: "there is no step `{word}`" }
@@ -110,7 +114,8 @@ fn all_the_way(ways: [Way]) -> Step { :repeat(Repeat { body: [Frozen.of(Step.fol
 fn Parser.repeat(edit self) -> Repeat {
   body = @nested_walk()
   max_rounds: Count? = if @eat("max") { @count() } else { none }
-  Repeat { body, max_rounds }
+  until: Condition? = if @eat("until") { @condition() } else { none }
+  Repeat { body, max_rounds, until }
 }
 
 fn Parser.count(edit self) -> Count {

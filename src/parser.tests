@@ -37,3 +37,10 @@ test "brackets have to match, and can't overflow the stack" {
   expect bypass.names("at 104 | {"each(".repeat(199)}covers{")".repeat(199)}") == "105"
   expect complaint("at 104 | {"each(".repeat(100_000)}") == "1009: this is nested too deeply"
 }
+
+test "mistakes in conditions are explained" {
+  expect complaint("at 104 | where yaer > 3") == "15: no layer or find has a detail named `yaer`"
+  expect complaint("at 104 | where year > late") == "22: `>` only compares numbers"
+  expect complaint("at 104 | where kind == wall") == "21: expected a value, but found `=`"
+  expect complaint("at 104 | where {"(".repeat(100_000)}") == "215: this is nested too deeply"
+}

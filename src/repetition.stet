@@ -1,6 +1,7 @@
 // Runs a `repeat` breadth first, so that each walker's nearest answers come first.
+import ./filter
 import ./flow { Flow }
-import ./script { Repeat }
+import ./script { Repeat, Walk }
 import ./walker { State, Walker }
 
 // A walker that has been through the body of a `repeat` this many times.
@@ -48,16 +49,28 @@ pub fn Repetition.feed(edit self, rule: Repeat, take arrival: Walker) {
   @frontier.offer(Entrant { walker: arrival, rounds: 0 }, rule.max_rounds)
 }
 
-// Returns the next walker to finish a round, or none if it needs another to be fed in.
+// Returns the next walker to pass on, or none if it needs another to be fed in.
 pub fn Repetition.next(edit self, rule: Repeat) -> Walker? {
   loop {
+    finisher = try @next_finisher(rule.body)
+    if rule.until is some(goal) and filter.apply(goal, finisher.walker) is some(arrived) {
+      return arrived
+    }
+
+    @frontier.offer(finisher, rule.max_rounds)
+    if rule.until is none { return finisher.walker }
+  }
+}
+
+// Returns the next walker to finish a round.
+fn Repetition.next_finisher(edit self, body: Walk) -> Entrant? {
+  loop {
     if edit @round is some(round) and round.flow.next() is some(found) {
-      @frontier.offer(Entrant { walker: found, rounds: round.number }, rule.max_rounds)
-      return found
+      return Entrant { walker: found, rounds: round.number }
     }
 
     @round = none
     entrant = try @frontier.waiting.pop_front()
-    @round = Round { number: entrant.rounds + 1, flow: Flow(rule.body, [entrant.walker]) }
+    @round = Round { number: entrant.rounds + 1, flow: Flow(body, [entrant.walker]) }
   }
 }

@@ -46,3 +46,10 @@ test "2^100 routes through diamonds don't multiply the work" {
   expect names_in(dig, "at t0 | below | finds") == "f"
   expect names_in(dig, "at t0{" | either(covers, cuts)".repeat(200)} | finds") == "f"
 }
+
+test "until stops each walker at the first place that meets it" {
+  expect names("at 101 | repeat(covers) until kind = wall") == "104"
+  expect names("at 100 | repeat(either(covers, cuts)) until kind = wall") == "104 203"
+  expect names("at 104 | repeat(covers) until kind = wall") == "203"
+  expect names("at 104 | repeat(covers) max 2 until kind = wall") == ""
+}

@@ -1,6 +1,7 @@
 // The language's syntax tree.
 import ./route { Way }
 import ./site { Id }
+import ./value { Value }
 
 // A walker sets out from each start, and those that finish the walk are the answers.
 pub data Question { starts: List<Id>, walk: Walk }
@@ -17,7 +18,26 @@ pub type Step =
   | follow(List<Way>)
   | either(List<Walk>)  // Each walker takes every one of the walks, apart from other walkers.
   | repeat(Repeat)
+  | filter(Condition)
   | first(Count)
 
-// Takes a walk once or more, and passes on the walkers that finish each round.
-pub data Repeat { body: Walk, max_rounds: Count? = none }
+// Takes a walk once or more, and passes on the walkers that finish each round. With `until`, it
+// passes on only those that meet the condition, and they go no further.
+pub data Repeat { body: Walk, max_rounds: Count? = none, until: Condition? = none }
+
+pub type Condition =
+  | at(Id)
+  | has_detail(Text)
+  | compare(detail: Text, Comparison, Value)
+  | negated(Condition)
+  | all_of(List<Condition>)
+  | any_of(List<Condition>)
+
+// The parser tries these in order, so `<=` has to come before `<`.
+pub table Comparison | symbol: Str {
+  equal              | "="
+  at_most            | "<="
+  less               | "<"
+  at_least           | ">="
+  greater            | ">"
+}

@@ -1,0 +1,45 @@
+// Decides whether a walker meets a condition.
+import ./script { Comparison, Condition }
+import ./value { Value }
+import ./walker { Walker }
+
+// Returns the walker if it meets the condition.
+pub fn apply(condition: Condition, candidate: Walker) -> Walker? {
+  dig = candidate.route.site
+  here = candidate.route.place()
+  match condition {
+    :at(id) => keep_if(here == dig.place_of(id), candidate)
+    :has_detail(detail) => keep_if(not dig.values(here, detail).is_empty(), candidate)
+    :compare(detail, comparison, right) =>
+      keep_if(dig.values(here, detail).any(left => compare(left, comparison, right)), candidate)
+    :negated(inner) => keep_if(apply(inner, candidate) is none, candidate)
+    :all_of(parts) => {
+      var survivor = copy candidate
+      for part in parts { survivor = try apply(part, survivor) }
+      survivor
+    }
+    :any_of(parts) => {
+      for part in parts {
+        if apply(part, candidate) is some(survivor) { return survivor }
+      }
+
+      none
+    }
+  }
+}
+
+fn keep_if(is_met: Bool, candidate: Walker) -> Walker? {
+  if is_met { candidate } else { none }
+}
+
+// Only numbers have an order.
+fn compare(left: Value, comparison: Comparison, right: Value) -> Bool {
+  match (comparison, left.number, right.number) {
+    (:equal, _, _) => left.matches(right)
+    (:less, some(a), some(b)) => a.is_less(b)
+    (:at_most, some(a), some(b)) => not b.is_less(a)
+    (:greater, some(a), some(b)) => b.is_less(a)
+    (:at_least, some(a), some(b)) => not a.is_less(b)
+    (_, none, _) | (_, _, none) => false
+  }
+}

@@ -1,0 +1,31 @@
+import ./bypass { names }
+
+test "numbers are compared by their amounts" {
+  expect names("all finds | where year < 270") == "SF4 SF6"
+  expect names("all finds | where year <= 270") == "SF2 SF4 SF6"
+  expect names("all finds | where year > 335") == "SF1"
+  expect names("all finds | where year>=335") == "SF1 SF5"
+  expect names("all finds | where grams = 12.50") == "SF3"
+}
+
+test "text can match, but has no order" {
+  expect names(`all finds | where ruler = "constantine i"`) == "SF5"
+  expect names("all finds | where ruler {each("<", "<=", ">", ">=")} 5") == ""
+}
+
+test "a missing detail equals nothing" {
+  expect names("all finds | where not year") == "SF3"
+  expect names("at SF1, SF3, SF4 | where year != 388") == "SF3 SF4"
+}
+
+test "a place meets a condition if any of its layers does" {
+  expect names("all layers | where trench = A and trench = B") == "100 105 107"
+  expect names("all layers | where trench != A") == "202 203 204"
+  expect names("at 104 | below | where at 201") == "105"
+}
+
+test "not binds most tightly, and or least" {
+  expect names("all layers | where kind = pit or kind = wall and trench = B") == "103 203"
+  expect names("all layers | where (kind = pit or kind = wall) and trench = B") == "203"
+  expect names("all layers | where not trench = B and kind = wall") == "104"
+}

@@ -1,0 +1,61 @@
+// Reads the conditions of `where` and `until`. `not` binds most tightly, then `and`, then `or`.
+part of parser
+
+fn Parser.condition(edit self) -> Condition {
+  var parts: List<Condition> = [@conjunction()]
+  while @eat("or") { parts.push(@conjunction()) }
+  if parts.size == 1 { parts.remove(0) } else { :any_of(parts) }
+}
+
+fn Parser.conjunction(edit self) -> Condition {
+  var parts: List<Condition> = [@simple_condition()]
+  while @eat("and") { parts.push(@simple_condition()) }
+  if parts.size == 1 { parts.remove(0) } else { :all_of(parts) }
+}
+
+fn Parser.simple_condition(edit self) -> Condition {
+  max_depth script.max_nesting
+
+  if @eat("not") { return :negated(@simple_condition()) }
+  if @eat("at") { return :at(@item()) }
+  if not @input.eat_token("(") { return @detail_condition() }
+
+  inner = @condition()
+  words.expect_symbol(edit @input, ")")
+  inner
+}
+
+fn Parser.detail_condition(edit self) -> Condition {
+  detail = @detail()
+  if @input.eat_token("!=") { return :negated(:compare(detail, :equal, @operand(:equal))) }
+  for comparison in Comparison.all {
+    if @input.eat_token(comparison.symbol) {
+      return :compare(detail, comparison, @operand(comparison))
+    }
+  }
+
+  :has_detail(detail)
+}
+
+fn Parser.detail(edit self) -> Text {
+  offset = @offset()
+  name = words.read_detail_name(edit @input)
+
+  // These two belong to the language, so a script can ask for them before any have been recorded.
+  if name is "kind" | "year" { return name }
+  if not @dig.items.any(item => item.details.has(name)) {
+    fail Mistake { offset, message: "no layer or find has a detail named `{name}`" }
+  }
+
+  name
+}
+
+fn Parser.operand(edit self, comparison: Comparison) -> Value {
+  offset = @offset()
+  value = words.read_value(edit @input, "a value")
+  if comparison is not :equal and value.number is none {
+    fail Mistake { offset, message: "`{comparison.symbol}` only compares numbers" }
+  }
+
+  value
+}
