@@ -1,9 +1,11 @@
 // Decides whether a walker meets a condition.
+import ./flow { Flow }
 import ./script { Comparison, Condition }
 import ./value { Value }
 import ./walker { Walker }
 
-// Returns the walker if it meets the condition.
+// Returns the walker if it meets the condition, with any nested walks that show it added to its
+// route.
 pub fn apply(condition: Condition, candidate: Walker) -> Walker? {
   dig = candidate.route.site
   here = candidate.route.place()
@@ -12,6 +14,10 @@ pub fn apply(condition: Condition, candidate: Walker) -> Walker? {
     :has_detail(detail) => keep_if(not dig.values(here, detail).is_empty(), candidate)
     :compare(detail, comparison, right) =>
       keep_if(dig.values(here, detail).any(left => compare(left, comparison, right)), candidate)
+    :has(walk) => {
+      var scouts = Flow(walk, [candidate])
+      candidate.with_detour(try scouts.next())
+    }
     :negated(inner) => keep_if(apply(inner, candidate) is none, candidate)
     :all_of(parts) => {
       var survivor = copy candidate

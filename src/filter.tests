@@ -1,4 +1,4 @@
-import ./bypass { names }
+import ./bypass { names, routes }
 
 test "numbers are compared by their amounts" {
   expect names("all finds | where year < 270") == "SF4 SF6"
@@ -28,4 +28,17 @@ test "not binds most tightly, and or least" {
   expect names("all layers | where kind = pit or kind = wall and trench = B") == "103 203"
   expect names("all layers | where (kind = pit or kind = wall) and trench = B") == "203"
   expect names("all layers | where not trench = B and kind = wall") == "104"
+}
+
+test "has keeps a walker where it is, if a nested walk finds something" {
+  expect names("all layers | where has(finds | where year > 300)") == "101 202"
+  expect names("all layers | where not has(above)") == "100"
+  expect names("all layers | where has(covers | where has(finds | where kind = brooch))")
+    == "100 104"
+}
+
+test "the nested walks that let a walker pass are part of its route" {
+  expect routes("at 104 | where has(covers | finds) | covered_by") == ["104 105 SF3 104 101"]
+  expect routes("at 104 | where has(covers) and has(covered_by)") == ["104 105 104 101 104"]
+  expect routes("at 104 | where has(covers) and has(cuts) or not has(finds)") == ["104"]
 }

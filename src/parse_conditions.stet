@@ -18,6 +18,7 @@ fn Parser.simple_condition(edit self) -> Condition {
 
   if @eat("not") { return :negated(@simple_condition()) }
   if @eat("at") { return :at(@item()) }
+  if @eat("has") { return :has(@nested_walk()) }
   if not @input.eat_token("(") { return @detail_condition() }
 
   inner = @condition()

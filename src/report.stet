@@ -56,6 +56,7 @@ fn describe_move(dig: Site, move: Move) -> Text {
   match move {
     :start(id) => "start at {dig.name(id)}"
     :hop(hop) => describe_hop(dig, hop)
+    :back(id) => "back to {dig.name(id)}"
   }
 }
 

@@ -2,21 +2,29 @@
 // alone, so nothing that a script does can lead to a route that wasn't recorded.
 import ./site { Direction, Hop, Id, Link, Place, Relation, Site }
 
-pub type Move = start(Id) | hop(Hop)
+pub type Move =
+  | start(Id)
+  | hop(Hop)
+  | back(Id)  // a return to somewhere that the route has already been
 
 pub fn Move.end(self) -> Id {
   match self {
-    :start(id) => id
+    :start(id) | :back(id) => id
     :hop(hop) => hop.end()
   }
 }
 
-// Whether someone who is at `here` can make this move.
-pub spec fn can_move(links: [Link], here: Id, move: Move) -> Bool {
+// Whether a move may come after the `earlier` ones.
+pub spec fn can_move(links: [Link], earlier: [Move], move: Move) -> Bool {
   match move {
-    :start(_) => false
-    :hop(hop) => links.has(hop.link) and hop.start() == here
+    :start(_) => earlier.is_empty()
+    :hop(hop) => links.has(hop.link) and earlier.last() is some(last) and last.end() == hop.start()
+    :back(id) => any made in earlier { made.end() == id }
   }
+}
+
+pub spec fn is_walkable(links: [Link], moves: [Move]) -> Bool {
+  every i, move in moves { can_move(links, moves[..i], move) }
 }
 
 // A linked list, so that routes that branch share the part that they have in common.
@@ -29,16 +37,17 @@ fn Trail.end(self) -> Id {
   }
 }
 
-spec fn follows_links(trail: Trail, links: [Link]) -> Bool {
+spec fn moves_of(trail: Trail) -> [Move] {
+  claim result.size > 0, result[result.size - 1].end() == trail.end()
+
   match trail {
-    :first(_) => true
-    :later(before, move) =>
-      can_move(links, before.value.end(), move) and follows_links(before.value, links)
+    :first(id) => [Move.start(id)]
+    :later(before, move) => moves_of(before.value) + [move]
   }
 }
 
 pub type Route { pub readonly site: Frozen<Site>, trail: Frozen<Trail> }
-  claim follows_links(@trail.value, @site.links)
+  claim is_walkable(@site.links, moves_of(@trail.value))
 
 pub fn Route.new(dig: Frozen<Site>, start: Id) -> Route {
   Route { site: dig, trail: Frozen.of(Trail.first(start)) }
@@ -49,11 +58,13 @@ pub fn Route.end(self) -> Id { @trail.value.end() }
 pub fn Route.place(self) -> Place { @site.place_of(@end()) }
 
 pub fn Route.moves(self) -> List<Move> {
-  claim result.size > 0, result[0] is :start(_), result[result.size - 1].end() == @end()
-  claim every i in 1..result.size { can_move(@site.links, result[i - 1].end(), result[i]) }
+  claim result.size > 0, result[result.size - 1].end() == @end()
+  claim is_walkable(@site.links, result)
 
   var latest_first = List<Move>(), rest = @trail
   while rest.value is :later(before, move) {
+    invariant moves_of(rest.value) + latest_first.reversed() == moves_of(@trail.value)
+
     latest_first.push(move)
     rest = before
   }
@@ -120,8 +131,24 @@ pub fn Route.follow(self, ways: [Way]) -> List<Route> {
   onward
 }
 
+// Returns to where the route last was in this place, or none if it has never been there.
+pub fn Route.back_to(self, place: Place) -> Route? {
+  if @place() == place { return self }
+
+  var rest = @trail
+  while rest.value is :later(before, _) {
+    invariant moves_of(rest.value).is_prefix_of(moves_of(@trail.value))
+
+    visited = before.value.end()
+    if @site.place_of(visited) == place { return @then(:back(visited)) }
+    rest = before
+  }
+
+  none
+}
+
 fn Route.then(self, move: Move) -> Route {
-  proved require can_move(@site.links, @end(), move)
+  proved require can_move(@site.links, moves_of(@trail.value), move)
 
   Route { site: @site, trail: Frozen.of(Trail.later(@trail, move)) }
 }

@@ -29,6 +29,7 @@ pub type Condition =
   | at(Id)
   | has_detail(Text)
   | compare(detail: Text, Comparison, Value)
+  | has(Walk)  // The walk has an answer, if it's taken from here.
   | negated(Condition)
   | all_of(List<Condition>)
   | any_of(List<Condition>)

@@ -10,6 +10,13 @@ pub fn Walker.follow(self, ways: [Way]) -> List<Walker> {
   @route.follow(ways).map(longer => Walker { route: longer })
 }
 
+// Adds the route of a scout that set out from here, and the way back, as evidence for the answer.
+pub fn Walker.with_detour(self, scout: Walker) -> Walker {
+  returned =
+    scout.route.back_to(@route.place()) else panic("a scout's route continues its sender's")
+  Walker { route: returned }
+}
+
 // All that decides where a walker can go next. Its route is left out, so a site has only so many
 // states, even if it has a loop.
 pub data State { place: Place }
