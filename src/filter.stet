@@ -1,6 +1,6 @@
 // Decides whether a walker meets a condition.
 import ./flow { Flow }
-import ./script { Comparison, Condition }
+import ./script { Comparison, Condition, Operand }
 import ./value { Value }
 import ./walker { Walker }
 
@@ -11,9 +11,10 @@ pub fn apply(condition: Condition, candidate: Walker) -> Walker? {
   here = candidate.route.place()
   match condition {
     :at(id) => keep_if(here == dig.place_of(id), candidate)
+    :at_remembered(name) => keep_if(here == candidate.recall(name.text), candidate)
     :has_detail(detail) => keep_if(not dig.values(here, detail).is_empty(), candidate)
-    :compare(detail, comparison, right) =>
-      keep_if(dig.values(here, detail).any(left => compare(left, comparison, right)), candidate)
+    :compare(detail, comparison, operand) =>
+      keep_if(any_value_compares(detail, comparison, operand, candidate), candidate)
     :has(walk) => {
       var scouts = Flow(walk, [candidate])
       candidate.with_detour(try scouts.next())
@@ -36,6 +37,20 @@ pub fn apply(condition: Condition, candidate: Walker) -> Walker? {
 
 fn keep_if(is_met: Bool, candidate: Walker) -> Walker? {
   if is_met { candidate } else { none }
+}
+
+fn any_value_compares(
+  detail: Str,
+  comparison: Comparison,
+  operand: Operand,
+  candidate: Walker,
+) -> Bool {
+  dig = candidate.route.site
+  dig.values(candidate.route.place(), detail).any(left => match operand {
+    :value(right) => compare(left, comparison, right)
+    :remembered(name, its_detail) => dig.values(candidate.recall(name.text), its_detail)
+      .any(right => compare(left, comparison, right))
+  })
 }
 
 // Only numbers have an order.

@@ -68,6 +68,9 @@ fn Stage.feed(edit self, take input: Walker?) {
     :filter(condition) => if filter.apply(condition, arrival) is some(kept) {
       @ready.push_back(kept)
     }
+    :remember(name) => @ready.push_back(arrival.remembering(name.text))
+    :back(name) => @ready.push_back(arrival.back_at(name.text))
+    :forget(name) => @ready.push_back(arrival.forgetting(name.text))
     :first(count) => {
       @ready.push_back(arrival)
       @has_input_ended = @passed.seen.size + 1 == count

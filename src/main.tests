@@ -115,3 +115,22 @@ test "the records can't control the terminal" with scenarios {
     expect run_command("ask odd 'at 1'").stdout.starts_with("1 \"a\u{fffd}[2J\"\n")
   })
 }
+
+test "a find that's reached with two memories is counted once" with scenarios {
+  stdout = """
+    SF3 brooch (grams=12.5), @top is 104
+        start at 104
+        104 covers 105 (line 16)
+        105 holds SF3 (line 22)
+    SF3 brooch (grams=12.5), @top is 100 = 200
+        start at 200
+        200 covers 201 (line 32)
+        201 holds SF3 (line 38)
+    Total: 1 find
+
+    """
+  with_tool(() => {
+    expect run_command("ask bypass 'at 104, 200 | remember @top | covers | finds | where grams'")
+      == CommandResult { stdout }
+  })
+}

@@ -17,7 +17,10 @@ fn Parser.simple_condition(edit self) -> Condition {
   max_depth script.max_nesting
 
   if @eat("not") { return :negated(@simple_condition()) }
-  if @eat("at") { return :at(@item()) }
+  if @eat("at") {
+    return if @is_at_memory_name() { :at_remembered(@memory_name()) } else { :at(@item()) }
+  }
+
   if @eat("has") { return :has(@nested_walk()) }
   if not @input.eat_token("(") { return @detail_condition() }
 
@@ -51,12 +54,18 @@ fn Parser.detail(edit self) -> Text {
   name
 }
 
-fn Parser.operand(edit self, comparison: Comparison) -> Value {
+fn Parser.operand(edit self, comparison: Comparison) -> Operand {
+  if @is_at_memory_name() {
+    name = @memory_name()
+    words.expect_symbol(edit @input, ".")
+    return :remembered(name, @detail())
+  }
+
   offset = @offset()
   value = words.read_value(edit @input, "a value")
   if comparison is not :equal and value.number is none {
     fail Mistake { offset, message: "`{comparison.symbol}` only compares numbers" }
   }
 
-  value
+  :value(value)
 }

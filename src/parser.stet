@@ -4,9 +4,9 @@ part parse_conditions
 
 import scan { Scanner }
 import ./route { Way }
-import ./script { Comparison, Condition, Count, Question, Repeat, Step, Walk }
+import ./scope
+import ./script { Comparison, Condition, Count, MemoryName, Operand, Question, Repeat, Step, Walk }
 import ./site { Id, Site, Sort }
-import ./value { Value }
 import ./words { Mistake }
 
 type Parser { input: Scanner, dig: Frozen<Site> }
@@ -25,7 +25,8 @@ fn Parser.offset(edit self) -> Size { words.next_offset(edit @input) }
 
 fn Parser.question(edit self) -> Question {
   starts = @starts()
-  walk = if @input.eat_token("|") { @outermost_walk() } else { [] }
+  walk: Walk = if @input.eat_token("|") { @outermost_walk() } else { [] }
+  scope.check_names(walk)
   Question { starts, walk }
 }
 
@@ -101,6 +102,9 @@ fn Parser.step(edit self) -> Step {
     "below" => all_the_way(route.downward)
     "above" => all_the_way(route.upward)
     "where" => :filter(@condition())
+    "remember" => :remember(@memory_name())
+    "back" => :back(@memory_name())
+    "forget" => :forget(@memory_name())
     "first" => :first(@count())
     else => {
       way = way_named(word) else fail Mistake { offset, message: "there is no step `{word}`" }
@@ -116,6 +120,14 @@ fn Parser.repeat(edit self) -> Repeat {
   max_rounds: Count? = if @eat("max") { @count() } else { none }
   until: Condition? = if @eat("until") { @condition() } else { none }
   Repeat { body, max_rounds, until }
+}
+
+fn Parser.is_at_memory_name(edit self) -> Bool { @input.skip_to_token() == '@' }
+
+fn Parser.memory_name(edit self) -> MemoryName {
+  offset = @offset()
+  if not @input.eat("@") { fail words.expected(edit @input, "a name such as `@wall`") }
+  MemoryName { text: words.read_name(edit @input, "a name"), offset }
 }
 
 fn Parser.count(edit self) -> Count {

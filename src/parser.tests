@@ -44,3 +44,24 @@ test "mistakes in conditions are explained" {
   expect complaint("at 104 | where kind == wall") == "21: expected a value, but found `=`"
   expect complaint("at 104 | where {"(".repeat(100_000)}") == "215: this is nested too deeply"
 }
+
+test "a name has to be remembered on every way to its use" {
+  walk = each(
+    "back @w",
+    "forget @w",
+    "where at @w",
+    "where year > @w.year",
+    "maybe(remember @w) | back @w",
+    "either(remember @w, covers) | back @w",
+    "where has(remember @w) | back @w",
+    "remember @w | forget @w | back @w",
+    "remember @w | repeat(back @w | forget @w)",
+    "repeat(covers) until not (kind = wall or at @w)",
+  )
+  expect complaint("at 104 | {walk}").ends_with(": a walker can get here without remembering @w")
+}
+
+test "a name may be remembered in all the branches, or in a repeat" {
+  expect complaint("at 104 | either(remember @w, covers | remember @w) | back @w") == "accepted"
+  expect complaint("at 104 | repeat(remember @w | covers) until at @w | back @w") == "accepted"
+}

@@ -24,7 +24,14 @@ pub fn contradiction(file_name: Str, tangle: Tangle) -> Text {
 
 pub fn answer(found: Walker) -> Text {
   dig = found.route.site
-  heading = dig.members_of(found.route.place()).map(id => describe_item(dig.items[id])).join(" = ")
+  var heading =
+    dig.members_of(found.route.place()).map(id => describe_item(dig.items[id])).join(" = ")
+  for mark in found.memory.marks {
+    heading.add(
+      ", @{mark.name} is {dig.members_of(mark.place).map(id => dig.name(id)).join(" = ")}"
+    )
+  }
+
   line(heading) + route_lines(found.route)
 }
 

@@ -14,11 +14,17 @@ pub const max_nesting = 200
 
 pub type Count = Int where it >= 1
 
+// A name such as @wall, without its @, and where it is in the script.
+pub data MemoryName { text: Text, offset: Size }
+
 pub type Step =
   | follow(List<Way>)
   | either(List<Walk>)  // Each walker takes every one of the walks, apart from other walkers.
   | repeat(Repeat)
   | filter(Condition)
+  | remember(MemoryName)
+  | back(MemoryName)
+  | forget(MemoryName)
   | first(Count)
 
 // Takes a walk once or more, and passes on the walkers that finish each round. With `until`, it
@@ -27,12 +33,15 @@ pub data Repeat { body: Walk, max_rounds: Count? = none, until: Condition? = non
 
 pub type Condition =
   | at(Id)
+  | at_remembered(MemoryName)
   | has_detail(Text)
-  | compare(detail: Text, Comparison, Value)
+  | compare(detail: Text, Comparison, Operand)
   | has(Walk)  // The walk has an answer, if it's taken from here.
   | negated(Condition)
   | all_of(List<Condition>)
   | any_of(List<Condition>)
+
+pub type Operand = value(Value) | remembered(MemoryName, detail: Text)
 
 // The parser tries these in order, so `<=` has to come before `<`.
 pub table Comparison | symbol: Str {

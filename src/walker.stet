@@ -1,27 +1,47 @@
 // Walkers, and what makes two of them the same.
+import ./memory { Memory }
 import ./route { Route, Way }
 import ./site { Id, Place, Site }
 
-pub type Walker { pub readonly route: Route }
+pub type Walker { pub readonly route: Route, pub readonly memory: Frozen<Memory> }
 
-pub fn Walker.new(dig: Frozen<Site>, start: Id) -> Walker { Walker { route: Route(dig, start) } }
+pub fn Walker.new(dig: Frozen<Site>, start: Id) -> Walker {
+  Walker { route: Route(dig, start), memory: Frozen.of(Memory()) }
+}
 
 pub fn Walker.follow(self, ways: [Way]) -> List<Walker> {
-  @route.follow(ways).map(longer => Walker { route: longer })
+  @route.follow(ways).map(longer => Walker { route: longer, memory: @memory })
+}
+
+pub fn Walker.remembering(self, name: Str) -> Walker {
+  Walker { route: @route, memory: Frozen.of(@memory.with_mark(name, @route.place())) }
+}
+
+pub fn Walker.forgetting(self, name: Str) -> Walker {
+  Walker { route: @route, memory: Frozen.of(@memory.without(name)) }
+}
+
+pub fn Walker.recall(self, name: Str) -> Place {
+  @memory.recall(name) else panic("the scope check refuses a name that may not be remembered")
+}
+
+pub fn Walker.back_at(self, name: Str) -> Walker {
+  returned = @route.back_to(@recall(name)) else panic("a remembered place is on the route")
+  Walker { route: returned, memory: @memory }
 }
 
 // Adds the route of a scout that set out from here, and the way back, as evidence for the answer.
 pub fn Walker.with_detour(self, scout: Walker) -> Walker {
   returned =
     scout.route.back_to(@route.place()) else panic("a scout's route continues its sender's")
-  Walker { route: returned }
+  Walker { route: returned, memory: @memory }
 }
 
 // All that decides where a walker can go next. Its route is left out, so a site has only so many
 // states, even if it has a loop.
-pub data State { place: Place }
+pub data State { place: Place, memory: Frozen<Memory> }
 
-pub fn Walker.state(self) -> State { State { place: @route.place() } }
+pub fn Walker.state(self) -> State { State { place: @route.place(), memory: @memory } }
 
 // Lets through only the first walker in each state.
 pub type Sieve { pub readonly seen: Set<State> }

@@ -1,0 +1,57 @@
+// Checks, before a walk runs, that a walker always remembers the places that it's asked for.
+import ./script { Condition, MemoryName, Step, Walk }
+import ./words { Mistake }
+
+pub fn check_names(walk: Walk) { _ = after_walk(walk, Set()) }
+
+// Takes the names that every walker remembers before the walk, and returns those after it.
+fn after_walk(walk: Walk, known: Set<Text>) -> Set<Text> {
+  var so_far = copy known
+  for step in walk { so_far = after_step(step.value, so_far) }
+  so_far
+}
+
+fn after_step(step: Step, take known: Set<Text>) -> Set<Text> {
+  match step {
+    :follow(_) | :first(_) => {}
+    :filter(condition) => check_condition(condition, known)
+    :remember(name) => known.add(name.text)
+    :back(name) => check_known(name, known)
+    :forget(name) => {
+      check_known(name, known)
+      known.swap_remove(name.text)
+    }
+    :either(walks) => {
+      var common = after_walk(walks[0], known)
+      for walk in walks[1..] { common.retain_all(after_walk(walk, known)) }
+      return common
+    }
+    :repeat(rule) => {
+      after_round = after_walk(rule.body, known)
+
+      // A later round has to do without what the first one forgot.
+      if not after_round.has_all(known) { _ = after_walk(rule.body, after_round) }
+      if rule.until is some(goal) { check_condition(goal, after_round) }
+      return after_round
+    }
+  }
+
+  known
+}
+
+fn check_condition(condition: Condition, known: Set<Text>) {
+  match condition {
+    :at(_) | :has_detail(_) | :compare(_, _, :value(_)) => {}
+    :at_remembered(name) | :compare(_, _, :remembered(name, _)) => check_known(name, known)
+    :has(walk) => _ = after_walk(walk, known)
+    :negated(inner) => check_condition(inner, known)
+    :all_of(parts) | :any_of(parts) => for part in parts { check_condition(part, known) }
+  }
+}
+
+fn check_known(name: MemoryName, known: Set<Text>) {
+  if not known.has(name.text) {
+    message = "a walker can get here without remembering @{name.text}"
+    fail Mistake { offset: name.offset, message }
+  }
+}
