@@ -1,6 +1,7 @@
 // Runs a walk lazily. Each step is a stage, which only asks the one before it for a walker when it
 // has nothing more to pass on.
 import ./filter
+import ./ranking
 import ./repetition { Repetition }
 import ./script { Question, Step, Walk }
 import ./site { Site }
@@ -52,12 +53,17 @@ type Stage {
   // the walks of an `either` that the latest walker hasn't finished
   branches: Deque<Flow> = Deque(),
   repetition: Repetition = Repetition(),
+  entrants: List<Walker> = [],  // the walkers that a `best` holds until it has seen them all
 }
 
 // Takes the next walker from the stage before, or none if there are no more.
 fn Stage.feed(edit self, take input: Walker?) {
   arrival = input else {
     @has_input_ended = true
+    if @step.value is :best(extreme, detail) {
+      @ready = Deque.of(ranking.winners(replace(edit @entrants, []), extreme, detail))
+    }
+
     return
   }
 
@@ -71,6 +77,7 @@ fn Stage.feed(edit self, take input: Walker?) {
     :remember(name) => @ready.push_back(arrival.remembering(name.text))
     :back(name) => @ready.push_back(arrival.back_at(name.text))
     :forget(name) => @ready.push_back(arrival.forgetting(name.text))
+    :best(_, _) => @entrants.push(arrival)
     :first(count) => {
       @ready.push_back(arrival)
       @has_input_ended = @passed.seen.size + 1 == count

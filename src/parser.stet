@@ -105,6 +105,10 @@ fn Parser.step(edit self) -> Step {
     "remember" => :remember(@memory_name())
     "back" => :back(@memory_name())
     "forget" => :forget(@memory_name())
+    "newest" => :best(:highest, "year")
+    "oldest" => :best(:lowest, "year")
+    "highest" => :best(:highest, @detail())
+    "lowest" => :best(:lowest, @detail())
     "first" => :first(@count())
     else => {
       way = way_named(word) else fail Mistake { offset, message: "there is no step `{word}`" }

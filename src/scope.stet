@@ -13,7 +13,7 @@ fn after_walk(walk: Walk, known: Set<Text>) -> Set<Text> {
 
 fn after_step(step: Step, take known: Set<Text>) -> Set<Text> {
   match step {
-    :follow(_) | :first(_) => {}
+    :follow(_) | :best(_, _) | :first(_) => {}
     :filter(condition) => check_condition(condition, known)
     :remember(name) => known.add(name.text)
     :back(name) => check_known(name, known)

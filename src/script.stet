@@ -25,7 +25,10 @@ pub type Step =
   | remember(MemoryName)
   | back(MemoryName)
   | forget(MemoryName)
+  | best(Extreme, detail: Text)
   | first(Count)
+
+pub type Extreme = highest | lowest
 
 // Takes a walk once or more, and passes on the walkers that finish each round. With `until`, it
 // passes on only those that meet the condition, and they go no further.

@@ -1,0 +1,30 @@
+import ./bypass { names, names_in, routes }
+import ./records
+
+test "the newest coin beneath the wall is in the other trench" {
+  expect routes("at 104 | below | finds | where kind = coin | newest") == ["104 105 201 202 SF5"]
+}
+
+test "a year BC is older than any year AD" { expect names("all finds | oldest") == "SF6" }
+
+test "each wall can have its own newest coin" {
+  expect names("all layers | where kind = wall | each(below | finds | newest)") == "SF5 SF6"
+}
+
+test "there's no winner without a number" {
+  expect names("at SF3 | newest") == ""
+  expect names("at 107 | finds | oldest") == ""
+  expect names("all finds | highest ruler") == ""
+}
+
+test "ties are all kept, and a place competes with its best layer" {
+  dig = records.read("""
+    layer a x depth=1.5
+    layer b x depth=0.2
+    layer c x depth=1.50
+    layer d x depth=0.25
+    b equals c
+    """)
+  expect names_in(dig, "all layers | highest depth") == "a b"
+  expect names_in(dig, "all layers | lowest depth") == "b"
+}
