@@ -15,7 +15,8 @@ import ./words { Mistake }
 // Answers questions about an excavation's layers and finds.
 type Command =
   | check(records: cli.File)  // look for mistakes and contradictory loops in the records
-  | ask(records: cli.File, question: Text)  // answer a question, such as 'at 104 | covers | finds'
+  | ask(records: cli.File, question: Text)  // answer a question, such as 'at 104 | below | finds'
+  | run(records: cli.File, script: cli.File)  // answer all the questions in a script
 
 Command is cli.Cli
 
@@ -65,6 +66,8 @@ fn check_records(file: cli.File) -> u8 {
 
 // Prints each answer as soon as it's found.
 fn print_answers(dig: Frozen<Site>, question: Question) {
+  if question.title is some(title) { io.write_stdout(report.line("== {title}")) }
+
   var answers = flow.answers(dig, question), counted = Tally()
   while answers.next() is some(found) {
     io.write_stdout(report.answer(found))
@@ -74,27 +77,34 @@ fn print_answers(dig: Frozen<Site>, question: Question) {
   io.write_stdout(report.total(counted))
 }
 
-fn warn_of_loops(file: cli.File, dig: Frozen<Site>) -> List<Tangle> {
+// Answers the questions that `parse` finds in the text. Loops in the records are reported first.
+fn answer(
+  records_file: cli.File,
+  source_name: Str,
+  text: Str,
+  parse: fn(Frozen<Site>) -> List<Question> fails Mistake,
+) -> u8 {
+  dig = read_records(records_file)
   tangles = loops.find_tangles(dig)
-  for tangle in tangles { complain(report.contradiction(file.text(), tangle)) }
-  tangles
-}
+  for tangle in tangles { complain(report.contradiction(records_file.text(), tangle)) }
 
-fn ask(file: cli.File, text: Str) -> u8 {
-  dig = read_records(file)
-  tangles = warn_of_loops(file, dig)
-  question = parser.parse_question(dig, text) catch mistake {
-    fail bad_script("question", text, mistake)
+  questions = parse(dig) catch mistake { fail bad_script(source_name, text, mistake) }
+  for index, question in questions {
+    if index > 0 { io.write_stdout("\n") }
+    print_answers(dig, question)
   }
 
-  print_answers(dig, question)
   exit_code(tangles)
 }
 
 fn run(command: Command) -> u8 {
   match command {
     :check(file) => check_records(file)
-    :ask(file, question) => ask(file, question)
+    :ask(file, text) => answer(file, "question", text, dig => [parser.parse_question(dig, text)])
+    :run(file, script_file) => {
+      text = read_text(script_file)
+      answer(file, script_file.text(), text, dig => parser.parse_script(dig, text))
+    }
   }
 }
 

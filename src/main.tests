@@ -2,6 +2,9 @@
 import server/scenarios { CommandResult, run_command, start_command, write_file }
 import ./bypass
 
+const dating_script: [u8] = embed "../examples/dating.walk"
+const dating_output: [u8] = embed "../examples/dating.out"
+
 const looped = """
   layer 1 wall
   layer 2 floor
@@ -132,5 +135,20 @@ test "a find that's reached with two memories is counted once" with scenarios {
   with_tool(() => {
     expect run_command("ask bypass 'at 104, 200 | remember @top | covers | finds | where grams'")
       == CommandResult { stdout }
+  })
+}
+
+test "run answers each question in a script" with scenarios {
+  with_tool(() => {
+    write_file("dating", dating_script)
+    expect run_command("run bypass dating") == CommandResult { stdout: dating_output.utf8_lossy() }
+  })
+}
+
+test "a script with a mistake answers nothing" with scenarios {
+  with_tool(() => {
+    write_file("script", "ask at 104\nask at 999\n")
+    expect run_command("run bypass script")
+      == CommandResult { exit_code: 2, stderr: "script:2:8: there is no layer or find 999\n" }
   })
 }

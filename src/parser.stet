@@ -9,12 +9,29 @@ import ./script { Comparison, Condition, Count, MemoryName, Operand, Question, R
 import ./site { Id, Site, Sort }
 import ./words { Mistake }
 
-type Parser { input: Scanner, dig: Frozen<Site> }
+type Parser { input: Scanner, dig: Frozen<Site>, named_walks: Map<Text, Walk> = Map() }
+
+// Reads a whole script, so that a mistake in it is reported before any question is answered.
+pub fn parse_script(dig: Frozen<Site>, text: Str) -> List<Question> {
+  var parser = Parser { input: words.scanner(text), dig }, questions = List<Question>()
+  while not words.is_finished(edit parser.input) {
+    if parser.eat("let") {
+      parser.define_walk()
+    } else if parser.eat("ask") {
+      title = words.eat_quoted(edit parser.input)
+      questions.push(parser.question(title))
+    } else {
+      fail words.expected(edit parser.input, "`ask`, `let`, or a `|` before the next step")
+    }
+  }
+
+  questions
+}
 
 // Reads a question by itself, as in `at 104 | covers | finds`.
 pub fn parse_question(dig: Frozen<Site>, text: Str) -> Question {
   var parser = Parser { input: words.scanner(text), dig }
-  question = parser.question()
+  question = parser.question(none)
   if not words.is_finished(edit parser.input) { fail words.expected(edit parser.input, "`|`") }
   question
 }
@@ -23,11 +40,31 @@ fn Parser.eat(edit self, keyword: Str) -> Bool { words.eat_keyword(edit @input, 
 
 fn Parser.offset(edit self) -> Size { words.next_offset(edit @input) }
 
-fn Parser.question(edit self) -> Question {
+// A walk is only named once it has been read, so it can't use itself.
+fn Parser.define_walk(edit self) {
+  offset = @offset()
+  name = words.read_word(edit @input, "a name for the walk")
+  if @named_walks.has(name) or @is_built_in(name) {
+    fail Mistake { offset, message: "there is already a step `{name}`" }
+  }
+
+  words.expect_symbol(edit @input, "=")
+  walk = @outermost_walk()
+  @named_walks[name] = walk
+}
+
+// With nothing after it, a built-in step is either complete, or a mistake.
+fn Parser.is_built_in(self, word: Str) -> Bool {
+  var trial = Parser { input: words.scanner(""), dig: @dig }
+  (trial.step(word) is not none) catch _ { true }
+}
+
+fn Parser.question(edit self, title: Text?) -> Question {
+  offset = @offset()
   starts = @starts()
   walk: Walk = if @input.eat_token("|") { @outermost_walk() } else { [] }
-  scope.check_names(walk)
-  Question { starts, walk }
+  scope.check_names(walk) catch TooDeep(_) { fail too_deep(offset) }
+  Question { starts, walk, title }
 }
 
 fn Parser.starts(edit self) -> List<Id> {
@@ -51,18 +88,28 @@ fn Parser.item(edit self) -> Id {
   @dig.id_of(name) else fail Mistake { offset, message: "there is no layer or find {name}" }
 }
 
+fn too_deep(offset: Size) -> Mistake { Mistake { offset, message: "this is nested too deeply" } }
+
 fn Parser.outermost_walk(edit self) -> Walk {
-  @walk() catch TooDeep(_) {
-    fail Mistake { offset: @offset(), message: "this is nested too deeply" }
-  }
+  @walk() catch TooDeep(_) { fail too_deep(@offset()) }
 }
 
 fn Parser.walk(edit self) -> Walk {
   max_depth script.max_nesting
 
-  var walk: Walk = [Frozen.of(@step())]
-  while @input.eat_token("|") { walk.push(Frozen.of(@step())) }
-  walk
+  var walk: Walk = []
+  loop {
+    offset = @offset()
+    word = words.read_word(edit @input, "a step")
+    if @named_walks.get(word) is some(steps) {
+      walk.extend(steps)
+    } else {
+      step = @step(word) else fail Mistake { offset, message: "there is no step `{word}`" }
+      walk.push(Frozen.of(step))
+    }
+
+    if not @input.eat_token("|") { return walk }
+  }
 }
 
 fn Parser.nested_walk(edit self) -> Walk {
@@ -91,9 +138,8 @@ table way_named(word: Str) -> Way? {
   else         => none
 }
 
-fn Parser.step(edit self) -> Step {
-  offset = @offset()
-  word = words.read_word(edit @input, "a step")
+// Reads the rest of the step that begins with this word, or returns none if no step does.
+fn Parser.step(edit self, word: Str) -> Step? {
   match word {
     "either" => :either(@branches())
     "maybe" => :either([[], @nested_walk()])
@@ -110,10 +156,7 @@ fn Parser.step(edit self) -> Step {
     "highest" => :best(:highest, @detail())
     "lowest" => :best(:lowest, @detail())
     "first" => :first(@count())
-    else => {
-      way = way_named(word) else fail Mistake { offset, message: "there is no step `{word}`" }
-      :follow([way])
-    }
+    else => :follow([try way_named(word)])
   }
 }
 

@@ -65,3 +65,33 @@ test "a name may be remembered in all the branches, or in a repeat" {
   expect complaint("at 104 | either(remember @w, covers | remember @w) | back @w") == "accepted"
   expect complaint("at 104 | repeat(remember @w | covers) until at @w | back @w") == "accepted"
 }
+
+fn script_complaint(text: Str) -> Text {
+  _ = parse_script(bypass.load(), text) catch mistake { return mistake.message }
+  "accepted"
+}
+
+test "a named walk stands for its steps" {
+  dig = bypass.load()
+  expect parse_script(dig, "let a = finds | newest let b = a | found_in ask at 104 | below | b")
+    == [parse_question(dig, "at 104 | below | finds | newest | found_in")]
+  expect script_complaint("let a = back @w ask at 104 | remember @w | a") == "accepted"
+  expect parse_script(dig, "# nothing yet").is_empty()
+}
+
+test "mistakes in scripts are explained" {
+  expect script_complaint("let a = covers | a") == "there is no step `a`"
+  expect script_complaint("ask at 104\n covers")
+    == "expected `ask`, `let`, or a `|` before the next step, but found `covers`"
+  expect script_complaint("let a = back @w ask at 104 | a")
+    == "a walker can get here without remembering @w"
+  name = each("a", "below", "finds", "where")
+  expect script_complaint("let a = covers let {name} = cuts") == "there is already a step `{name}`"
+}
+
+test "named walks can't overflow the stack" {
+  wrapper = each("each", "repeat", "where not not not has")
+  var text = "let w0 = covers\n"
+  for n in 0..5000 { text.add("let w{n + 1} = {wrapper}(w{n})\n") }
+  expect script_complaint("{text} ask at 104 | w5000") == "this is nested too deeply"
+}

@@ -6,6 +6,9 @@ pub fn check_names(walk: Walk) { _ = after_walk(walk, Set()) }
 
 // Takes the names that every walker remembers before the walk, and returns those after it.
 fn after_walk(walk: Walk, known: Set<Text>) -> Set<Text> {
+  // Named walks can be put inside each other more deeply than the parser lets any one be written.
+  max_depth script.max_nesting
+
   var so_far = copy known
   for step in walk { so_far = after_step(step.value, so_far) }
   so_far
@@ -40,6 +43,8 @@ fn after_step(step: Step, take known: Set<Text>) -> Set<Text> {
 }
 
 fn check_condition(condition: Condition, known: Set<Text>) {
+  max_depth script.max_nesting
+
   match condition {
     :at(_) | :has_detail(_) | :compare(_, _, :value(_)) => {}
     :at_remembered(name) | :compare(_, _, :remembered(name, _)) => check_known(name, known)

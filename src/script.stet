@@ -4,7 +4,7 @@ import ./site { Id }
 import ./value { Value }
 
 // A walker sets out from each start, and those that finish the walk are the answers.
-pub data Question { starts: List<Id>, walk: Walk }
+pub data Question { starts: List<Id>, walk: Walk, title: Text? }
 
 // Steps are shared, since a nested walk is set up again for each walker that reaches it.
 pub type Walk = List<Frozen<Step>>
