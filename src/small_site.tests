@@ -6,14 +6,15 @@ pub type Verb = covers | cuts | equals
 pub data Fact { subject: Layer, verb: Verb, object: Layer }
 
 // Fact i is on line i + 1, and layer n is named Ln. Every third layer is a wall.
-pub fn write_layers(facts: [Fact]) -> Text {
+pub fn write_layers(facts: [Fact], details: [Text] = []) -> Text {
   var text = ""
   for fact in facts {
     text.add("L{fact.subject} {fact.verb.name} L{fact.object}\n")
   }
 
   for layer in 0..layer_count {
-    text.add("layer L{layer} {if layer % 3 == 0 { "wall" } else { "fill" }}\n")
+    kind = if layer % 3 == 0 { "wall" } else { "fill" }
+    text.add("layer L{layer} {kind} {details.get(layer) else ""}\n")
   }
 
   text

@@ -1,0 +1,131 @@
+// The language as README.md describes it, worked out eagerly on plain lists. It calls none of the
+// program's code.
+import random { Rng }
+import ./random_walks { Condition, Step }
+import ./small_site { Fact, Verb, layer_count }
+
+// Layers are numbered first, and then finds. A place is known by the lowest number in it.
+pub data World { facts: List<Fact>, find_layers: List<Int>, years: List<Int?>, places: List<Int> }
+
+pub const find_count = 4
+
+pub fn draw_world(edit rng: Rng) -> World {
+  verbs = [Verb.covers, Verb.covers, Verb.covers, Verb.cuts, Verb.cuts, Verb.equals]
+  facts = List.filled_by(3 + rng.below(8), _ => Fact {
+    subject: rng.below(layer_count),
+    verb: verbs[rng.below(verbs.size)],
+    object: rng.below(layer_count),
+  })
+
+  find_layers = List.filled_by(find_count, _ => Int(rng.below(layer_count)))
+  var years = List<Int?>()
+  for _ in 0..layer_count + find_count {
+    years.push(if rng.below(4) == 0 { none } else { rng.below(4) * 50 - 50 })
+  }
+
+  places = small_site.lowest_equals(facts) + List.filled_by(find_count, find => layer_count + find)
+  World { facts, find_layers, years, places }
+}
+
+pub data Walker { place: Int, slots: [Int; 2] }
+
+pub fn World.walk(self, steps: [Step], starts: [Walker]) -> List<Walker> {
+  var walkers = without_repeats(starts)
+  for step in steps { walkers = without_repeats(@step(step, walkers)) }
+  walkers
+}
+
+fn without_repeats(walkers: [Walker]) -> List<Walker> { Set.of(walkers).keys() }
+
+fn World.step(self, step: Step, walkers: [Walker]) -> List<Walker> {
+  years = walkers.flat_map(walker => @years_of(walker.place))
+  match step {
+    :link(word) => walkers.flat_map(walker => @neighbors(walker, [word]))
+    :below => walkers.flat_map(walker => @all_the_way(walker, ["covers", "cuts"]))
+    :above => walkers.flat_map(walker => @all_the_way(walker, ["covered_by", "cut_by"]))
+    :either(a, b) => walkers.flat_map(walker => @walk(a, [walker]) + @walk(b, [walker]))
+    :maybe(walk) => walkers.flat_map(walker => @walk([], [walker]) + @walk(walk, [walker]))
+    :each(walk) => walkers.flat_map(walker => @walk(walk, [walker]))
+    :repeat(body, limit, until) => walkers.flat_map(walker => @repeat(body, limit, until, walker))
+    :filter(condition) => walkers.filter(walker => @meets(condition, walker))
+    :remember(slot) => walkers.map(walker => {
+      var slots = walker.slots
+      slots[slot] = walker.place
+      Walker { ..walker, slots }
+    })
+    :back(slot) => walkers.map(walker => Walker { ..walker, place: walker.slots[slot] })
+    :newest => walkers.filter(walker => @years_of(walker.place).any(year => years.max() == year))
+    :oldest => walkers.filter(walker => @years_of(walker.place).any(year => years.min() == year))
+    :first(count) => walkers.first_items(count)
+  }
+}
+
+fn World.years_of(self, place: Int) -> List<Int> {
+  var found = List<Int>()
+  for member, given in @years {
+    if @places[member] == place and given is some(year) { found.push(year) }
+  }
+
+  found
+}
+
+fn World.neighbors(self, walker: Walker, words: [Str]) -> List<Walker> {
+  var found = List<Walker>()
+  for place in 0..@places.size {
+    if words.any(word => @is_linked(walker.place, word, place)) {
+      found.push(Walker { ..walker, place })
+    }
+  }
+
+  found
+}
+
+fn World.is_linked(self, a: Int, word: Str, b: Int) -> Bool {
+  match word {
+    "covered_by" => @is_linked(b, "covers", a)
+    "cut_by" => @is_linked(b, "cuts", a)
+    "found_in" => @is_linked(b, "finds", a)
+    "finds" => b >= layer_count and @places[@find_layers[b - layer_count]] == a
+    else => @facts.any(
+      fact => fact.verb.name == word and @places[fact.subject] == a and @places[fact.object] == b
+    )
+  }
+}
+
+fn World.all_the_way(self, start: Walker, words: [Str]) -> List<Walker> {
+  var found = @neighbors(start, words)
+  for _ in 0..layer_count {
+    found = without_repeats(found + found.flat_map(walker => @neighbors(walker, words)))
+  }
+
+  found
+}
+
+// Takes whole rounds, until one brings nothing new.
+fn World.repeat(self, body: [Step], limit: Int?, until: Condition?, start: Walker) -> List<Walker> {
+  var going: List<Walker> = [start], finishers = List<Walker>(), rounds = 0
+  while limit != rounds {
+    going = without_repeats(going.flat_map(walker => @walk(body, [walker])))
+    if going.all(walker => finishers.has(walker)) { break }
+    finishers.extend(going)
+    if until is some(goal) { going.retain(walker => not @meets(goal, walker)) }
+    rounds += 1
+  }
+
+  if until is some(goal) { finishers.retain(walker => @meets(goal, walker)) }
+  finishers
+}
+
+fn World.meets(self, condition: Condition, walker: Walker) -> Bool {
+  match condition {
+    :at(layer) => walker.place == @places[layer]
+    :at_remembered(slot) => walker.place == walker.slots[slot]
+    :is_wall => walker.place == @places[0] or walker.place == @places[3]
+    :newer_than(slot) =>
+      @years_of(walker.place).any(mine => @years_of(walker.slots[slot]).any(other => mine > other))
+    :has(walk) => not @walk(walk, [walker]).is_empty()
+    :negated(inner) => not @meets(inner, walker)
+    :both(a, b) => @meets(a, walker) and @meets(b, walker)
+    :one_of(a, b) => @meets(a, walker) or @meets(b, walker)
+  }
+}

@@ -1,0 +1,123 @@
+// Asks random questions about random sites, which often have loops, and checks the printed answers.
+import random
+import ./flow
+import ./model { World, find_count }
+import ./parser
+import ./random_walks { Step }
+import ./records
+import ./small_site { layer_count }
+
+fn name_of(number: Int) -> Text {
+  if number < layer_count { "L{number}" } else { "F{number}" }
+}
+
+fn number_of(name: Str) -> Int {
+  name[1..].to_int() else panic("{name} isn't a generated name")
+}
+
+fn write_records(world: World) -> Text {
+  years = world.years.map(given => if given is some(year) { "year={year}" } else { "" })
+  var text = small_site.write_layers(world.facts, years)
+  for find, layer in world.find_layers {
+    text.add("find {name_of(layer_count + find)} coin in L{layer} {years[layer_count + find]}\n")
+  }
+
+  text
+}
+
+data Trial { world: World, starts: List<Int>, walk: List<Step> }
+
+fn draw_trials(seed: u64) -> List<Trial> {
+  var rng = random.new(seed)
+  List.filled_by(40, _ => Trial {
+    world: model.draw_world(edit rng),
+    starts: List.filled_by(1 + rng.below(6), _ => Int(rng.below(layer_count + find_count))),
+    walk: random_walks.draw_walk(edit rng, 2),
+  })
+}
+
+fn Trial.question(self) -> Text {
+  "at {@starts.map(name_of).join(", ")} | remember @m0 | remember @m1 | {random_walks.write_walk(@walk)}"
+}
+
+fn Trial.printed_answers(self) -> List<Text> {
+  dig = records.read(write_records(@world))
+  var answers = flow.answers(dig, parser.parse_question(dig, @question())), printed = List<Text>()
+  while answers.next() is some(found) { printed.push(answer(found)) }
+  printed
+}
+
+// Reads a heading such as "L1 fill = L2 fill, @m0 is L0, @m1 is F7".
+fn read_heading(printed: Str) -> model.Walker {
+  parts = printed.lines()[0].split(',').map(part => part.words().list())
+  model.Walker {
+    place: number_of(parts[0][0]),
+    slots: [number_of(parts[1][2]), number_of(parts[2][2])],
+  }
+}
+
+test "the answers are the model's, in the same order" (seed: u64) {
+  for trial in draw_trials(seed) {
+    places = trial.starts.map(start => trial.world.places[start])
+    starts = places.map(place => model.Walker { place, slots: [place, place] })
+    expect trial.printed_answers().map(printed => read_heading(printed))
+      == trial.world.walk(trial.walk, starts)
+  }
+}
+
+// Whether the cited line of the records says what a step of a route says.
+fn is_supported(a: Str, verb: Str, b: Str, cited: Str) -> Bool {
+  match verb {
+    "covers" | "cuts" => cited == "{a} {verb} {b}"
+    "is covered by" => cited == "{b} covers {a}"
+    "is cut by" => cited == "{b} cuts {a}"
+    "equals" => cited == "{a} equals {b}" or cited == "{b} equals {a}"
+    "holds" => cited.starts_with("find {b} coin in {a} ")
+    "was found in" => cited.starts_with("find {a} coin in {b} ")
+    else => false
+  }
+}
+
+test "each printed route leads from a start to its answer, by the lines that it cites" (seed: u64) {
+  for trial in draw_trials(seed) {
+    written = write_records(trial.world)
+    for printed in trial.printed_answers() {
+      steps = printed.lines().map(text => text.words().list())
+      ["start", "at", start] = steps[1] else panic("no start in {printed}")
+      expect trial.starts.has(number_of(start))
+
+      var here: Str = start, visited: List<Str> = [start]
+      for step in steps[2..] {
+        if step is ["back", "to", earlier] {
+          expect visited.has(earlier)
+          here = earlier
+          continue
+        }
+
+        // The step reads like "L1 is cut by L2 (line 7)".
+        end = step[step.size - 3]
+        line_number = try step[step.size - 1].trim_suffix(")").to_int()
+        expect step[0] == here
+        expect is_supported(
+          here,
+          step[1..step.size - 3].join(" "),
+          end,
+          written.lines()[line_number - 1],
+        )
+        here = end
+        visited.push(end)
+      }
+
+      expect trial.world.places[number_of(here)] == read_heading(printed).place
+    }
+  }
+}
+
+test "the random questions aren't trivial" {
+  var with_several = 0
+  for seed in 0..10 {
+    with_several += draw_trials(u64(seed)).count(trial => trial.printed_answers().size > 1)
+  }
+
+  expect with_several > 100
+}
