@@ -20,6 +20,18 @@ pub fn Flow.new(walk: Walk, take starts: List<Walker>) -> Flow {
   Flow { starts: Deque.of(starts), stages: walk.map(step => Stage { step }) }
 }
 
+// Sends another walker through a nested walk, once `next` has no more for the last one. Answers
+// that were given before may be left out, which saves going over the same ground for every walker.
+// But a step that chooses among walkers has to see all of this one's, so such a walk starts afresh.
+pub fn Flow.send(edit self, take start: Walker) {
+  is_choosy = @stages.any(stage => stage.step.value is :first(_) | :best(_, _))
+  for edit stage in @stages {
+    if is_choosy { stage = Stage { step: stage.step } } else { stage.has_input_ended = false }
+  }
+
+  @starts.push_back(start)
+}
+
 // Does just enough work to find the next walker that finishes the walk.
 pub fn Flow.next(edit self) -> Walker? {
   // The stages from this index on are waiting for a walker.
@@ -50,8 +62,7 @@ type Stage {
   has_input_ended: Bool = false,
   passed: Sieve = Sieve(),
   ready: Deque<Walker> = Deque(),
-  // the walks of an `either` that the latest walker hasn't finished
-  branches: Deque<Flow> = Deque(),
+  branches: List<Flow> = [],  // one for each walk of an `either`
   repetition: Repetition = Repetition(),
   entrants: List<Walker> = [],  // the walkers that a `best` holds until it has seen them all
 }
@@ -69,7 +80,10 @@ fn Stage.feed(edit self, take input: Walker?) {
 
   match @step.value {
     :follow(ways) => @ready = Deque.of(arrival.follow(ways))
-    :either(walks) => @branches = Deque.of(walks.map(walk => Flow(walk, [arrival])))
+    :either(walks) => {
+      if @branches.is_empty() { @branches = walks.map(walk => Flow(walk, [])) }
+      for edit branch in @branches { branch.send(arrival) }
+    }
     :repeat(rule) => @repetition.feed(rule, arrival)
     :filter(condition) => if filter.apply(condition, arrival) is some(kept) {
       @ready.push_back(kept)
@@ -98,9 +112,8 @@ fn Stage.poll(edit self) -> Poll {
 fn Stage.next_candidate(edit self) -> Walker? {
   if @step.value is :repeat(rule) { return @repetition.next(rule) }
 
-  while not @branches.is_empty() {
-    if @branches[0].next() is some(found) { return found }
-    @branches.pop_front()
+  for edit branch in @branches {
+    if branch.next() is some(found) { return found }
   }
 
   @ready.pop_front()

@@ -1,7 +1,7 @@
 // Runs a `repeat` breadth first, so that each walker's nearest answers come first.
 import ./filter
 import ./flow { Flow }
-import ./script { Repeat, Walk }
+import ./script { Repeat }
 import ./walker { State, Walker }
 
 // A walker that has been through the body of a `repeat` this many times.
@@ -38,7 +38,7 @@ fn earns_round(rounds: Size, earlier: Size?, max_rounds: Int?) -> Bool {
   rounds < min(limit, earlier else limit)
 }
 
-// One walker's trip through the body, and which round that is for it.
+// The body, and which round it is for the walker that's in it.
 type Round { flow: Flow, number: Size }
 
 pub type Repetition { frontier: Frontier, round: Round? }
@@ -46,13 +46,19 @@ pub type Repetition { frontier: Frontier, round: Round? }
 pub fn Repetition.new() -> Repetition { Repetition { frontier: Frontier {}, round: none } }
 
 pub fn Repetition.feed(edit self, rule: Repeat, take arrival: Walker) {
+  // If the rounds are limited, the body has to forget where earlier arrivals went, since this one
+  // may get there with more rounds to spare.
+  if @round is none or rule.max_rounds is not none {
+    @round = Round { flow: Flow(rule.body, []), number: 0 }
+  }
+
   @frontier.offer(Entrant { walker: arrival, rounds: 0 }, rule.max_rounds)
 }
 
 // Returns the next walker to pass on, or none if it needs another to be fed in.
 pub fn Repetition.next(edit self, rule: Repeat) -> Walker? {
   loop {
-    finisher = try @next_finisher(rule.body)
+    finisher = try @next_finisher()
     if rule.until is some(goal) and filter.apply(goal, finisher.walker) is some(arrived) {
       return arrived
     }
@@ -63,14 +69,12 @@ pub fn Repetition.next(edit self, rule: Repeat) -> Walker? {
 }
 
 // Returns the next walker to finish a round.
-fn Repetition.next_finisher(edit self, body: Walk) -> Entrant? {
+fn Repetition.next_finisher(edit self) -> Entrant? {
+  edit round = @round else return none
   loop {
-    if edit @round is some(round) and round.flow.next() is some(found) {
-      return Entrant { walker: found, rounds: round.number }
-    }
-
-    @round = none
+    if round.flow.next() is some(found) { return Entrant { walker: found, rounds: round.number } }
     entrant = try @frontier.waiting.pop_front()
-    @round = Round { number: entrant.rounds + 1, flow: Flow(body, [entrant.walker]) }
+    round.number = entrant.rounds + 1
+    round.flow.send(entrant.walker)
   }
 }

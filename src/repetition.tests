@@ -53,3 +53,10 @@ test "until stops each walker at the first place that meets it" {
   expect names("at 104 | repeat(covers) until kind = wall") == "203"
   expect names("at 104 | repeat(covers) max 2 until kind = wall") == ""
 }
+
+test "repeats inside repeats don't multiply the work on a loop" {
+  var text = ""
+  for n in 0..100 { text.add("layer {n} x\n{n} covers {(n + 1) % 100}\n") }
+  walk = "repeat(maybe(".repeat(20) + "below" + "))".repeat(20)
+  expect names_in(records.read(text), "at 0 | {walk}").words().count() == 100
+}
