@@ -1,12 +1,27 @@
 // Decides whether a walker meets a condition.
 import ./flow { Flow }
-import ./script { Comparison, Condition, Operand }
+import ./script { Comparison, Condition, Operand, Walk }
 import ./value { Value }
-import ./walker { Walker }
+import ./walker { State, Walker }
+
+// Keeps the verdict of each `has` on each state, for as long as one question runs. Without that,
+// every level of nesting would multiply the work by the size of the site.
+pub type Judge { verdicts: Map<(Size, State), Bool> }
+
+pub fn Judge.new() -> Judge { Judge { verdicts: Map() } }
 
 // Returns the walker if it meets the condition, with any nested walks that show it added to its
 // route.
-pub fn apply(condition: Condition, candidate: Walker) -> Walker? {
+pub fn Judge.apply(edit self, condition: Condition, candidate: Walker) -> Walker? {
+  @decide(condition, candidate, needs_evidence: true)
+}
+
+fn Judge.decide(
+  edit self,
+  condition: Condition,
+  candidate: Walker,
+  needs_evidence: Bool,
+) -> Walker? {
   dig = candidate.route.site
   here = candidate.route.place()
   match condition {
@@ -15,24 +30,40 @@ pub fn apply(condition: Condition, candidate: Walker) -> Walker? {
     :has_detail(detail) => keep_if(not dig.values(here, detail).is_empty(), candidate)
     :compare(detail, comparison, operand) =>
       keep_if(any_value_compares(detail, comparison, operand, candidate), candidate)
-    :has(walk) => {
-      var scouts = Flow(walk, [candidate])
-      candidate.with_detour(try scouts.next())
-    }
-    :negated(inner) => keep_if(apply(inner, candidate) is none, candidate)
+    :has(walk, offset) => @scout(walk, offset, candidate, needs_evidence)
+    :negated(inner) => keep_if(@decide(inner, candidate, needs_evidence: false) is none, candidate)
     :all_of(parts) => {
       var survivor = copy candidate
-      for part in parts { survivor = try apply(part, survivor) }
+      for part in parts { survivor = try @decide(part, survivor, needs_evidence) }
       survivor
     }
     :any_of(parts) => {
       for part in parts {
-        if apply(part, candidate) is some(survivor) { return survivor }
+        if @decide(part, candidate, needs_evidence) is some(survivor) { return survivor }
       }
 
       none
     }
   }
+}
+
+fn Judge.scout(
+  edit self,
+  walk: Walk,
+  offset: Size,
+  sender: Walker,
+  needs_evidence: Bool,
+) -> Walker? {
+  key = (offset, sender.state())
+  if @verdicts.get(key) is some(has_answer) {
+    if not has_answer { return none }
+    if not needs_evidence { return sender }
+  }
+
+  var scouts = Flow(walk, [sender])
+  first_back = scouts.next(edit self)
+  @verdicts[key] = first_back is not none
+  sender.with_detour(try first_back)
 }
 
 fn keep_if(is_met: Bool, candidate: Walker) -> Walker? {

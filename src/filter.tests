@@ -1,4 +1,5 @@
-import ./bypass { names, routes }
+import ./bypass { names, names_in, routes }
+import ./records
 
 test "numbers are compared by their amounts" {
   expect names("all finds | where year < 270") == "SF4 SF6"
@@ -41,4 +42,18 @@ test "the nested walks that let a walker pass are part of its route" {
   expect routes("at 104 | where has(covers | finds) | covered_by") == ["104 105 SF3 104 101"]
   expect routes("at 104 | where has(covers) and has(covered_by)") == ["104 105 104 101 104"]
   expect routes("at 104 | where has(covers) and has(cuts) or not has(finds)") == ["104"]
+}
+
+test "filters inside filters don't multiply the work" {
+  var text = "layer 60 natural\n"
+  for n in 0..60 { text.add("layer {n} fill\n{n} covers {n + 1}\n") }
+  dig = records.read(text)
+
+  nested = "where has(below | ".repeat(12) + "where kind = gold" + ")".repeat(12)
+  expect names_in(dig, "all layers | {nested}") == ""
+
+  // Every layer below is the natural, or has only such layers below it, and so on.
+  for_all =
+    "not has(below | where not (kind = natural or ".repeat(12) + "has(below)" + "))".repeat(12)
+  expect names_in(dig, "at 0 | where {for_all}") == "0"
 }

@@ -1,19 +1,24 @@
 // Runs a walk lazily. Each step is a stage, which only asks the one before it for a walker when it
 // has nothing more to pass on.
-import ./filter
+import ./filter { Judge }
 import ./ranking
 import ./repetition { Repetition }
 import ./script { Question, Step, Walk }
 import ./site { Site }
 import ./walker { Sieve, Walker }
 
-pub type Flow { starts: Deque<Walker>, stages: List<Stage> }
+// The answers to a question, each of which is only worked out when it's asked for.
+pub type Answers { flow: Flow, judge: Judge }
 
-pub fn answers(dig: Frozen<Site>, question: Question) -> Flow {
+pub fn answers(dig: Frozen<Site>, question: Question) -> Answers {
   var starts = question.starts.map(id => Walker(dig, id)), sieve = Sieve()
   starts.retain(start => sieve.admit(start))
-  Flow(question.walk, starts)
+  Answers { flow: Flow(question.walk, starts), judge: Judge() }
 }
+
+pub fn Answers.next(edit self) -> Walker? { @flow.next(edit @judge) }
+
+pub type Flow { starts: Deque<Walker>, stages: List<Stage> }
 
 // The starts have to be in different states.
 pub fn Flow.new(walk: Walk, take starts: List<Walker>) -> Flow {
@@ -33,14 +38,14 @@ pub fn Flow.send(edit self, take start: Walker) {
 }
 
 // Does just enough work to find the next walker that finishes the walk.
-pub fn Flow.next(edit self) -> Walker? {
+pub fn Flow.next(edit self, edit judge: Judge) -> Walker? {
   // The stages from this index on are waiting for a walker.
   var waiting = @stages.size
   loop {
     output = if waiting == 0 {
       @starts.pop_front()
     } else {
-      :output(polled) = @stages[waiting - 1].poll() else {
+      :output(polled) = @stages[waiting - 1].poll(edit judge) else {
         waiting -= 1
         continue
       }
@@ -49,7 +54,7 @@ pub fn Flow.next(edit self) -> Walker? {
     }
 
     if waiting == @stages.size { return output }
-    @stages[waiting].feed(output)
+    @stages[waiting].feed(output, edit judge)
     waiting += 1
   }
 }
@@ -68,7 +73,7 @@ type Stage {
 }
 
 // Takes the next walker from the stage before, or none if there are no more.
-fn Stage.feed(edit self, take input: Walker?) {
+fn Stage.feed(edit self, take input: Walker?, edit judge: Judge) {
   arrival = input else {
     @has_input_ended = true
     if @step.value is :best(extreme, detail) {
@@ -85,7 +90,7 @@ fn Stage.feed(edit self, take input: Walker?) {
       for edit branch in @branches { branch.send(arrival) }
     }
     :repeat(rule) => @repetition.feed(rule, arrival)
-    :filter(condition) => if filter.apply(condition, arrival) is some(kept) {
+    :filter(condition) => if judge.apply(condition, arrival) is some(kept) {
       @ready.push_back(kept)
     }
     :remember(name) => @ready.push_back(arrival.remembering(name.text))
@@ -101,19 +106,19 @@ fn Stage.feed(edit self, take input: Walker?) {
 
 // Walkers that meet in the same state go on as one, by the route of the first to arrive. That's
 // what counts each find once, and keeps a site's many diamonds from multiplying the work.
-fn Stage.poll(edit self) -> Poll {
-  while @next_candidate() is some(candidate) {
+fn Stage.poll(edit self, edit judge: Judge) -> Poll {
+  while @next_candidate(edit judge) is some(candidate) {
     if @passed.admit(candidate) { return :output(candidate) }
   }
 
   if @has_input_ended { :output(none) } else { :needs_input }
 }
 
-fn Stage.next_candidate(edit self) -> Walker? {
-  if @step.value is :repeat(rule) { return @repetition.next(rule) }
+fn Stage.next_candidate(edit self, edit judge: Judge) -> Walker? {
+  if @step.value is :repeat(rule) { return @repetition.next(rule, edit judge) }
 
   for edit branch in @branches {
-    if branch.next() is some(found) { return found }
+    if branch.next(edit judge) is some(found) { return found }
   }
 
   @ready.pop_front()

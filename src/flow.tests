@@ -28,11 +28,11 @@ test "first counts different answers" {
 test "a walker only sets out when it's needed" {
   dig = bypass.load()
   var lazy = answers(dig, parser.parse_question(dig, "at 100, 101, 102 | covers | first 2"))
-  expect lazy.starts.size == 3
+  expect lazy.flow.starts.size == 3
   expect lazy.next() is not none
   expect lazy.next() is not none
   expect lazy.next() is none
-  expect lazy.starts.size == 2
+  expect lazy.flow.starts.size == 2
 }
 
 test "a walker takes every branch, and those that meet go on as one" {

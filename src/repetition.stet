@@ -1,5 +1,5 @@
 // Runs a `repeat` breadth first, so that each walker's nearest answers come first.
-import ./filter
+import ./filter { Judge }
 import ./flow { Flow }
 import ./script { Repeat }
 import ./walker { State, Walker }
@@ -56,10 +56,10 @@ pub fn Repetition.feed(edit self, rule: Repeat, take arrival: Walker) {
 }
 
 // Returns the next walker to pass on, or none if it needs another to be fed in.
-pub fn Repetition.next(edit self, rule: Repeat) -> Walker? {
+pub fn Repetition.next(edit self, rule: Repeat, edit judge: Judge) -> Walker? {
   loop {
-    finisher = try @next_finisher()
-    if rule.until is some(goal) and filter.apply(goal, finisher.walker) is some(arrived) {
+    finisher = try @next_finisher(edit judge)
+    if rule.until is some(goal) and judge.apply(goal, finisher.walker) is some(arrived) {
       return arrived
     }
 
@@ -69,10 +69,13 @@ pub fn Repetition.next(edit self, rule: Repeat) -> Walker? {
 }
 
 // Returns the next walker to finish a round.
-fn Repetition.next_finisher(edit self) -> Entrant? {
+fn Repetition.next_finisher(edit self, edit judge: Judge) -> Entrant? {
   edit round = @round else return none
   loop {
-    if round.flow.next() is some(found) { return Entrant { walker: found, rounds: round.number } }
+    if round.flow.next(edit judge) is some(found) {
+      return Entrant { walker: found, rounds: round.number }
+    }
+
     entrant = try @frontier.waiting.pop_front()
     round.number = entrant.rounds + 1
     round.flow.send(entrant.walker)

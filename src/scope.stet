@@ -48,7 +48,7 @@ fn check_condition(condition: Condition, known: Set<Text>) {
   match condition {
     :at(_) | :has_detail(_) | :compare(_, _, :value(_)) => {}
     :at_remembered(name) | :compare(_, _, :remembered(name, _)) => check_known(name, known)
-    :has(walk) => _ = after_walk(walk, known)
+    :has(walk, _) => _ = after_walk(walk, known)
     :negated(inner) => check_condition(inner, known)
     :all_of(parts) | :any_of(parts) => for part in parts { check_condition(part, known) }
   }

@@ -39,7 +39,7 @@ pub type Condition =
   | at_remembered(MemoryName)
   | has_detail(Text)
   | compare(detail: Text, Comparison, Operand)
-  | has(Walk)  // The walk has an answer, if it's taken from here.
+  | has(Walk, offset: Size)  // Its offset in the script tells one `has` from another.
   | negated(Condition)
   | all_of(List<Condition>)
   | any_of(List<Condition>)
