@@ -57,3 +57,10 @@ test "filters inside filters don't multiply the work" {
     "not has(below | where not (kind = natural or ".repeat(12) + "has(below)" + "))".repeat(12)
   expect names_in(dig, "at 0 | where {for_all}") == "0"
 }
+
+test "a verdict is only reused for the same walk and the same memory" {
+  expect names("at 104 | where has(cuts) or has(covers)") == "104"
+  expect names("at 104 | where has(covers) and not has(cuts)") == "104"
+  expect names("at 103, 104 | remember @p | below | where has(covered_by | where at @p) | back @p")
+    == "104"
+}

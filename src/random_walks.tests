@@ -47,10 +47,22 @@ fn draw_step(edit rng: Rng, depth: Int) -> Step {
     8 => :oldest
     9 => :first(1 + rng.below(3))
     10 => :filter(draw_condition(edit rng, depth))
-    11 | 12 => :either(draw_walk(edit rng, depth - 1), draw_walk(edit rng, depth - 1))
-    13 => :maybe(draw_walk(edit rng, depth - 1))
-    14 => :each(draw_walk(edit rng, depth - 1))
-    15 => :filter(:has(draw_walk(edit rng, depth - 1)))
+    else => draw_nested_step(edit rng, depth)
+  }
+}
+
+pub fn draw_nested_steps(edit rng: Rng) -> List<Step> {
+  List.filled_by(1 + rng.below(2), _ => draw_nested_step(edit rng, 1 + rng.below(2)))
+}
+
+fn draw_nested_step(edit rng: Rng, depth: Int) -> Step {
+  match rng.below(7) {
+    0 => :either(draw_walk(edit rng, depth - 1), draw_walk(edit rng, depth - 1))
+    1 => :maybe(draw_walk(edit rng, depth - 1))
+    2 => :each(draw_walk(edit rng, depth - 1))
+    // A random body seldom goes far enough for a limit on the rounds to matter.
+    3 => :repeat([:either([:link("covers")], [:link("cuts")])], 2 + rng.below(2), none)
+    4 => :filter(:has(draw_walk(edit rng, depth - 1)))
     else => {
       max_rounds: Int? = if rng.below(2) == 0 { 1 + rng.below(3) } else { none }
       until: Condition? = if rng.below(3) == 0 { draw_condition(edit rng, depth - 1) } else { none }

@@ -56,12 +56,24 @@ fn read_heading(printed: Str) -> model.Walker {
   }
 }
 
+fn Trial.expect_model_answers(self) {
+  places = @starts.map(start => @world.places[start])
+  starts = places.map(place => model.Walker { place, slots: [place, place] })
+  expect @printed_answers().map(printed => read_heading(printed)) == @world.walk(@walk, starts)
+}
+
 test "the answers are the model's, in the same order" (seed: u64) {
-  for trial in draw_trials(seed) {
-    places = trial.starts.map(start => trial.world.places[start])
-    starts = places.map(place => model.Walker { place, slots: [place, place] })
-    expect trial.printed_answers().map(printed => read_heading(printed))
-      == trial.world.walk(trial.walk, starts)
+  for trial in draw_trials(seed) { trial.expect_model_answers() }
+}
+
+// Only walkers with the same memory share work in a nested walk, so these all come from one start.
+test "the answers are the model's when a crowd takes a nested walk" (seed: u64) {
+  var rng = random.new(seed)
+  spread_out = Step.repeat([:either([:above], [:below])], none, none)
+  for _ in 0..100 {
+    world = model.draw_world(edit rng)
+    walk: List<Step> = [spread_out] + random_walks.draw_nested_steps(edit rng)
+    Trial { world, starts: [rng.below(layer_count)], walk }.expect_model_answers()
   }
 }
 
