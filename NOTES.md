@@ -14,3 +14,17 @@
 5. A loop never traps a walker: every question comes to an end.
 6. No answer is missed or made up: the newest coin beneath a wall really is the newest.
 7. We don't wait for answers that we didn't ask for.
+
+## Other rules
+- Loops that share a layer are reported as one contradiction, with all their layers and one example. Mending that one may reveal the next.
+- `check` prints contradictions on standard output. `ask` and `run` print them on standard error, before any answers.
+- Every layer has to be declared, and only once. Layers and finds share one set of names, in which case matters. No layer can be named `layer` or `find`.
+- A name, or a value without quotes, is made of letters, digits and `_ - . /`. Inside quotes, a quote is written twice, and a value in quotes is never a number.
+- The case of a detail's name is ignored. Numbers are exact decimals of any length.
+- A place meets a comparison if any of its layers does, so it can have both `trench = A` and `trench = B`.
+- Records with a mistake, or a script with one, give no answers at all. A question with no answers isn't a mistake.
+- It's a mistake for a script to name a layer, a find or a detail that isn't in the records (apart from `kind` and `year`), or an `@name` that some walker might not remember.
+- Each step gives its places in the order that they were declared, and `repeat` gives each walker's nearest first. An answer has the first route that reached it, which isn't always the shortest.
+- What's remembered inside a `has` is dropped when it ends.
+- A `let` can't use itself, or take the name of another step. Walks and conditions nest at most 200 deep.
+- Control characters in the input are printed as U+FFFD.
