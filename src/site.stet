@@ -34,6 +34,14 @@ pub fn Hop.end(self) -> Id {
   if @direction is :forward { @link.object } else { @link.subject }
 }
 
+// A hop goes from one end of its link to the other, and forward is the way that the link reads.
+pub proof fn a_hop_spans_its_link(hop: Hop) {
+  claim match hop.direction {
+    :forward => hop.start() == hop.link.subject and hop.end() == hop.link.object
+    :backward => hop.start() == hop.link.object and hop.end() == hop.link.subject
+  }
+}
+
 // A layer with all the layers that are equal to it, or else one find.
 pub data Place { first_member: Id }
 

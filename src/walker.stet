@@ -41,7 +41,16 @@ pub fn Walker.with_detour(self, scout: Walker) -> Walker {
 // states, even if it has a loop.
 pub data State { place: Place, memory: Frozen<Memory> }
 
-pub fn Walker.state(self) -> State { State { place: @route.place(), memory: @memory } }
+pub fn Walker.state(self) -> State {
+  claim result.place == @route.site.place_of(@route.end()), result.memory == @memory
+
+  State { place: @route.place(), memory: @memory }
+}
+
+// Neither the way that a walker came, nor which layer of a place it stands in, tells it apart.
+pub proof fn only_place_and_memory_matter(a: State, b: State) {
+  claim (a == b) == (a.place == b.place and a.memory == b.memory)
+}
 
 // Lets through only the first walker in each state.
 pub type Sieve { pub readonly seen: Set<State> }
