@@ -1,18 +1,42 @@
 // Decides whether a walker meets a condition.
 import ./flow { Flow }
+import ./route { Detour }
 import ./script { Comparison, Condition, Operand, Walk }
+import ./site { Site }
 import ./value { Value }
-import ./walker { State, Walker }
+import ./walker { State, Walker, is_on }
 
 // Keeps the verdict of each `has` on each state, for as long as one question runs. Without that,
 // every level of nesting would multiply the work by the size of the site.
-pub type Judge { verdicts: Map<(Size, State), Bool> }
+pub type Judge { pub readonly site: Frozen<Site>, verdicts: Map<(Size, State), Verdict> }
+  claim every _, verdict in @verdicts {
+    if verdict is :met(detours) {
+      every detour in detours { identical(detour.site, @site) }
+    }
+  }
 
-pub fn Judge.new() -> Judge { Judge { verdicts: Map() } }
+// A detour is only kept once it has been needed twice, since most never are, and they can be long.
+// There may be several, for walkers that came by different layers of a place.
+type Verdict = unmet | met_on_the_spot | met(List<Detour>)
+
+// Takes none if the walk found its answer without moving.
+fn Verdict.keep(edit self, take evidence: Detour?) {
+  detour = evidence else {
+    self = :met_on_the_spot
+    return
+  }
+
+  if edit self is :met(detours) { detours.push(detour) }
+}
+
+pub fn Judge.new(dig: Frozen<Site>) -> Judge { Judge { site: dig, verdicts: Map() } }
 
 // Returns the walker if it meets the condition, with any nested walks that show it added to its
 // route.
 pub fn Judge.apply(edit self, condition: Condition, candidate: Walker) -> Walker? {
+  proved require is_on(candidate, @site)
+  claim is_on(result, @site), identical(@site, old @site)
+
   @decide(condition, candidate, needs_evidence: true)
 }
 
@@ -22,6 +46,9 @@ fn Judge.decide(
   candidate: Walker,
   needs_evidence: Bool,
 ) -> Walker? {
+  proved require is_on(candidate, @site)
+  claim is_on(result, @site), identical(@site, old @site)
+
   dig = candidate.route.site
   here = candidate.route.place()
   match condition {
@@ -54,16 +81,36 @@ fn Judge.scout(
   sender: Walker,
   needs_evidence: Bool,
 ) -> Walker? {
+  proved require is_on(sender, @site)
+  claim is_on(result, @site), identical(@site, old @site)
+
   key = (offset, sender.state())
-  if @verdicts.get(key) is some(has_answer) {
-    if not has_answer { return none }
-    if not needs_evidence { return sender }
+  match @verdicts.get(key) {
+    none => {}
+    :unmet => return none
+    :met_on_the_spot => return sender
+    :met(detours) => {
+      if not needs_evidence { return sender }
+      for detour in detours {
+        if sender.with_detour(detour) is some(shown) { return shown }
+      }
+    }
   }
 
   var scouts = Flow(walk, [sender])
-  first_back = scouts.next(edit self)
-  @verdicts[key] = first_back is not none
-  sender.with_detour(try first_back)
+  first_back = scouts.next(edit self) else {
+    @verdicts[key] = :unmet
+    return none
+  }
+
+  shown = sender.with_evidence(first_back)
+  if edit @verdicts.get(key) is some(verdict) {
+    verdict.keep(shown.route.detour_since(sender.route))
+  } else {
+    @verdicts[key] = :met([])
+  }
+
+  shown
 }
 
 fn keep_if(is_met: Bool, candidate: Walker) -> Walker? {

@@ -58,6 +58,28 @@ test "filters inside filters don't multiply the work" {
   expect names_in(dig, "at 0 | where {for_all}") == "0"
 }
 
+test "nor do filters that succeed inside walks that rank" {
+  var text = "layer 40 natural year=0\n"
+  for n in 0..40 {
+    text.add(
+      "layer {n} fill year={40 - n}\nlayer {n}b fill\n{n} equals {n}b\n{n}b covers {n + 1}\n"
+    )
+    if n >= 2 { text.add("{n - 2} cuts {n}b\n") }
+  }
+
+  ending = each("newest", "newest | back @top")
+  nested = "where has(below | ".repeat(10) + "where year" + " | {ending})".repeat(10)
+  expect names_in(records.read(text), "at 0 | remember @top | {nested}") == "0"
+}
+
+test "nor do filters that succeed without moving" {
+  // Each level sends two walkers into the next, and they become the same there.
+  split = "either(remember @a, remember @b)"
+  merge = "remember @a | remember @b | forget @a | forget @b"
+  nested = "{split} | where has({merge} | ".repeat(40) + "newest" + ") | newest".repeat(40)
+  expect routes("at SF1 | {nested}") == ["SF1", "SF1"]
+}
+
 test "a verdict is only reused for the same walk and the same memory" {
   expect names("at 104 | where has(cuts) or has(covers)") == "104"
   expect names("at 104 | where has(covers) and not has(cuts)") == "104"

@@ -5,23 +5,33 @@ import ./ranking
 import ./repetition { Repetition }
 import ./script { Question, Step, Walk }
 import ./site { Site }
-import ./walker { Sieve, Walker }
+import ./walker { Sieve, Walker, are_on, is_on }
 
 // The answers to a question, each of which is only worked out when it's asked for.
 pub type Answers { flow: Flow, judge: Judge }
+  // No walker leaves the site that was asked about, so one's evidence can serve for another.
+  claim @flow.is_on(@judge.site)
 
 pub fn answers(dig: Frozen<Site>, question: Question) -> Answers {
   var starts = question.starts.map(id => Walker(dig, id)), sieve = Sieve()
   starts.retain(start => sieve.admit(start))
-  Answers { flow: Flow(question.walk, starts), judge: Judge() }
+  Answers { flow: Flow(question.walk, starts), judge: Judge(dig) }
 }
 
 pub fn Answers.next(edit self) -> Walker? { @flow.next(edit @judge) }
 
 pub type Flow { starts: Deque<Walker>, stages: List<Stage> }
 
+pub spec fn Flow.is_on(self, dig: Frozen<Site>) -> Bool {
+  are_on(@starts.items(), dig) and every stage in @stages { stage.is_on(dig) }
+}
+
 // The starts have to be in different states.
 pub fn Flow.new(walk: Walk, take starts: List<Walker>) -> Flow {
+  claim every dig: Frozen<Site> {
+    if are_on(old starts, dig) { result.is_on(dig) }
+  }
+
   Flow { starts: Deque.of(starts), stages: walk.map(step => Stage { step }) }
 }
 
@@ -29,6 +39,9 @@ pub fn Flow.new(walk: Walk, take starts: List<Walker>) -> Flow {
 // that were given before may be left out, which saves going over the same ground for every walker.
 // But a step that chooses among walkers has to see all of this one's, so such a walk starts afresh.
 pub fn Flow.send(edit self, take start: Walker) {
+  proved require @is_on(start.route.site)
+  claim @is_on(old start.route.site)
+
   is_choosy = @stages.any(stage => stage.step.value is :first(_) | :best(_, _))
   for edit stage in @stages {
     if is_choosy { stage = Stage { step: stage.step } } else { stage.has_input_ended = false }
@@ -39,6 +52,9 @@ pub fn Flow.send(edit self, take start: Walker) {
 
 // Does just enough work to find the next walker that finishes the walk.
 pub fn Flow.next(edit self, edit judge: Judge) -> Walker? {
+  proved require @is_on(judge.site)
+  claim @is_on(judge.site), is_on(result, judge.site), identical(judge.site, old judge.site)
+
   // The stages from this index on are waiting for a walker.
   var waiting = @stages.size
   loop {
@@ -72,8 +88,18 @@ type Stage {
   entrants: List<Walker> = [],  // the walkers that a `best` holds until it has seen them all
 }
 
+spec fn Stage.is_on(self, dig: Frozen<Site>) -> Bool {
+  are_on(@ready.items(), dig)
+    and are_on(@entrants, dig)
+    and @repetition.is_on(dig)
+    and every branch in @branches { branch.is_on(dig) }
+}
+
 // Takes the next walker from the stage before, or none if there are no more.
 fn Stage.feed(edit self, take input: Walker?, edit judge: Judge) {
+  proved require @is_on(judge.site), is_on(input, judge.site)
+  claim @is_on(judge.site), identical(judge.site, old judge.site)
+
   arrival = input else {
     @has_input_ended = true
     if @step.value is :best(extreme, detail) {
@@ -107,6 +133,10 @@ fn Stage.feed(edit self, take input: Walker?, edit judge: Judge) {
 // Walkers that meet in the same state go on as one, by the route of the first to arrive. That's
 // what counts each find once, and keeps a site's many diamonds from multiplying the work.
 fn Stage.poll(edit self, edit judge: Judge) -> Poll {
+  proved require @is_on(judge.site)
+  claim @is_on(judge.site), identical(judge.site, old judge.site)
+  claim if result is :output(found) { is_on(found, judge.site) }
+
   while @next_candidate(edit judge) is some(candidate) {
     if @passed.admit(candidate) { return :output(candidate) }
   }
@@ -115,6 +145,9 @@ fn Stage.poll(edit self, edit judge: Judge) -> Poll {
 }
 
 fn Stage.next_candidate(edit self, edit judge: Judge) -> Walker? {
+  proved require @is_on(judge.site)
+  claim @is_on(judge.site), is_on(result, judge.site), identical(judge.site, old judge.site)
+
   if @step.value is :repeat(rule) { return @repetition.next(rule, edit judge) }
 
   for edit branch in @branches {

@@ -8,6 +8,10 @@ data Score { entrant: Size, number: Number }
 
 // Keeps all that tie, in their order. A walker that has no number for the detail can't win.
 pub fn winners(entrants: [Walker], extreme: Extreme, detail: Str) -> List<Walker> {
+  claim every winner in result {
+    any entrant in entrants { identical(winner, entrant) }
+  }
+
   var scores = List<Score>()
   for entrant, candidate in entrants {
     for value in candidate.route.site.values(candidate.route.place(), detail) {

@@ -2,7 +2,8 @@
 import ./filter { Judge }
 import ./flow { Flow }
 import ./script { Repeat }
-import ./walker { State, Walker }
+import ./site { Site }
+import ./walker { State, Walker, is_on }
 
 // A walker that has been through the body of a `repeat` this many times.
 data Entrant { walker: Walker, rounds: Size }
@@ -45,7 +46,15 @@ pub type Repetition { frontier: Frontier, round: Round? }
 
 pub fn Repetition.new() -> Repetition { Repetition { frontier: Frontier {}, round: none } }
 
+pub spec fn Repetition.is_on(self, dig: Frozen<Site>) -> Bool {
+  (every entrant in @frontier.waiting { is_on(entrant.walker, dig) })
+    and if @round is some(round) { round.flow.is_on(dig) }
+}
+
 pub fn Repetition.feed(edit self, rule: Repeat, take arrival: Walker) {
+  proved require @is_on(arrival.route.site)
+  claim @is_on(old arrival.route.site)
+
   // If the rounds are limited, the body has to forget where earlier arrivals went, since this one
   // may get there with more rounds to spare.
   if @round is none or rule.max_rounds is not none {
@@ -57,6 +66,9 @@ pub fn Repetition.feed(edit self, rule: Repeat, take arrival: Walker) {
 
 // Returns the next walker to pass on, or none if it needs another to be fed in.
 pub fn Repetition.next(edit self, rule: Repeat, edit judge: Judge) -> Walker? {
+  proved require @is_on(judge.site)
+  claim @is_on(judge.site), is_on(result, judge.site), identical(judge.site, old judge.site)
+
   loop {
     finisher = try @next_finisher(edit judge)
     if rule.until is some(goal) and judge.apply(goal, finisher.walker) is some(arrived) {
@@ -70,6 +82,9 @@ pub fn Repetition.next(edit self, rule: Repeat, edit judge: Judge) -> Walker? {
 
 // Returns the next walker to finish a round.
 fn Repetition.next_finisher(edit self, edit judge: Judge) -> Entrant? {
+  proved require @is_on(judge.site)
+  claim @is_on(judge.site), is_on(result?.walker, judge.site), identical(judge.site, old judge.site)
+
   edit round = @round else return none
   loop {
     if round.flow.next(edit judge) is some(found) {

@@ -1,11 +1,14 @@
 // Asks random questions about random sites, which often have loops, and checks the printed answers.
 import random
+import ./filter { Judge }
 import ./flow
 import ./model { World, find_count }
 import ./parser
 import ./random_walks { Step }
 import ./records
+import ./route
 import ./small_site { layer_count }
+import ./walker { Walker }
 
 fn name_of(number: Int) -> Text {
   if number < layer_count { "L{number}" } else { "F{number}" }
@@ -74,6 +77,27 @@ test "the answers are the model's when a crowd takes a nested walk" (seed: u64) 
     world = model.draw_world(edit rng)
     walk: List<Step> = [spread_out] + random_walks.draw_nested_steps(edit rng)
     Trial { world, starts: [rng.below(layer_count)], walk }.expect_model_answers()
+  }
+}
+
+test "a walker's evidence is the same whoever has asked before it" (seed: u64) {
+  var rng = random.new(seed)
+  for _ in 0..10 {
+    dig = records.read(write_records(model.draw_world(edit rng)))
+    walk = random_walks.write_walk(random_walks.draw_walk(edit rng, 1))
+    question = parser.parse_question(dig, "at L0 | remember @m0 | remember @m1 | where has({walk})")
+    :filter(condition) = question.walk[2].value else panic("the third step is the filter")
+
+    // These reach the same states by different layers, and each of them asks three times.
+    starts = List.filled_by(layer_count * 3, n => Walker(dig, n % layer_count).remembering("m0"))
+    crowd = starts + starts.flat_map(start => start.follow(route.downward + route.upward))
+    var seasoned = Judge(dig)
+    for arrival in crowd {
+      candidate = arrival.remembering("m1")
+      var fresh = Judge(dig)
+      expect seasoned.apply(condition, candidate)?.route.moves()
+        == fresh.apply(condition, candidate)?.route.moves()
+    }
   }
 }
 

@@ -1,5 +1,7 @@
 // Routes through a site. Only this module can make one, and it's proved to use recorded links
 // alone, so nothing that a script does can lead to a route that wasn't recorded.
+part detour
+
 import ./site { Direction, Hop, Id, Link, Place, Relation, Site }
 
 pub type Move =
@@ -14,12 +16,16 @@ pub fn Move.end(self) -> Id {
   }
 }
 
+pub spec fn visits(moves: [Move], id: Id) -> Bool {
+  any move in moves { move.end() == id }
+}
+
 // Whether a move may come after the `earlier` ones.
 pub spec fn can_move(links: [Link], earlier: [Move], move: Move) -> Bool {
   match move {
     :start(_) => earlier.is_empty()
     :hop(hop) => links.has(hop.link) and earlier.last() is some(last) and last.end() == hop.start()
-    :back(id) => any made in earlier { made.end() == id }
+    :back(id) => visits(earlier, id)
   }
 }
 
@@ -28,12 +34,18 @@ pub spec fn is_walkable(links: [Link], moves: [Move]) -> Bool {
 }
 
 // A linked list, so that routes that branch share the part that they have in common.
-type Trail = first(Id) | later(Frozen<Trail>, Move)
+type Trail =
+  | first(Id)
+  | later(Frozen<Trail>, Move)
+  | shared(Frozen<Trail>, Frozen<Moves>)  // the moves of a detour
+
+type Moves = List<Move> where it.size > 0
 
 fn Trail.end(self) -> Id {
   match self {
     :first(id) => id
     :later(_, move) => move.end()
+    :shared(_, moves) => moves[moves.size - 1].end()
   }
 }
 
@@ -43,15 +55,46 @@ spec fn moves_of(trail: Trail) -> [Move] {
   match trail {
     :first(id) => [Move.start(id)]
     :later(before, move) => moves_of(before.value) + [move]
+    :shared(before, moves) => moves_of(before.value) + moves.value
   }
 }
 
-pub type Route { pub readonly site: Frozen<Site>, trail: Frozen<Trail> }
+// Takes up to `count` entries off the end of a trail. Returns what's left, and their moves.
+fn split(trail: Frozen<Trail>, count: Int) -> (Frozen<Trail>, List<Move>) {
+  claim moves_of(result.0.value) + result.1 == moves_of(trail.value)
+
+  var latest_first = List<Move>(), rest = trail
+  for _ in 0..count {
+    invariant moves_of(rest.value) + latest_first.reversed() == moves_of(trail.value)
+
+    match rest.value {
+      :first(_) => break
+      :later(before, move) => {
+        latest_first.push(move)
+        rest = before
+      }
+      :shared(before, moves) => {
+        latest_first.append(moves.reversed())
+        rest = before
+      }
+    }
+  }
+
+  (rest, latest_first.reversed())
+}
+
+pub type Route {
+  pub readonly site: Frozen<Site>,
+  trail: Frozen<Trail>,
+  depth: Size,  // how many entries the trail has after its first
+}
   claim is_walkable(@site.links, moves_of(@trail.value))
 
 pub fn Route.new(dig: Frozen<Site>, start: Id) -> Route {
-  Route { site: dig, trail: Frozen.of(Trail.first(start)) }
+  Route { site: dig, trail: Frozen.of(Trail.first(start)), depth: 0 }
 }
+
+pub spec fn Route.is_on(self, dig: Frozen<Site>) -> Bool { identical(@site, dig) }
 
 pub fn Route.end(self) -> Id { @trail.value.end() }
 
@@ -61,16 +104,9 @@ pub fn Route.moves(self) -> List<Move> {
   claim result.size > 0, result[result.size - 1].end() == @end()
   claim is_walkable(@site.links, result)
 
-  var latest_first = List<Move>(), rest = @trail
-  while rest.value is :later(before, move) {
-    invariant moves_of(rest.value) + latest_first.reversed() == moves_of(@trail.value)
-
-    latest_first.push(move)
-    rest = before
-  }
-
-  latest_first.push(:start(rest.value.end()))
-  latest_first.reversed()
+  (origin, later) = split(@trail, @depth)
+  :first(start) = origin.value else panic("a route's depth counts all its later entries")
+  [Move.start(start)] + later
 }
 
 // A sort of link and a direction to walk it in. For example, `covers` backward leads to the layers
@@ -98,6 +134,8 @@ pub const sideways: List<Way> = [
 
 // Continues the route by each link of the very layer or find where it ends.
 pub fn Route.branches(self, ways: [Way]) -> List<Route> {
+  claim every route in result { route.is_on(@site) }
+
   var longer = List<Route>()
   for hop in @site.hops_from(@end()) {
     if ways.has(way_of(hop)) { longer.push(@then(:hop(hop))) }
@@ -108,6 +146,8 @@ pub fn Route.branches(self, ways: [Way]) -> List<Route> {
 
 // Continues the route to each member of its place, nearest first.
 fn Route.across_place(self) -> List<Route> {
+  claim every route in result { route.is_on(@site) }
+
   var routes: List<Route> = [self], reached = Set<Id>(), next = 0
   while next < routes.size {
     for route in routes[next].branches(sideways) {
@@ -123,6 +163,8 @@ fn Route.across_place(self) -> List<Route> {
 // Continues the route to each place that's one link away, in the order of the records. The link may
 // belong to any layer of this place, and the route gets there by the fewest `equals` links.
 pub fn Route.follow(self, ways: [Way]) -> List<Route> {
+  claim every route in result { route.is_on(@site) }
+
   var onward = @across_place().flat_map(route => route.branches(ways))
 
   // The sort is stable, so the shortest route to each place is the one that's kept.
@@ -135,20 +177,37 @@ pub fn Route.follow(self, ways: [Way]) -> List<Route> {
 pub fn Route.back_to(self, place: Place) -> Route? {
   if @place() == place { return self }
 
-  var rest = @trail
-  while rest.value is :later(before, _) {
-    invariant moves_of(rest.value).is_prefix_of(moves_of(@trail.value))
+  @then(:back(try @last_stop_in(place)))
+}
 
-    visited = before.value.end()
-    if @site.place_of(visited) == place { return @then(:back(visited)) }
-    rest = before
+fn Route.last_stop_in(self, place: Place) -> Id? {
+  claim if result is some(id) {
+    visits(moves_of(@trail.value), id) and @site.place_of(id) == place
   }
 
-  none
+  var rest: read Trail = @trail.value
+  loop {
+    invariant moves_of(rest).is_prefix_of(moves_of(@trail.value))
+
+    match rest {
+      :first(start) => return if @site.place_of(start) == place { start } else { none }
+      :later(before, move) => {
+        if @site.place_of(move.end()) == place { return move.end() }
+        rest = before.value
+      }
+      :shared(before, moves) => {
+        if moves.last_where(move => @site.place_of(move.end()) == place) is some(move) {
+          return move.end()
+        }
+
+        rest = before.value
+      }
+    }
+  }
 }
 
 fn Route.then(self, move: Move) -> Route {
   proved require can_move(@site.links, moves_of(@trail.value), move)
 
-  Route { site: @site, trail: Frozen.of(Trail.later(@trail, move)) }
+  Route { site: @site, trail: Frozen.of(Trail.later(@trail, move)), depth: @depth + 1 }
 }

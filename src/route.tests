@@ -43,3 +43,24 @@ test "a very long route can be listed and dropped" {
   for _ in 0..1_000_000 { route = route.follow(downward)[0] }
   expect route.moves().size == 1_000_001
 }
+
+test "a detour only fits a route that would have made the same moves" {
+  dig = records.read(sample)
+  floor = start_at(dig, "a").place()
+  from_a = start_at(dig, "a").follow(downward)[1]
+  detour = try (try from_a.back_to(floor)).detour_since(from_a)
+
+  from_wall = start_at(dig, "wall").follow(downward)[0].follow(downward)[1]
+  expect from_wall.with_detour(detour).map(stops) == "wall a clay a"
+
+  // This one came to the clay from c, so that's where it would go back to.
+  expect start_at(dig, "c").follow(downward)[1].with_detour(detour) is none
+  expect start_at(dig, "a").with_detour(detour) is none
+}
+
+test "a route with very many detours can be listed and dropped" {
+  var route = start_at(records.read("layer a fill\na covers a"), "a")
+  detour = try route.follow(downward)[0].detour_since(route)
+  for _ in 0..1_000_000 { route = try route.with_detour(detour) }
+  expect route.moves().size == 1_000_001
+}

@@ -1,6 +1,6 @@
 // Walkers, and what makes two of them the same.
 import ./memory { Memory }
-import ./route { Route, Way }
+import ./route { Detour, Route, Way }
 import ./site { Id, Place, Site }
 
 pub type Walker { pub readonly route: Route, pub readonly memory: Frozen<Memory> }
@@ -9,7 +9,17 @@ pub fn Walker.new(dig: Frozen<Site>, start: Id) -> Walker {
   Walker { route: Route(dig, start), memory: Frozen.of(Memory()) }
 }
 
+pub spec fn is_on(walker: Walker?, dig: Frozen<Site>) -> Bool {
+  if walker is some(present) { present.route.is_on(dig) }
+}
+
+pub spec fn are_on(walkers: [Walker], dig: Frozen<Site>) -> Bool {
+  every walker in walkers { walker.route.is_on(dig) }
+}
+
 pub fn Walker.follow(self, ways: [Way]) -> List<Walker> {
+  claim are_on(result, @route.site)
+
   @route.follow(ways).map(longer => Walker { route: longer, memory: @memory })
 }
 
@@ -31,10 +41,17 @@ pub fn Walker.back_at(self, name: Str) -> Walker {
 }
 
 // Adds the route of a scout that set out from here, and the way back, as evidence for the answer.
-pub fn Walker.with_detour(self, scout: Walker) -> Walker {
+pub fn Walker.with_evidence(self, scout: Walker) -> Walker {
   returned =
     scout.route.back_to(@route.place()) else panic("a scout's route continues its sender's")
   Walker { route: returned, memory: @memory }
+}
+
+// Returns none if the detour doesn't fit this walker's route.
+pub fn Walker.with_detour(self, detour: Detour) -> Walker? {
+  proved require @route.is_on(detour.site)
+
+  Walker { route: try @route.with_detour(detour), memory: @memory }
 }
 
 // All that decides where a walker can go next. Its route is left out, so a site has only so many

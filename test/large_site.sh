@@ -3,12 +3,12 @@
 # take far longer than its time limit if walkers were eager, trapped or not merged.
 set -eu
 
-# Prints a stack of $1 layers, in which each also cuts the seventh below it, and has one coin.
+# Prints a stack of $1 layers, in which each also cuts the seventh below it, and has $2 coins.
 make_site() {
-  awk -v count="$1" 'BEGIN {
+  awk -v count="$1" -v coins="$2" 'BEGIN {
     for (i = 0; i < count; i++) {
       print "layer " i " fill"
-      print "find F" i " coin in " i " year=" (count - i)
+      for (c = 0; c < coins; c++) print "find F" i "." c " coin in " i " year=" (count - i - c)
       if (i + 1 < count) print i " covers " (i + 1)
       if (i + 7 < count) print i " cuts " (i + 7)
     }
@@ -21,12 +21,19 @@ expect_total() {
   [ "$total" = "$3" ] || { echo "$2: expected '$3', but got '$total'"; exit 1; }
 }
 
-make_site 50000 > huge
+make_site 50000 1 > huge
 expect_total huge 'at 0 | below | finds | oldest' 'Total: 1 find'
 
-make_site 900 > deep
+make_site 900 1 > deep
 expect_total deep 'all layers | each(below | finds | newest)' 'Total: 899 finds'
 expect_total deep 'all layers | where has(below | where has(below | where year))' 'No answers'
+
+# A walk that ranks needs all its walkers, so 400,000 of them meet the inner `has` of each of these.
+make_site 900 3 > rich
+for best in newest oldest; do
+  inner="has(below | finds | $best)"
+  expect_total rich "all layers | where has(below | where $inner | finds | $best)" 'Total: 898 places'
+done
 
 { cat deep; echo '899 covers 0'; } > looped
 expect_total looped 'at 0 | repeat(repeat(below)) | finds' 'Total: 900 finds'
