@@ -54,13 +54,33 @@ pub type Site {
   members: List<List<Id>>,  // A place's members are listed under the first of them.
 }
   claim @exits.size == @items.size, @first_members.size == @items.size
-  claim are_recorded(@exits, @links)
-  claim joins_equal_layers(@first_members, @links)
+  claim every link in @links { fits(link, @items) }
+  claim are_recorded(@exits, @links), are_all_listed(@exits, @links)
+  claim joins_equal_layers(@first_members, @links), joins_nothing_else(@first_members, @links)
+  claim are_first(@first_members), lists_members(@members, @first_members)
+
+// A link is between items of the site, and only layers can be equal.
+fn fits(link: Link, items: [Item]) -> Bool {
+  link.subject < items.size
+    and link.object < items.size
+    and (link.relation is not :equals
+      or items[link.subject].sort is :layer and items[link.object].sort is :layer)
+}
 
 // Every hop that's listed for an item starts at that item, and follows one of the links.
 spec fn are_recorded(exits: [List<Hop>], links: [Link]) -> Bool {
   every id, hops in exits {
     every hop in hops { hop.start() == id and links.has(hop.link) }
+  }
+}
+
+// Every link can be walked from both of its ends.
+spec fn are_all_listed(exits: [List<Hop>], links: [Link]) -> Bool {
+  every link in links {
+    link.subject < exits.size
+      and exits[link.subject].has(Hop { link, direction: :forward })
+      and link.object < exits.size
+      and exits[link.object].has(Hop { link, direction: :backward })
   }
 }
 
@@ -74,23 +94,68 @@ spec fn joins_equal_layers(first_members: [Id], links: [Link]) -> Bool {
   }
 }
 
+// No `equals` link leads into this group of items, or out of it.
+pub spec fn is_closed(group: [Id], links: [Link]) -> Bool {
+  every link in links {
+    if link.relation is :equals { group.has(link.subject) == group.has(link.object) }
+  }
+}
+
+// No place is partly inside a closed group. The items that chains of `equals` links lead to from
+// one item are such a group, so its place has no others.
+spec fn joins_nothing_else(first_members: [Id], links: [Link]) -> Bool {
+  every group: List<Id> {
+    if is_closed(group, links) {
+      every id, first in first_members { group.has(id) == group.has(first) }
+    }
+  }
+}
+
+spec fn are_first(first_members: [Id]) -> Bool {
+  every id, first in first_members { first <= id and first_members[first] == first }
+}
+
+spec fn lists_members(members: [List<Id>], first_members: [Id]) -> Bool {
+  members.size == first_members.size and every first, listed in members {
+    every id: Id {
+      listed.has(id) == (id < first_members.size and first_members[id] == first)
+    }
+  }
+}
+
 pub fn Site.new(take items: List<Item>, take links: List<Link>) -> Site {
-  require links.all(link => link.subject < items.size and link.object < items.size)
-  claim result.links == old links
+  require links.all(link => fits(link, items))
+  claim result.links == old links, identical(result.items, old items)
 
   first_members = join_equal_layers(items.size, links)
-  var members = List.filled(items.size, List<Id>()), ids = Map<Text, Id>()
-  for id, item in items {
-    members[first_members[id]].push(id)
-    ids[item.name] = id
-  }
+  members = list_members(first_members)
+  var ids = Map<Text, Id>()
+  for id, item in items { ids[item.name] = id }
 
   exits = list_exits(items.size, links)
   Site { items, links, ids, exits, first_members, members }
 }
 
+fn list_members(first_members: [Id]) -> List<List<Id>> {
+  claim lists_members(result, first_members)
+
+  var members = List.filled(first_members.size, List<Id>())
+  for id, first in first_members {
+    invariant members.size == first_members.size
+    invariant every place, listed in members {
+      every member: Id {
+        listed.has(member) == (member < id and first_members[member] == place)
+      }
+    }
+
+    members[first].push(id)
+  }
+
+  members
+}
+
 fn list_exits(item_count: Size, links: [Link]) -> List<List<Hop>> {
-  claim result.size == item_count, are_recorded(result, links)
+  claim result.size == item_count, are_recorded(result, links), are_all_listed(result, links)
 
   var exits = List.filled(item_count, List<Hop>())
   for link in links {
@@ -104,10 +169,22 @@ fn list_exits(item_count: Size, links: [Link]) -> List<List<Hop>> {
 // Returns the first member of each item's place.
 fn join_equal_layers(item_count: Size, links: [Link]) -> List<Id> {
   require links.all(link => link.subject < item_count and link.object < item_count)
-  claim result.size == item_count, joins_equal_layers(result, links)
+  claim result.size == item_count, are_first(result)
+  claim joins_equal_layers(result, links), joins_nothing_else(result, links)
 
   var sets = graph.UnionFind.new()
   for at, link in links {
+    invariant every id in 0..item_count {
+      0 <= sets.smallest_in_set(id) <= id
+        and sets.smallest_in_set(sets.smallest_in_set(id)) == sets.smallest_in_set(id)
+    }
+
+    invariant every group: List<Id> {
+      if is_closed(group, links) {
+        every id in 0..item_count { group.has(id) == group.has(sets.smallest_in_set(id)) }
+      }
+    }
+
     invariant every done in links[..at] {
       if done.relation is :equals {
         sets.smallest_in_set(done.subject) == sets.smallest_in_set(done.object)
@@ -127,6 +204,9 @@ pub fn Site.name(self, id: Id) -> Str { @items[id].name }
 // The hops that start at this very item, in the order that they were recorded.
 pub fn Site.hops_from(self, id: Id) -> [Hop] {
   claim every hop in result { hop.start() == id and @links.has(hop.link) }
+  claim every hop: Hop {
+    if hop.start() == id and @links.has(hop.link) { result.has(hop) }
+  }
 
   @exits[id]
 }
@@ -139,12 +219,51 @@ pub proof fn equal_layers_are_one_place(site: Site, link: Link) {
   claim site.place_of(link.subject) == site.place_of(link.object)
 }
 
-pub fn Site.members_of(self, place: Place) -> [Id] { @members[place.first_member] }
+// Items that no chain of `equals` links connects are different places.
+pub proof fn unconnected_items_are_apart(site: Site, group: List<Id>, inside: Id, outside: Id) {
+  require inside < site.items.size, outside < site.items.size
+  require is_closed(group, site.links), group.has(inside), not group.has(outside)
+  claim site.place_of(inside) != site.place_of(outside)
+}
+
+pub proof fn a_find_has_its_own_place(site: Site, find: Id, other: Id) {
+  require find < site.items.size, other < site.items.size, site.items[find].sort is :find
+  claim (site.place_of(other) == site.place_of(find)) == (other == find)
+
+  if other != find { unconnected_items_are_apart(site, [find], find, other) }
+}
+
+pub spec fn Site.is_in(self, id: Id, place: Place) -> Bool {
+  id < @items.size and @place_of(id) == place
+}
+
+pub fn Site.members_of(self, place: Place) -> [Id] {
+  claim every id: Id { result.has(id) == @is_in(id, place) }
+
+  @members[place.first_member]
+}
 
 // The places of all the layers, or of all the finds, in the order that they were recorded.
 pub fn Site.places(self, sort: Sort) -> List<Place> {
+  claim every id, item in @items {
+    if item.sort == sort { result.has(@place_of(id)) }
+  }
+
+  claim every place in result {
+    @is_in(place.first_member, place) and @items[place.first_member].sort == sort
+  }
+
+  claim result.all_distinct(place => place.first_member)
+
+  prove every id, first in @first_members { @items[first].sort == @items[id].sort } by {
+    if @items[id].sort is :find { a_find_has_its_own_place(self, id, first) }
+    if @items[first].sort is :find { a_find_has_its_own_place(self, first, id) }
+  }
+
   var places = List<Place>()
   for id, item in @items {
+    invariant every place in places { place.first_member < id }
+
     if item.sort == sort and @first_members[id] == id { places.push(Place { first_member: id }) }
   }
 
@@ -154,6 +273,15 @@ pub fn Site.places(self, sort: Sort) -> List<Place> {
 // A place has the details of all its members, so it may have several values for one name.
 pub fn Site.values(self, place: Place, detail: Str) -> List<read Value> {
   from self
+  claim every value in result {
+    any id: Id {
+      @is_in(id, place) and @items[id].details.get(detail) == value
+    }
+  }
+
+  claim every id: Id {
+    if @is_in(id, place) and @items[id].details.get(detail) is some(value) { result.has(value) }
+  }
 
   var values = List<read Value>()
   for id in @members_of(place) {

@@ -1,23 +1,31 @@
 // Counts the different places and finds among a question's answers.
 import ./site { Id, Place, Site }
 
-pub type Tally { pub readonly layers: Set<Place>, pub readonly finds: Set<Place> }
+pub type Tally { pub readonly layers: Set<Place>, pub readonly finds: Set<Id> }
 
-pub fn Tally.new() -> Tally { Tally { layers: Set(), finds: Set() } }
+pub fn Tally.new() -> Tally {
+  claim result.layers.size == 0, result.finds.size == 0
+
+  Tally { layers: Set(), finds: Set() }
+}
 
 pub fn Tally.add(edit self, dig: Site, id: Id) {
-  // A find adds one to the count the first time that it's met, and never again.
-  claim if dig.items[id].sort is :find {
-    @finds.has(dig.place_of(id))
-      and @finds.size == old @finds.size + Int(not (old @finds).has(dig.place_of(id)))
-  } else {
-    @finds.size == old @finds.size
+  spec is_find = dig.items[id].sort is :find
+
+  // A find adds one to the count the first time that it's met, and never again. No other find can
+  // stand in for it.
+  claim @finds.size == old @finds.size + Int(is_find and not (old @finds).has(id))
+  claim every find: Id {
+    @finds.has(find) == ((old @finds).has(find) or is_find and find == id)
   }
 
-  claim every place in old @finds { @finds.has(place) }
+  // Equal layers count as one.
+  claim every place: Place {
+    @layers.has(place) == ((old @layers).has(place) or not is_find and place == dig.place_of(id))
+  }
 
   match dig.items[id].sort {
     :layer => @layers.add(dig.place_of(id))
-    :find => @finds.add(dig.place_of(id))
+    :find => @finds.add(id)
   }
 }
