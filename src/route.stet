@@ -96,13 +96,16 @@ pub fn Route.new(dig: Frozen<Site>, start: Id) -> Route {
 
 pub spec fn Route.is_on(self, dig: Frozen<Site>) -> Bool { identical(@site, dig) }
 
+// What `moves` returns, for claims.
+pub spec fn Route.made(self) -> [Move] { moves_of(@trail.value) }
+
 pub fn Route.end(self) -> Id { @trail.value.end() }
 
 pub fn Route.place(self) -> Place { @site.place_of(@end()) }
 
 pub fn Route.moves(self) -> List<Move> {
   claim result.size > 0, result[result.size - 1].end() == @end()
-  claim is_walkable(@site.links, result)
+  claim result == @made(), is_walkable(@site.links, result)
 
   (origin, later) = split(@trail, @depth)
   :first(start) = origin.value else panic("a route's depth counts all its later entries")
@@ -132,9 +135,26 @@ pub const sideways: List<Way> = [
   Way { relation: :equals, direction: :backward },
 ]
 
+pub spec fn goes(hop: Hop, ways: [Way]) -> Bool {
+  any way in ways {
+    hop.link.relation == way.relation and hop.direction == way.direction
+  }
+}
+
 // Continues the route by each link of the very layer or find where it ends.
 pub fn Route.branches(self, ways: [Way]) -> List<Route> {
-  claim every route in result { route.is_on(@site) }
+  claim every route in result {
+    route.is_on(@site)
+      and route.made().last() is :hop(hop)
+      and goes(hop, ways)
+      and route.made() == @made() + [Move.hop(hop)]
+  }
+
+  claim every hop: Hop {
+    if @site.links.has(hop.link) and hop.start() == @end() and goes(hop, ways) {
+      any route in result { route.end() == hop.end() }
+    }
+  }
 
   var longer = List<Route>()
   for hop in @site.hops_from(@end()) {
@@ -144,33 +164,162 @@ pub fn Route.branches(self, ways: [Way]) -> List<Route> {
   longer
 }
 
+// Whether this route is `earlier` and then only `equals` links, so that it's still in that place.
+spec fn Route.stays_with(self, earlier: Route) -> Bool {
+  @is_on(earlier.site)
+    and earlier.made().is_prefix_of(@made())
+    and are_sideways(@made()[earlier.made().size..])
+    and @site.are_together(@end(), earlier.end())
+}
+
+spec fn are_sideways(moves: [Move]) -> Bool {
+  every move in moves { move is :hop(hop) and hop.link.relation is :equals }
+}
+
 // Continues the route to each member of its place, nearest first.
 fn Route.across_place(self) -> List<Route> {
-  claim every route in result { route.is_on(@site) }
+  claim every route in result { route.stays_with(self) }
+  claim every id: Id {
+    if @site.are_together(id, @end()) {
+      any route in result { route.end() == id }
+    }
+  }
 
   var routes: List<Route> = [self], reached = Set<Id>(), next = 0
+  spec var ends: List<Id> = [@end()]
   while next < routes.size {
-    for route in routes[next].branches(sideways) {
-      if route.end() != @end() and reached.add(route.end()) { routes.push(route) }
+    invariant 0 <= next <= routes.size, ends.size == routes.size
+    invariant every at, route in routes { route.stays_with(self) and route.end() == ends[at] }
+    invariant every id: Id { ends.has(id) == (id == @end() or reached.has(id)) }
+    invariant every at in 0..next {
+      every hop: Hop {
+        if @site.links.has(hop.link) and hop.link.relation is :equals and hop.start() == ends[at] {
+          ends.has(hop.end())
+        }
+      }
+    }
+
+    neighbors = routes[next].branches(sideways)
+    spec known = ends
+    prove every route in neighbors { route.stays_with(self) } by {
+      a_sideways_hop_stays(self, routes[next], route)
+    }
+
+    for done, route in neighbors {
+      invariant ends.size == routes.size, known.is_prefix_of(ends)
+      invariant every at, kept in routes { kept.stays_with(self) and kept.end() == ends[at] }
+      invariant every id: Id { ends.has(id) == (id == @end() or reached.has(id)) }
+      invariant every neighbor in neighbors[..done] { ends.has(neighbor.end()) }
+
+      if route.end() != @end() and reached.add(route.end()) {
+        spec ends = ends + [route.end()]
+        routes.push(route)
+      }
     }
 
     next += 1
   }
 
+  prove every link in @site.links {
+    if link.relation is :equals {
+      (if ends.has(link.subject) { ends.has(Hop { link, direction: :forward }.end()) })
+        and if ends.has(link.object) { ends.has(Hop { link, direction: :backward }.end()) }
+    }
+  }
+
+  prove site.is_closed(ends, @site.links)
   routes
+}
+
+proof fn a_sideways_hop_stays(origin: Route, before: Route, after: Route) {
+  require before.stays_with(origin), after.is_on(before.site)
+  require after.made().last() is :hop(hop)
+    and goes(hop, sideways)
+    and after.made() == before.made() + [Move.hop(hop)]
+  claim after.stays_with(origin)
+
+  prove can_move(
+    after.site.links,
+    after.made()[..before.made().size],
+    after.made()[before.made().size],
+  )
+}
+
+// Whether this route is `earlier`, then any `equals` links, and then one link in one of these ways.
+pub spec fn Route.is_step_from(self, earlier: Route, ways: [Way]) -> Bool {
+  before = @made()[..@made().size - 1]
+  @is_on(earlier.site)
+    and earlier.made().is_prefix_of(before)
+    and are_sideways(before[earlier.made().size..])
+    and @made().last() is :hop(hop)
+    and goes(hop, ways)
+}
+
+// Whether a recorded link leads in one of these ways from any layer of this place.
+pub spec fn Route.can_take(self, hop: Hop, ways: [Way]) -> Bool {
+  @site.links.has(hop.link) and @site.are_together(hop.start(), @end()) and goes(hop, ways)
 }
 
 // Continues the route to each place that's one link away, in the order of the records. The link may
 // belong to any layer of this place, and the route gets there by the fewest `equals` links.
 pub fn Route.follow(self, ways: [Way]) -> List<Route> {
-  claim every route in result { route.is_on(@site) }
+  claim every route in result { route.is_step_from(self, ways) }
 
-  var onward = @across_place().flat_map(route => route.branches(ways))
+  // No place is missed, whichever layer of this one the route is in, and none is given twice.
+  claim every hop: Hop {
+    if @can_take(hop, ways) {
+      any route in result { @site.are_together(route.end(), hop.end()) }
+    }
+  }
 
-  // The sort is stable, so the shortest route to each place is the one that's kept.
-  onward.sort_by(route => route.place().first_member)
-  onward.dedup_by(route => route.place())
-  onward
+  claim every at in 1..result.size {
+    result[at - 1].place().first_member < result[at].place().first_member
+  }
+
+  members = @across_place()
+  onward = members.flat_map(route => route.branches(ways))
+  prove every member in members {
+    every hop: Hop {
+      if @can_take(hop, ways) and hop.start() == member.end() {
+        any route in onward { route.end() == hop.end() }
+      }
+    }
+  }
+
+  prove every hop: Hop {
+    if @can_take(hop, ways) {
+      any route in onward { route.end() == hop.end() }
+    }
+  }
+
+  prove every route in onward { route.is_on(@site) and route.end() < @site.items.size } by {
+    prove can_move(
+      @site.links,
+      route.made()[..route.made().size - 1],
+      route.made()[route.made().size - 1],
+    )
+  }
+
+  one_to_each_place(onward)
+}
+
+// The sort is stable, so the first route to each place is the one that's kept.
+fn one_to_each_place(take routes: List<Route>) -> List<Route> {
+  claim every kept in result {
+    any route in old routes { identical(kept, route) }
+  }
+
+  claim every route in old routes {
+    any kept in result { kept.place() == route.place() }
+  }
+
+  claim every at in 1..result.size {
+    result[at - 1].place().first_member < result[at].place().first_member
+  }
+
+  routes.sort_by(route => route.place().first_member)
+  routes.dedup_by(route => route.place())
+  routes
 }
 
 // Returns to where the route last was in this place, or none if it has never been there.

@@ -233,6 +233,10 @@ pub proof fn a_find_has_its_own_place(site: Site, find: Id, other: Id) {
   if other != find { unconnected_items_are_apart(site, [find], find, other) }
 }
 
+pub spec fn Site.are_together(self, a: Id, b: Id) -> Bool {
+  a == b or a < @items.size and b < @items.size and @place_of(a) == @place_of(b)
+}
+
 pub spec fn Site.is_in(self, id: Id, place: Place) -> Bool {
   id < @items.size and @place_of(id) == place
 }

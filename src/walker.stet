@@ -1,7 +1,7 @@
 // Walkers, and what makes two of them the same.
 import ./memory { Memory }
 import ./route { Detour, Route, Way }
-import ./site { Id, Place, Site }
+import ./site { Hop, Id, Place, Site }
 
 pub type Walker { pub readonly route: Route, pub readonly memory: Frozen<Memory> }
 
@@ -18,7 +18,15 @@ pub spec fn are_on(walkers: [Walker], dig: Frozen<Site>) -> Bool {
 }
 
 pub fn Walker.follow(self, ways: [Way]) -> List<Walker> {
-  claim are_on(result, @route.site)
+  claim every next in result {
+    next.route.is_step_from(@route, ways) and next.memory == @memory
+  }
+
+  claim every hop: Hop {
+    if @route.can_take(hop, ways) {
+      any next in result { @route.site.are_together(next.route.end(), hop.end()) }
+    }
+  }
 
   @route.follow(ways).map(longer => Walker { route: longer, memory: @memory })
 }
