@@ -46,3 +46,10 @@ test "a tangle's example goes down, and comes back to where it began" (facts: Li
     )
   }
 }
+
+test "the check on levels refuses a link that rises, or equal layers that are apart" {
+  links =
+    records.read("layer a x\nlayer b x\nlayer c x\na {each("covers", "cuts")} b\nb equals c").links
+  expect are_levels([1, 0, 0], links)
+  expect not are_levels([0, 1, 1], links) and not are_levels([2, 1, 0], links)
+}

@@ -24,6 +24,10 @@ expect_total() {
 make_site 50000 1 > huge
 expect_total huge 'at 0 | below | finds | oldest' 'Total: 1 find'
 
+echo '49999 covers 0' >> huge
+expect_total huge 'at 0 | below | finds | oldest' 'Total: 1 find'
+[ "$(grep -c 'contradictory loop among 0, 1, .*, 49999$' err)" = 1 ] || { echo 'no loop'; exit 1; }
+
 make_site 900 1 > deep
 expect_total deep 'all layers | each(below | finds | newest)' 'Total: 899 finds'
 expect_total deep 'all layers | where has(below | where has(below | where year))' 'No answers'
