@@ -7,6 +7,7 @@ pub type Detour {
   moves: Frozen<Moves>,
   earlier_stops: List<Id>,  // where it goes back to, without having been there itself
 }
+  claim @moves[@moves.size - 1].end() < @site.items.size
   claim every at, move in @moves {
     match move {
       :start(_) => false

@@ -12,10 +12,52 @@ data Entrant { walker: Walker, rounds: Size }
 // has only so many states, and a walker that comes back to one is turned away.
 type Frontier {
   waiting: Deque<Entrant> = Deque(),
-  fewest_rounds: Map<State, Size> = Map(),  // for each state that has been let in
+  fewest_rounds: Map<State, Size> = Map(),          // for each state that has been let in
+  sent: ProofOnly<List<Entrant>> = proof_only([]),  // all that have left `waiting`
+}
+  claim are_recorded(@sent + @waiting.items(), @fewest_rounds)
+  claim none_returns(@sent + @waiting.items())
+
+spec fn are_recorded(entrants: [Entrant], fewest_rounds: Map<State, Size>) -> Bool {
+  every entrant in entrants {
+    fewest_rounds.get(entrant.walker.state()) is some(fewest) and fewest <= entrant.rounds
+  }
+}
+
+// A state only gets another round if it's reached in fewer rounds than ever before, which a walker
+// can't do by going round a loop.
+spec fn none_returns(entrants: [Entrant]) -> Bool {
+  every at, later in entrants {
+    every earlier in entrants[..at] {
+      if earlier.walker.state() == later.walker.state() { later.rounds < earlier.rounds }
+    }
+  }
+}
+
+fn Frontier.next(edit self) -> Entrant? {
+  entrant = try @waiting.pop_front()
+  @sent = proof_only(@sent + [entrant])
+  entrant
 }
 
 fn Frontier.offer(edit self, take entrant: Entrant, max_rounds: Int?) {
+  spec offered = (old entrant).walker.state()
+  spec is_let_in = earns_round(old entrant.rounds, (old @fewest_rounds).get(offered), max_rounds)
+
+  claim identical(
+    @waiting.items(),
+    if is_let_in { old @waiting.items() + [old entrant] } else { old @waiting.items() },
+  )
+
+  // Nothing else is recorded, so no walker is turned away from a state that none has been in.
+  claim every other: State {
+    if is_let_in and other == offered {
+      @fewest_rounds.get(other) == old entrant.rounds
+    } else {
+      @fewest_rounds.get(other) == (old @fewest_rounds).get(other)
+    }
+  }
+
   state = entrant.walker.state()
   if not earns_round(entrant.rounds, @fewest_rounds.get(state), max_rounds) { return }
   @fewest_rounds[state] = entrant.rounds
@@ -30,6 +72,11 @@ fn earns_round(rounds: Size, earlier: Size?, max_rounds: Int?) -> Bool {
   // A walker in a new state is only stopped by the script's own limit.
   claim if earlier is none {
     result == not (max_rounds is some(limit) and rounds >= limit)
+  }
+
+  // A known state gets another round only if the rounds are limited, and this walker has more left.
+  claim if earlier is some(fewest) and rounds < fewest {
+    result == (max_rounds is some(limit) and rounds < limit)
   }
 
   limit = max_rounds else return earlier is none
@@ -54,6 +101,7 @@ pub spec fn Repetition.is_on(self, dig: Frozen<Site>) -> Bool {
 pub fn Repetition.feed(edit self, rule: Repeat, take arrival: Walker) {
   proved require @is_on(arrival.route.site)
   claim @is_on(old arrival.route.site)
+  claim (old @frontier.sent).is_prefix_of(@frontier.sent)
 
   // If the rounds are limited, the body has to forget where earlier arrivals went, since this one
   // may get there with more rounds to spare.
@@ -68,6 +116,7 @@ pub fn Repetition.feed(edit self, rule: Repeat, take arrival: Walker) {
 pub fn Repetition.next(edit self, rule: Repeat, edit judge: Judge) -> Walker? {
   proved require @is_on(judge.site)
   claim @is_on(judge.site), is_on(result, judge.site), identical(judge.site, old judge.site)
+  claim (old @frontier.sent).is_prefix_of(@frontier.sent)
 
   loop {
     finisher = try @next_finisher(edit judge)
@@ -84,6 +133,7 @@ pub fn Repetition.next(edit self, rule: Repeat, edit judge: Judge) -> Walker? {
 fn Repetition.next_finisher(edit self, edit judge: Judge) -> Entrant? {
   proved require @is_on(judge.site)
   claim @is_on(judge.site), is_on(result?.walker, judge.site), identical(judge.site, old judge.site)
+  claim (old @frontier.sent).is_prefix_of(@frontier.sent)
 
   edit round = @round else return none
   loop {
@@ -91,7 +141,7 @@ fn Repetition.next_finisher(edit self, edit judge: Judge) -> Entrant? {
       return Entrant { walker: found, rounds: round.number }
     }
 
-    entrant = try @frontier.waiting.pop_front()
+    entrant = try @frontier.next()
     round.number = entrant.rounds + 1
     round.flow.send(entrant.walker)
   }

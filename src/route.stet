@@ -89,8 +89,11 @@ pub type Route {
   depth: Size,  // how many entries the trail has after its first
 }
   claim is_walkable(@site.links, moves_of(@trail.value))
+  claim @trail.value.end() < @site.items.size
 
 pub fn Route.new(dig: Frozen<Site>, start: Id) -> Route {
+  require start < dig.items.size
+
   Route { site: dig, trail: Frozen.of(Trail.first(start)), depth: 0 }
 }
 
@@ -331,7 +334,7 @@ pub fn Route.back_to(self, place: Place) -> Route? {
 
 fn Route.last_stop_in(self, place: Place) -> Id? {
   claim if result is some(id) {
-    visits(moves_of(@trail.value), id) and @site.place_of(id) == place
+    visits(moves_of(@trail.value), id) and @site.is_in(id, place)
   }
 
   var rest: read Trail = @trail.value
@@ -356,7 +359,7 @@ fn Route.last_stop_in(self, place: Place) -> Id? {
 }
 
 fn Route.then(self, move: Move) -> Route {
-  proved require can_move(@site.links, moves_of(@trail.value), move)
+  proved require can_move(@site.links, moves_of(@trail.value), move), move.end() < @site.items.size
 
   Route { site: @site, trail: Frozen.of(Trail.later(@trail, move)), depth: @depth + 1 }
 }

@@ -67,6 +67,7 @@ pub fn Walker.with_detour(self, detour: Detour) -> Walker? {
 pub data State { place: Place, memory: Frozen<Memory> }
 
 pub fn Walker.state(self) -> State {
+  claim never panics
   claim result.place == @route.site.place_of(@route.end()), result.memory == @memory
 
   State { place: @route.place(), memory: @memory }
