@@ -133,6 +133,16 @@ fn any_value_compares(
 
 // Only numbers have an order.
 fn compare(left: Value, comparison: Comparison, right: Value) -> Bool {
+  claim if left.number is some(a) and right.number is some(b) {
+    result == match comparison {
+      :equal => a.minus(b) == 0
+      :less => a.minus(b) < 0
+      :at_most => a.minus(b) <= 0
+      :greater => a.minus(b) > 0
+      :at_least => a.minus(b) >= 0
+    }
+  }
+
   match (comparison, left.number, right.number) {
     (:equal, _, _) => left.matches(right)
     (:less, some(a), some(b)) => a.is_less(b)

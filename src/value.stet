@@ -1,34 +1,90 @@
 // The values of details, as in `year=335` or `ruler="Constantine I"`, and how they compare.
+part digit_proofs
+
 import unicode
 
 // A decimal number. It's kept as digits, so that numbers of any length compare exactly.
-pub type Number {
-  is_negative: Bool,  // This is false for zero.
-  whole: Text,        // This has no leading zeros.
-  fraction: Text,     // This has no trailing zeros.
+pub type Number { is_negative: Bool, whole: Text, fraction: Text }
+  claim are_digits(@whole), are_digits(@fraction)
+  // Each amount has only one form.
+  claim @whole.bytes.first() != '0', @fraction.bytes.last() != '0'
+  claim if @is_negative { @whole.size + @fraction.size > 0 }
+
+spec fn are_digits(text: [u8]) -> Bool {
+  every byte in text { '0' <= byte <= '9' }
+}
+
+spec fn padded(fraction: [u8], places: Int) -> [u8] {
+  fraction + repeated_byte('0', places - fraction.size)
+}
+
+spec fn Number.magnitude(self, places: Int) -> Int {
+  value_of_digits(@whole.bytes + padded(@fraction, places), 10)
+}
+
+// The amount in units of the given decimal place. For example, -1.5 to two places is -150.
+spec fn Number.amount(self, places: Int) -> Int {
+  if @is_negative { -@magnitude(places) } else { @magnitude(places) }
+}
+
+spec fn Number.places_with(self, other: Number) -> Int { max(@fraction.size, other.fraction.size) }
+
+// The exact difference, in units of the last decimal place that either number has.
+pub spec fn Number.minus(self, other: Number) -> Int {
+  @amount(@places_with(other)) - other.amount(@places_with(other))
 }
 
 // Reads a number such as 335, -44, 0.25 or .25.
 pub fn Number.parse(text: Str) -> Number? {
+  spec units = text.trim_prefix("-").cut('.').0
+  spec decimals = text.trim_prefix("-").cut('.').1 else []
+  spec sign = if text.starts_with("-") { -1 } else { 1 }
+  claim (result is not none) == ((units + decimals).size > 0 and are_digits(units + decimals))
+  claim if result is some(number) {
+    number.amount(decimals.size) == sign * value_of_digits(units + decimals, 10)
+  }
+
   (before_point, after_point) = text.trim_prefix("-").cut('.')
   all_digits = before_point + (after_point else "")
   if all_digits.is_empty() or not all_digits.bytes.all(byte => byte.is_digit()) { return none }
 
   whole = before_point.trim_start_chars("0")
   fraction = (after_point else "").trim_end_chars("0")
+  prove padded(fraction, decimals.size) == decimals
+  prove (units + decimals)[units.size - whole.size..] == whole.bytes + decimals
+  proof leading_zeros_add_nothing(units + decimals, units.size - whole.size)
+
   is_zero = whole.is_empty() and fraction.is_empty()
+  prove if is_zero { value_of_digits(units + decimals, 10) == 0 } by {
+    leading_zeros_add_nothing(units + decimals, units.size + decimals.size)
+  }
+
   Number { is_negative: text.starts_with("-") and not is_zero, whole, fraction }
 }
 
 fn Number.is_nearer_zero(self, other: Number) -> Bool {
+  spec places = @places_with(other)
+  claim result == (@magnitude(places) < other.magnitude(places))
+
+  proof magnitudes_compare(self, other)
   if @whole.size != other.whole.size { return @whole.size < other.whole.size }
   if @whole != other.whole { return @whole < other.whole }
   @fraction < other.fraction
 }
 
 pub fn Number.is_less(self, other: Number) -> Bool {
+  claim result == (@minus(other) < 0)
+
+  proof only_zero_has_no_magnitude(self, @places_with(other))
+  proof only_zero_has_no_magnitude(other, @places_with(other))
   if @is_negative != other.is_negative { return @is_negative }
   if @is_negative { other.is_nearer_zero(self) } else { @is_nearer_zero(other) }
+}
+
+pub proof fn equal_amounts_are_one_number(a: Number, b: Number) {
+  claim (a == b) == (a.minus(b) == 0)
+
+  prove (a == b) == not (a.is_less(b) or b.is_less(a))
 }
 
 pub fn Number.is_whole(self) -> Bool { @fraction.is_empty() }
@@ -52,6 +108,12 @@ pub fn Value.quoted(text: Str) -> Value {
 
 // Two numbers match if they are the same amount. Anything else is compared as text, in any case.
 pub fn Value.matches(self, other: Value) -> Bool {
-  if @number is some(mine) and other.number is some(theirs) { return mine == theirs }
+  claim if @number is some(a) and other.number is some(b) { result == (a.minus(b) == 0) }
+
+  if @number is some(mine) and other.number is some(theirs) {
+    proof equal_amounts_are_one_number(mine, theirs)
+    return mine == theirs
+  }
+
   @text_key == other.text_key
 }
