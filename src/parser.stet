@@ -140,6 +140,11 @@ table way_named(word: Str) -> Way? {
 
 // Reads the rest of the step that begins with this word, or returns none if no step does.
 fn Parser.step(edit self, word: Str) -> Step? {
+  claim if word == "newest" { succeeds and result is :best(:highest, "year") }
+  claim if word == "oldest" { succeeds and result is :best(:lowest, "year") }
+  claim if word == "highest" and succeeds { result is :best(:highest, _) }
+  claim if word == "lowest" and succeeds { result is :best(:lowest, _) }
+
   match word {
     "either" => :either(@branches())
     "maybe" => :either([[], @nested_walk()])
