@@ -99,6 +99,7 @@ spec fn Stage.is_on(self, dig: Frozen<Site>) -> Bool {
 fn Stage.feed(edit self, take input: Walker?, edit judge: Judge) {
   proved require @is_on(judge.site), is_on(input, judge.site)
   claim @is_on(judge.site), identical(judge.site, old judge.site)
+  claim identical(@passed, old @passed)
 
   arrival = input else {
     @has_input_ended = true
@@ -136,6 +137,10 @@ fn Stage.poll(edit self, edit judge: Judge) -> Poll {
   proved require @is_on(judge.site)
   claim @is_on(judge.site), identical(judge.site, old judge.site)
   claim if result is :output(found) { is_on(found, judge.site) }
+  claim every state in old @passed.seen { @passed.seen.has(state) }
+  claim if result is :output(some(found)) {
+    @passed.seen.has(found.state()) and not (old @passed.seen).has(found.state())
+  }
 
   while @next_candidate(edit judge) is some(candidate) {
     if @passed.admit(candidate) { return :output(candidate) }
@@ -147,6 +152,7 @@ fn Stage.poll(edit self, edit judge: Judge) -> Poll {
 fn Stage.next_candidate(edit self, edit judge: Judge) -> Walker? {
   proved require @is_on(judge.site)
   claim @is_on(judge.site), is_on(result, judge.site), identical(judge.site, old judge.site)
+  claim identical(@passed, old @passed)
 
   if @step.value is :repeat(rule) { return @repetition.next(rule, edit judge) }
 
