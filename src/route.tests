@@ -56,6 +56,10 @@ test "a detour only fits a route that would have made the same moves" {
   // This one came to the clay from c, so that's where it would go back to.
   expect start_at(dig, "c").follow(downward)[1].with_detour(detour) is none
   expect start_at(dig, "a").with_detour(detour) is none
+
+  // And this one has been in a, but was last in c.
+  by_way_of_c = start_at(dig, "a").follow([Way { relation: :covers, direction: :forward }])[1]
+  expect stops(by_way_of_c) == "a b c clay" and by_way_of_c.with_detour(detour) is none
 }
 
 test "a route with very many detours can be listed and dropped" {
