@@ -22,6 +22,8 @@ proof fn magnitudes_compare(a: Number, b: Number) {
     longer_is_greater(b_digits, a_digits)
   } else {
     digits_sort_by_value(a_digits, b_digits)
+
+    // The fractions only matter if the whole parts are the same.
     heads_decide_first(a.whole, a_tail, b.whole, b_tail)
     padding_keeps_order(a.fraction, b.fraction, places)
   }
@@ -63,7 +65,6 @@ proof fn digits_sort_by_value(a: [u8], b: [u8]) {
   if last >= 0 {
     digits_sort_by_value(a[..last], b[..last])
     heads_decide_first(a[..last], [a[last]], b[..last], [b[last]])
-    prove a == a[..last] + [a[last]], b == b[..last] + [b[last]]
   }
 }
 

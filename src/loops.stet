@@ -121,9 +121,6 @@ proof fn levels_never_rise(
   claim moves[early].end() < levels.size, moves[late].end() < levels.size
   claim levels[moves[early].end()] >= levels[moves[late].end()]
 
-  prove route.can_move(links, moves[..1], moves[1]),
-    route.can_move(links, moves[..late], moves[late])
-
   if early < late { levels_never_rise(links, levels, moves, early, late - 1) }
 }
 
@@ -135,13 +132,10 @@ proof fn a_loop_is_level(links: List<Link>, levels: List<u32>, moves: [Move]) {
     is_on_loop(link, levels) and levels[link.subject] == levels[moves[0].end()]
   }
 
-  prove route.can_move(links, moves[..0], moves[0])
-  prove moves.size > 1
-
-  levels_never_rise(links, levels, moves, 0, 0)
   prove every at, move in moves {
     move.end() < levels.size and levels[move.end()] == levels[moves[0].end()]
   } by {
+    // No stop is above the start, or below the end, and those are the same.
     levels_never_rise(links, levels, moves, 0, at)
     levels_never_rise(links, levels, moves, at, moves.size - 1)
   }

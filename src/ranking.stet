@@ -57,9 +57,6 @@ pub fn winners(entrants: [Walker], extreme: Extreme, detail: Str) -> List<Walker
 
   scores = gather_scores(entrants, detail)
   var best = unbeaten(scores, extreme)
-  prove every score in scores {
-    best.has(score) == is_best(score.number, entrants, extreme, detail)
-  }
 
   prove every at, entrant in entrants {
     deserves_to_win(entrant, entrants, extreme, detail) == any score in best { score.entrant == at }
@@ -87,8 +84,6 @@ fn gather_scores(entrants: [Walker], detail: Str) -> List<Score> {
 
   var scores = List<Score>()
   for entrant, candidate in entrants {
-    invariant are_scores_of(scores, entrants, entrant, detail)
-
     values = candidate.route.site.values(candidate.route.place(), detail)
     for at, value in values {
       invariant are_scores_of(scores, entrants, entrant, detail)
@@ -125,7 +120,6 @@ fn unbeaten(scores: [Score], extreme: Extreme) -> List<Score> {
 
   var best = 0
   for at, score in scores {
-    invariant 0 <= best < scores.size
     invariant every earlier in scores[..at] {
       not beats(earlier.number, scores[best].number, extreme)
     }

@@ -140,16 +140,7 @@ fn list_members(first_members: [Id]) -> List<List<Id>> {
   claim lists_members(result, first_members)
 
   var members = List.filled(first_members.size, List<Id>())
-  for id, first in first_members {
-    invariant members.size == first_members.size
-    invariant every place, listed in members {
-      every member: Id {
-        listed.has(member) == (member < id and first_members[member] == place)
-      }
-    }
-
-    members[first].push(id)
-  }
+  for id, first in first_members { members[first].push(id) }
 
   members
 }
@@ -174,11 +165,6 @@ fn join_equal_layers(item_count: Size, links: [Link]) -> List<Id> {
 
   var sets = graph.UnionFind.new()
   for at, link in links {
-    invariant every id in 0..item_count {
-      0 <= sets.smallest_in_set(id) <= id
-        and sets.smallest_in_set(sets.smallest_in_set(id)) == sets.smallest_in_set(id)
-    }
-
     invariant every group: List<Id> {
       if is_closed(group, links) {
         every id in 0..item_count { group.has(id) == group.has(sets.smallest_in_set(id)) }

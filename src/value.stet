@@ -75,8 +75,12 @@ fn Number.is_nearer_zero(self, other: Number) -> Bool {
 pub fn Number.is_less(self, other: Number) -> Bool {
   claim result == (@minus(other) < 0)
 
-  proof only_zero_has_no_magnitude(self, @places_with(other))
-  proof only_zero_has_no_magnitude(other, @places_with(other))
+  // Neither number can be a negative zero, so different signs settle it.
+  prove if @is_negative != other.is_negative { @is_negative == (@minus(other) < 0) } by {
+    only_zero_has_no_magnitude(self, @places_with(other))
+    only_zero_has_no_magnitude(other, @places_with(other))
+  }
+
   if @is_negative != other.is_negative { return @is_negative }
   if @is_negative { other.is_nearer_zero(self) } else { @is_nearer_zero(other) }
 }
