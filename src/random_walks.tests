@@ -1,4 +1,4 @@
-// Random walks that use every step and condition, and their text.
+// Random walks that use every condition and every step but `forget`, and their text.
 import random { Rng }
 import ./small_site { layer_count }
 
