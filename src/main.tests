@@ -152,3 +152,12 @@ test "a script with a mistake answers nothing" with scenarios {
       == CommandResult { exit_code: 2, stderr: "script:2:8: there is no layer or find 999\n" }
   })
 }
+
+test "a comment ends at a carriage return" with scenarios {
+  with_tool(() => {
+    write_file("mac", "# Trench A\rlayer 1 wall\r1 covers 1\r")
+    result = run_command("check mac")
+    expect result.stdout.ends_with("1 layer in 1 place, 0 finds, 1 contradiction\n")
+    expect result.exit_code == 1
+  })
+}
