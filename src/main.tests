@@ -161,3 +161,29 @@ test "a comment ends at a carriage return" with scenarios {
     expect result.exit_code == 1
   })
 }
+
+table LineEnd | text: Str {
+  lf          | "\n"
+  cr_lf       | "\r\n"
+  cr          | "\r"
+  line        | "\u{2028}"
+  paragraph   | "\u{2029}"
+}
+
+// Puts a comment on each line, and ends the lines in these ways in turn.
+fn with_line_ends(text: Str, ends: [LineEnd]) -> Text {
+  var written = ""
+  for at, line in text.lines() { written.add("{line} # seen{ends[at % ends.size].text}") }
+  written
+}
+
+test "it makes no difference how lines end" (ends: [LineEnd; 3]) with scenarios {
+  with_tool(() => {
+    write_file("site", with_line_ends(bypass.contents.utf8_lossy(), ends))
+    write_file("dating", with_line_ends(dating_script.utf8_lossy(), ends))
+    expect run_command("run site dating") == CommandResult { stdout: dating_output.utf8_lossy() }
+
+    question = with_line_ends("at 104\n| below\n| finds\n| cover", ends)
+    expect run_command("ask site '{question}'").stderr == "question:4:3: there is no step `cover`\n"
+  })
+}
