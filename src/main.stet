@@ -30,12 +30,18 @@ const exit_closed_pipe: u8 = 141
 // Input that can't be used. The explanation is whole lines, ready to print.
 type BadInput { explanation: Text }
 
+// A comment runs to the next LF, so it would hide whatever followed any other line ending.
+fn with_plain_line_ends(text: Str) -> Text {
+  text.replace("\r\n", "\n").replace("\r", "\n").replace("\u{2028}", "\n").replace("\u{2029}", "\n")
+}
+
 fn read_text(file: cli.File) -> Text {
   text = io.read_text(file.path()) catch e {
     fail BadInput { explanation: report.line("dig: {e.unquoted()}") }
   }
 
-  text.trim_prefix("\u{feff}")  // Some editors begin a file with a byte-order mark.
+  // Some editors begin a file with a byte-order mark.
+  with_plain_line_ends(text.trim_prefix("\u{feff}"))
 }
 
 fn read_records(file: cli.File) -> Frozen<Site> {
@@ -100,7 +106,10 @@ fn answer(
 fn run(command: Command) -> u8 {
   match command {
     :check(file) => check_records(file)
-    :ask(file, text) => answer(file, "question", text, dig => [parser.parse_question(dig, text)])
+    :ask(file, question) => {
+      text = with_plain_line_ends(question)
+      answer(file, "question", text, dig => [parser.parse_question(dig, text)])
+    }
     :run(file, script_file) => {
       text = read_text(script_file)
       answer(file, script_file.text(), text, dig => parser.parse_script(dig, text))
