@@ -31,3 +31,8 @@ test "a year that can't be compared is refused" {
   expect complaint("find C1 coin in 106 year={each("330-335", "c.330", "3.5", `"335"`)}")
     == "a year is one whole number, such as 335, or -44 for 44 BC"
 }
+
+test "a # in the middle of a value doesn't hide the year" {
+  expect complaint("find C1 coin in 106 ref=RIC#12 year=335")
+    == "put a space before a comment, or quotes around a value that has a `#`"
+}
