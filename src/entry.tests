@@ -36,3 +36,15 @@ test "a # in the middle of a value doesn't hide the year" {
   expect complaint("find C1 coin in 106 ref=RIC#12 year=335")
     == "put a space before a comment, or quotes around a value that has a `#`"
 }
+
+// A line with a slip in it may be refused, but mustn't be accepted without some of its details.
+test "a stray character inside a word never costs a find its details" {
+  line = "find C1 coin in 106 ref=RIC12 year=335 grams=2"
+  for at in 1..line.size {
+    if line[at - 1] == ' ' or line[at] == ' ' { continue }
+    for byte in u8(33)..127 {
+      parsed = parse("{line[..at]}{Char(byte)}{line[at..]}") catch _ { continue }
+      expect parsed is :find(coin, _) and coin.details.size == 4
+    }
+  }
+}

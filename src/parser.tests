@@ -95,3 +95,15 @@ test "named walks can't overflow the stack" {
   for n in 0..5000 { text.add("let w{n + 1} = {wrapper}(w{n})\n") }
   expect script_complaint("{text} ask at 104 | w5000") == "this is nested too deeply"
 }
+
+test "a stray character inside a word never costs a question its steps" {
+  dig = bypass.load()
+  text = "at 104 | remember @wall | below | finds | where kind=coin | highest year | first 12"
+  for at in 1..text.size {
+    if text[at - 1] == ' ' or text[at] == ' ' { continue }
+    for byte in u8(33)..127 {
+      question = parse_question(dig, "{text[..at]}{Char(byte)}{text[at..]}") catch _ { continue }
+      expect question.walk.size == 6
+    }
+  }
+}
