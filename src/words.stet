@@ -33,20 +33,28 @@ pub fn expected(edit input: Scanner, wanted: Str) -> Mistake {
   Mistake { offset, message: "expected {wanted}, but found `{found}`" }
 }
 
+fn read_chars(edit input: Scanner, wanted: Str, accepts: fn(Char) -> Bool) -> Text {
+  _ = input.skip_to_token()
+  word: Text = input.eat_chars_while(accepts)
+  if word.is_empty() { fail expected(edit input, wanted) }
+
+  // Otherwise `ref=RIC#12 year=335` would silently lose its year to a comment.
+  if input.peek_byte() == '#' {
+    message = "put a space before a comment, or quotes around a value that has a `#`"
+    fail Mistake { offset: input.offset(), message }
+  }
+
+  word
+}
+
 // Reads a word, such as the name of a layer: 104, A.12 or T3/7.
 pub fn read_word(edit input: Scanner, wanted: Str) -> Text {
-  _ = input.skip_to_token()
-  word: Text = input.eat_chars_while(is_word_char)
-  if word.is_empty() { fail expected(edit input, wanted) }
-  word
+  read_chars(edit input, wanted, is_word_char)
 }
 
 // Reads a word that ends before any `.` or `/`.
 pub fn read_name(edit input: Scanner, wanted: Str) -> Text {
-  _ = input.skip_to_token()
-  name: Text = input.eat_chars_while(is_name_char)
-  if name.is_empty() { fail expected(edit input, wanted) }
-  name
+  read_chars(edit input, wanted, is_name_char)
 }
 
 // Case is ignored, so that a coin that's entered with `Year=335` isn't taken to be undated.
