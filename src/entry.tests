@@ -48,3 +48,11 @@ test "a stray character inside a word never costs a find its details" {
     }
   }
 }
+
+test "a character that can't be seen is pointed out" {
+  expect complaint("find C1 coin\u{200b} in 106") == "expected `in`, but found the character U+200B"
+  expect complaint("find C1 coin in 106 \u{feff}year=335")
+    == "expected the name of a detail, but found the character U+FEFF"
+  expect complaint("find C1 co\u{ad}in in 106") == "expected `in`, but found the character U+00AD"
+  expect complaint("find C1 coin\u{a0}in 106") == "expected `in`, but found the character U+00A0"
+}
