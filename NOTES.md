@@ -19,7 +19,7 @@
 - Loops that share a layer are reported as one contradiction, with all their layers and one example. Mending that one may reveal the next.
 - `check` prints contradictions on standard output. `ask` and `run` print them on standard error, before any answers.
 - Every layer has to be declared, and only once. Layers and finds share one set of names, in which case matters. No layer can be named `layer` or `find`.
-- A name, or a value without quotes, is made of letters, digits and `_ - . /`. Inside quotes, a quote is written twice, and a value in quotes is never a number.
+- A name, or a value without quotes, is made of letters, digits and `_ - . /`, with no invisible characters, even a joiner. Inside quotes, a quote is written twice, and a value in quotes is never a number.
 - The case of a detail's name is ignored. Numbers are exact decimals of any length.
 - A place meets a comparison if any of its layers does, so it can have both `trench = A` and `trench = B`.
 - Records with a mistake, or a script with one, give no answers at all. A question with no answers isn't a mistake.

@@ -16,10 +16,15 @@ pub fn next_offset(edit input: Scanner) -> Size {
 
 pub fn is_finished(edit input: Scanner) -> Bool { input.skip_to_token() is none }
 
-// Punctuation is left out, so that a word processor's curly quotes are noticed.
+fn is_invisible(c: Char) -> Bool {
+  c.is_space() or c.is_unsafe_to_print() or unicode.is_default_ignorable(c)
+}
+
+// Punctuation is left out, so that a word processor's curly quotes are noticed. So is what can't be
+// seen, or two words could look the same and not match.
 fn is_name_char(c: Char) -> Bool {
   if Int(c) < 128 { return c is 'a'..='z' | 'A'..='Z' | '0'..='9' | '_' | '-' }
-  not (c.is_space() or c.is_unsafe_to_print() or unicode.is_punctuation_or_symbol(c))
+  not (is_invisible(c) or unicode.is_punctuation_or_symbol(c))
 }
 
 fn is_word_char(c: Char) -> Bool { is_name_char(c) or c is '.' | '/' }
@@ -29,8 +34,12 @@ pub fn expected(edit input: Scanner, wanted: Str) -> Mistake {
   offset = next_offset(edit input)
   next = input.peek() else return Mistake { offset, message: "expected {wanted} at the end" }
   word = input.eat_chars_while(is_word_char)
-  found: Text = if word.is_empty() { "{next}" } else { word }
-  Mistake { offset, message: "expected {wanted}, but found `{found}`" }
+  found = if word.is_empty() { describe_char(next) } else { "`{word}`" }
+  Mistake { offset, message: "expected {wanted}, but found {found}" }
+}
+
+fn describe_char(c: Char) -> Text {
+  if is_invisible(c) { "the character U+{Int(c).hex(4).upper_ascii()}" } else { "`{c}`" }
 }
 
 fn read_chars(edit input: Scanner, wanted: Str, accepts: fn(Char) -> Bool) -> Text {
