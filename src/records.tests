@@ -49,3 +49,8 @@ test "a malformed layer isn't also reported as missing" {
   expect complaints(["layer a", "a covers a", "find"])
     == ["1: expected the layer's kind at the end", "3: expected the find's name at the end"]
 }
+
+test "a number and quoted text aren't the same detail" {
+  expect complaints(["layer a x", `find f coin in a grams="12.5"`, "find f coin in a grams=12.5"])
+    == ["3: find f was already entered with other details"]
+}
