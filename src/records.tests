@@ -1,3 +1,5 @@
+import ./bypass
+
 fn complaints(lines: [Str]) -> List<Text> {
   _ = read(lines.join("\n")) catch bad {
     return bad.problems.map(problem => "{problem.line}: {problem.message}")
@@ -53,4 +55,23 @@ test "a malformed layer isn't also reported as missing" {
 test "a number and quoted text aren't the same detail" {
   expect complaints(["layer a x", `find f coin in a grams="12.5"`, "find f coin in a grams=12.5"])
     == ["3: find f was already entered with other details"]
+}
+
+const weights: List<Text> = ["2", "2.0", "3", `"2"`, `"2.0"`, "heavy", "Heavy", `"heavy"`]
+
+// Returns none if the records are refused.
+fn answers_by_weight(lines: [Text]) -> List<Text>? {
+  dig = read("layer a x\nlayer b x\na equals b\n{lines.join("\n")}") catch _ { return none }
+  steps = ["highest grams", "where grams > 1", "where grams = 2", "where grams = heavy"]
+  steps.map(step => bypass.names_in(dig, "all finds | {step}"))
+}
+
+test "it makes no difference which of a find's two entries comes first" {
+  for one in weights {
+    for other in weights {
+      entries = ["find f coin in a grams={one}", "find f coin in b grams={other}"]
+      expect answers_by_weight(entries) == answers_by_weight(entries.reversed())
+      if one == other { expect answers_by_weight(entries) is not none }
+    }
+  }
 }
