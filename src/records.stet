@@ -68,9 +68,14 @@ fn Draft.declare(edit self, item: Item, line: Int) {
   }
 }
 
+// Only one entry is kept, so text in quotes can't stand in for a number that it matches.
 fn have_same_details(a: Item, b: Item) -> Bool {
   a.details.size == b.details.size
-    and a.details.all((name, value) => b.details.get(name) is some(other) and value.matches(other))
+    and a.details.all(
+      (name, value) => b.details.get(name) is some(other)
+        and value.matches(other)
+        and value.number == other.number
+    )
 }
 
 fn Draft.put_in_layer(edit self, find: Str, layer: Str, line: Int) {
