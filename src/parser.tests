@@ -107,3 +107,8 @@ test "a stray character inside a word never costs a question its steps" {
     }
   }
 }
+
+test "a range of years is refused" {
+  expect complaint("all finds | where year = 330-335")
+    == "25: a year is one whole number, such as 335, or -44 for 44 BC"
+}
