@@ -1,4 +1,5 @@
 import ./bypass
+import ./entry
 
 // The mistake in a question, after its offset.
 fn complaint(question: Str) -> Text {
@@ -111,4 +112,12 @@ test "a stray character inside a word never costs a question its steps" {
 test "a range of years is refused" {
   expect complaint("all finds | where year = 330-335")
     == "25: a year is one whole number, such as 335, or -44 for 44 BC"
+}
+
+test "a question can ask for just the years that can be recorded" (parts: [u8; 3]) {
+  pieces = ["", "0", "335", "-", ".", "/", "c", "BC", `"335"`]
+  year = parts.map(part => pieces[Int(part) % pieces.size]).join("")
+  is_recordable = (entry.parse("find f coin in a year={year}") is not none) catch _ { false }
+  expect (complaint("all finds | where year {each("=", "!=")} {year}") == "accepted")
+    == is_recordable
 }
