@@ -4,7 +4,7 @@
 - **Does "beneath" include what a layer cuts?** Here it does: a layer is later than all that it covers or cuts, so `below` follows both, and a loop may be made of both.
 - **Should records with a contradictory loop still be answered?** Here they are, after the loop is reported, and the exit code is 1. An answer's route may then use a link that the loop shows to be doubtful.
 - **Can one find be entered under two layers?** Only if they are equal, and its details agree. Joining sherds from different layers need a name each.
-- **How is a find dated?** By one whole `year`. A range such as 330-335 is refused and not guessed at.
+- **How is a find dated?** By one whole `year`. A range such as 330-335 is refused and not guessed at, in the records and in questions.
 
 ## Rules that must always hold
 1. Every route that is printed follows links that we really recorded, each from where the last one ended.

@@ -44,14 +44,8 @@ fn parse_details(edit input: Scanner, kind: Value) -> Map<Text, Value> {
     offset = words.next_offset(edit input)
     name = words.read_detail_name(edit input)
     words.expect_symbol(edit input, "=")
-    value = words.read_value(edit input, "a value")
+    value = words.read_value_of(edit input, name)
     if details.has(name) { fail Mistake { offset, message: "`{name}` is given twice" } }
-
-    // Otherwise `newest` would silently pass over a coin with year=330-335.
-    if name == "year" and not (value.number is some(year) and year.is_whole()) {
-      fail Mistake { offset, message: "a year is one whole number, such as 335, or -44 for 44 BC" }
-    }
-
     details[name] = value
   }
 

@@ -35,10 +35,13 @@ fn Parser.simple_condition(edit self) -> Condition {
 
 fn Parser.detail_condition(edit self) -> Condition {
   detail = @detail()
-  if @input.eat_token("!=") { return :negated(:compare(detail, :equal, @operand(:equal))) }
+  if @input.eat_token("!=") {
+    return :negated(:compare(detail, :equal, @operand(detail, :equal)))
+  }
+
   for comparison in Comparison.all {
     if @input.eat_token(comparison.symbol) {
-      return :compare(detail, comparison, @operand(comparison))
+      return :compare(detail, comparison, @operand(detail, comparison))
     }
   }
 
@@ -58,16 +61,18 @@ fn Parser.detail(edit self) -> Text {
   name
 }
 
-fn Parser.operand(edit self, comparison: Comparison) -> Operand {
+fn Parser.operand(edit self, detail: Str, comparison: Comparison) -> Operand {
   if @is_at_memory_name() {
     name = @memory_name()
     words.expect_symbol(edit @input, ".")
     return :remembered(name, @detail())
   }
 
+  if comparison is :equal { return :value(words.read_value_of(edit @input, detail)) }
+
   offset = @offset()
   value = words.read_value(edit @input, "a value")
-  if comparison is not :equal and value.number is none {
+  if value.number is none {
     fail Mistake { offset, message: "`{comparison.symbol}` only compares numbers" }
   }
 

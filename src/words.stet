@@ -109,3 +109,17 @@ pub fn read_value(edit input: Scanner, wanted: Str) -> Value {
   if eat_quoted(edit input) is some(text) { return Value.quoted(text) }
   Value.bare(read_word(edit input, wanted))
 }
+
+// Reads a value that this detail can have.
+pub fn read_value_of(edit input: Scanner, detail: Str) -> Value {
+  offset = next_offset(edit input)
+  value = read_value(edit input, "a value")
+
+  // Otherwise `newest` would silently pass over a coin with year=330-335, and a question that asked
+  // for that year would find nothing.
+  if detail == "year" and not (value.number is some(year) and year.is_whole()) {
+    fail Mistake { offset, message: "a year is one whole number, such as 335, or -44 for 44 BC" }
+  }
+
+  value
+}
