@@ -27,7 +27,17 @@ pub fn draw_world(edit rng: Rng) -> World {
   World { facts, find_layers, years, places }
 }
 
-pub data Walker { place: Int, slots: [Int; 2] }
+pub data Walker { place: Int, slots: [Int?; 2] }
+
+fn Walker.recall(self, slot: Int) -> Int {
+  @slots[slot] else panic("a random walk only uses the slots that are filled")
+}
+
+fn Walker.with_slot(self, slot: Int, place: Int?) -> Walker {
+  var slots = @slots
+  slots[slot] = place
+  Walker { ..self, slots }
+}
 
 pub fn World.walk(self, steps: [Step], starts: [Walker]) -> List<Walker> {
   var walkers = without_repeats(starts)
@@ -48,12 +58,9 @@ fn World.step(self, step: Step, walkers: [Walker]) -> List<Walker> {
     :each(walk) => walkers.flat_map(walker => @walk(walk, [walker]))
     :repeat(body, limit, until) => walkers.flat_map(walker => @repeat(body, limit, until, walker))
     :filter(condition) => walkers.filter(walker => @meets(condition, walker))
-    :remember(slot) => walkers.map(walker => {
-      var slots = walker.slots
-      slots[slot] = walker.place
-      Walker { ..walker, slots }
-    })
-    :back(slot) => walkers.map(walker => Walker { ..walker, place: walker.slots[slot] })
+    :remember(slot) => walkers.map(walker => walker.with_slot(slot, walker.place))
+    :forget(slot) => walkers.map(walker => walker.with_slot(slot, none))
+    :back(slot) => walkers.map(walker => Walker { ..walker, place: walker.recall(slot) })
     :newest => walkers.filter(walker => @years_of(walker.place).any(year => years.max() == year))
     :oldest => walkers.filter(walker => @years_of(walker.place).any(year => years.min() == year))
     :first(count) => walkers.first_items(count)
@@ -119,10 +126,10 @@ fn World.repeat(self, body: [Step], limit: Int?, until: Condition?, start: Walke
 fn World.meets(self, condition: Condition, walker: Walker) -> Bool {
   match condition {
     :at(layer) => walker.place == @places[layer]
-    :at_remembered(slot) => walker.place == walker.slots[slot]
+    :at_remembered(slot) => walker.place == walker.recall(slot)
     :is_wall => walker.place == @places[0] or walker.place == @places[3]
     :newer_than(slot) =>
-      @years_of(walker.place).any(mine => @years_of(walker.slots[slot]).any(other => mine > other))
+      @years_of(walker.place).any(mine => @years_of(walker.recall(slot)).any(other => mine > other))
     :has(walk) => not @walk(walk, [walker]).is_empty()
     :negated(inner) => not @meets(inner, walker)
     :both(a, b) => @meets(a, walker) and @meets(b, walker)

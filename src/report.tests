@@ -53,10 +53,9 @@ fn Trial.printed_answers(self) -> List<Text> {
 // Reads a heading such as "L1 fill = L2 fill, @m0 is L0, @m1 is F7".
 fn read_heading(printed: Str) -> model.Walker {
   parts = printed.lines()[0].split(',').map(part => part.words().list())
-  model.Walker {
-    place: number_of(parts[0][0]),
-    slots: [number_of(parts[1][2]), number_of(parts[2][2])],
-  }
+  var slots: [Int?; 2] = [none, none]
+  for mark in parts[1..] { slots[number_of(mark[0][1..])] = number_of(mark[2]) }
+  model.Walker { place: number_of(parts[0][0]), slots }
 }
 
 fn Trial.expect_model_answers(self) {
