@@ -121,3 +121,9 @@ test "a question can ask for just the years that can be recorded" (parts: [u8; 3
   expect (complaint("all finds | where year {each("=", "!=")} {year}") == "accepted")
     == is_recordable
 }
+
+test "named walks that double are refused before they fill the memory" {
+  var text = "let w0 = covers\n"
+  for n in 0..22 { text.add("let w{n + 1} = w{n} | w{n}\n") }
+  expect script_complaint(text) == "this is too long, once its named walks are written out"
+}
