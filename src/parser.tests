@@ -127,3 +127,27 @@ test "named walks that double are refused before they fill the memory" {
   for n in 0..22 { text.add("let w{n + 1} = w{n} | w{n}\n") }
   expect script_complaint(text) == "this is too long, once its named walks are written out"
 }
+
+// Each of these uses the walk W twice.
+const doublings: List<Text> = [
+  "W | W",
+  "either(W, W)",
+  "each(W | W)",
+  "maybe(W) | W",
+  "where has(W) or not has(W)",
+  "repeat(W) until has(W)",
+]
+
+test "however named walks multiply, a script is soon read or refused" (choices: [u8; 3]) {
+  var text = "let w0 = covers\n"
+  for n in 0..22 {
+    doubling = doublings[Int(choices[n % 3]) % doublings.size]
+    text.add("let w{n + 1} = {doubling.replace("W", "w{n}")}\n")
+    if n == 10 {
+      expect script_complaint("{text} ask at 104 | w11 ask at 104 | w11") == "accepted"
+    }
+  }
+
+  expect script_complaint("{text} ask at 104 | w22")
+    == "this is too long, once its named walks are written out"
+}
