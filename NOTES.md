@@ -26,6 +26,6 @@
 - It's a mistake for a script to name a layer, a find or a detail that isn't in the records (apart from `kind` and `year`), or an `@name` that some walker might not remember.
 - Each step gives its places in the order that they were declared, and `repeat` gives each walker's nearest first. An answer has the first route that reached it, which isn't always the shortest.
 - What's remembered inside a `has` is dropped when it ends.
-- A `let` can't use itself, or take the name of another step. Walks and conditions nest at most 200 deep.
+- A `let` can't use itself, or take the name of another step. Walks and conditions nest at most 200 deep, and named walks can't bring one walk to more than 100,000 steps and conditions.
 - A line ends at LF, CR LF, CR, or Unicode's line or paragraph separator, even inside quotes.
 - Control characters in the input are printed as U+FFFD.

@@ -16,6 +16,7 @@ fn Parser.conjunction(edit self) -> Condition {
 fn Parser.simple_condition(edit self) -> Condition {
   max_depth script.max_nesting
 
+  @size += 1
   if @eat("not") { return :negated(@simple_condition()) }
   if @eat("at") {
     return if @is_at_memory_name() { :at_remembered(@memory_name()) } else { :at(@item()) }

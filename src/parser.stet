@@ -9,7 +9,18 @@ import ./script { Comparison, Condition, Count, MemoryName, Operand, Question, R
 import ./site { Id, Site, Sort }
 import ./words { Mistake }
 
-type Parser { input: Scanner, dig: Frozen<Site>, named_walks: Map<Text, Walk> = Map() }
+// A walk's size is how many steps and conditions it has, once its named walks are written out. Each
+// line of a script can double that, so a name can't be used to take it past this.
+const max_size = 100_000
+
+type NamedWalk { steps: Walk, size: Int }
+
+type Parser {
+  input: Scanner,
+  dig: Frozen<Site>,
+  named_walks: Map<Text, NamedWalk> = Map(),
+  size: Int = 0,  // of what has been read of the outermost walk
+}
 
 // Reads a whole script, so that a mistake in it is reported before any question is answered.
 pub fn parse_script(dig: Frozen<Site>, text: Str) -> List<Question> {
@@ -49,8 +60,8 @@ fn Parser.define_walk(edit self) {
   }
 
   words.expect_symbol(edit @input, "=")
-  walk = @outermost_walk()
-  @named_walks[name] = walk
+  steps = @outermost_walk()
+  @named_walks[name] = NamedWalk { steps, size: @size }
 }
 
 // With nothing after it, a built-in step is either complete, or a mistake.
@@ -91,6 +102,7 @@ fn Parser.item(edit self) -> Id {
 fn too_deep(offset: Size) -> Mistake { Mistake { offset, message: "this is nested too deeply" } }
 
 fn Parser.outermost_walk(edit self) -> Walk {
+  @size = 0
   @walk() catch TooDeep(_) { fail too_deep(@offset()) }
 }
 
@@ -101,9 +113,15 @@ fn Parser.walk(edit self) -> Walk {
   loop {
     offset = @offset()
     word = words.read_word(edit @input, "a step")
-    if @named_walks.get(word) is some(steps) {
-      walk.extend(steps)
+    if @named_walks.get(word) is some(named) {
+      @size += named.size
+      if @size > max_size {
+        fail Mistake { offset, message: "this is too long, once its named walks are written out" }
+      }
+
+      walk.extend(named.steps)
     } else {
+      @size += 1
       step = @step(word) else fail Mistake { offset, message: "there is no step `{word}`" }
       walk.push(Frozen.of(step))
     }
