@@ -151,3 +151,8 @@ test "however named walks multiply, a script is soon read or refused" (choices: 
   expect script_complaint("{text} ask at 104 | w22")
     == "this is too long, once its named walks are written out"
 }
+
+test "repeats that forget don't multiply the work of checking names" {
+  walk = "remember @a | repeat(".repeat(40) + "covers" + " | remember @a | forget @a)".repeat(40)
+  expect complaint("at 104 | {walk}") == "accepted"
+}
