@@ -2,22 +2,22 @@
 import ./script { Condition, MemoryName, Step, Walk }
 import ./words { Mistake }
 
-pub fn check_names(walk: Walk) { _ = after_walk(walk, Set()) }
+pub fn check_names(walk: Walk) { _ = after_walk(walk, Set(), is_recheck: false) }
 
 // Takes the names that every walker remembers before the walk, and returns those after it.
-fn after_walk(walk: Walk, known: Set<Text>) -> Set<Text> {
+fn after_walk(walk: Walk, known: Set<Text>, is_recheck: Bool) -> Set<Text> {
   // Named walks can be put inside each other more deeply than the parser lets any one be written.
   max_depth script.max_nesting
 
   var so_far = copy known
-  for step in walk { so_far = after_step(step.value, so_far) }
+  for step in walk { so_far = after_step(step.value, so_far, is_recheck) }
   so_far
 }
 
-fn after_step(step: Step, take known: Set<Text>) -> Set<Text> {
+fn after_step(step: Step, take known: Set<Text>, is_recheck: Bool) -> Set<Text> {
   match step {
     :follow(_) | :best(_, _) | :first(_) => {}
-    :filter(condition) => check_condition(condition, known)
+    :filter(condition) => check_condition(condition, known, is_recheck)
     :remember(name) => known.add(name.text)
     :back(name) => check_known(name, known)
     :forget(name) => {
@@ -25,16 +25,20 @@ fn after_step(step: Step, take known: Set<Text>) -> Set<Text> {
       known.swap_remove(name.text)
     }
     :either(walks) => {
-      var common = after_walk(walks[0], known)
-      for walk in walks[1..] { common.retain_all(after_walk(walk, known)) }
+      var common = after_walk(walks[0], known, is_recheck)
+      for walk in walks[1..] { common.retain_all(after_walk(walk, known, is_recheck)) }
       return common
     }
     :repeat(rule) => {
-      after_round = after_walk(rule.body, known)
+      after_round = after_walk(rule.body, known, is_recheck)
 
-      // A later round has to do without what the first one forgot.
-      if not after_round.has_all(known) { _ = after_walk(rule.body, after_round) }
-      if rule.until is some(goal) { check_condition(goal, after_round) }
+      // A later round has to do without what the first one forgot. Whether it can doesn't depend on
+      // the repeats around this one, so it isn't asked again when they are rechecked.
+      if not is_recheck and not after_round.has_all(known) {
+        _ = after_walk(rule.body, after_round, is_recheck: true)
+      }
+
+      if rule.until is some(goal) { check_condition(goal, after_round, is_recheck) }
       return after_round
     }
   }
@@ -42,15 +46,17 @@ fn after_step(step: Step, take known: Set<Text>) -> Set<Text> {
   known
 }
 
-fn check_condition(condition: Condition, known: Set<Text>) {
+fn check_condition(condition: Condition, known: Set<Text>, is_recheck: Bool) {
   max_depth script.max_nesting
 
   match condition {
     :at(_) | :has_detail(_) | :compare(_, _, :value(_)) => {}
     :at_remembered(name) | :compare(_, _, :remembered(name, _)) => check_known(name, known)
-    :has(walk, _) => _ = after_walk(walk, known)
-    :negated(inner) => check_condition(inner, known)
-    :all_of(parts) | :any_of(parts) => for part in parts { check_condition(part, known) }
+    :has(walk, _) => _ = after_walk(walk, known, is_recheck)
+    :negated(inner) => check_condition(inner, known, is_recheck)
+    :all_of(parts) | :any_of(parts) => for part in parts {
+      check_condition(part, known, is_recheck)
+    }
   }
 }
 
