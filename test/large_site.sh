@@ -39,6 +39,10 @@ for best in newest oldest; do
   expect_total rich "all layers | where has(below | where $inner | finds | $best)" 'Total: 898 places'
 done
 
+# So do 400,000 walkers here, with 900 different memories that the `has` makes no use of.
+under_each='all layers | remember @top | below'
+expect_total rich "$under_each | where has(below | finds | where kind = gold)" 'No answers'
+
 { cat deep; echo '899 covers 0'; } > looped
 expect_total looped 'at 0 | repeat(repeat(below)) | finds' 'Total: 900 finds'
 grep -q '899 covers 0' err
