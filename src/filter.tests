@@ -86,3 +86,27 @@ test "a verdict is only reused for the same walk and the same memory" {
   expect names("at 103, 104 | remember @p | below | where has(covered_by | where at @p) | back @p")
     == "104"
 }
+
+// Each of these remembers something under the name N, and then asks of every lower layer whether
+// the walk W, which doesn't use that name, finds anything.
+const remembering_wrappers: List<Text> = [
+  "remember @N | below | where has(W)",
+  "remember @N | below | where has(W) and not at @N",
+  "remember @N | below | where not (at @N or not has(W))",
+  "remember @N | repeat(covers) until has(W) | back @N",
+  "each(remember @N | below) | where has(W) | forget @N",
+]
+
+test "nor do names that a filter makes no use of" (choices: [u8; 8]) {
+  var text = "layer 40 natural\n"
+  for n in 0..40 { text.add("layer {n} fill\n{n} covers {n + 1}\n") }
+
+  var walk = "where kind = {each("gold", "natural")}"
+  is_met = walk.ends_with("natural")
+  for level, choice in choices {
+    wrapper = remembering_wrappers[Int(choice) % remembering_wrappers.size]
+    walk = wrapper.replace("N", "n{level}").replace("W", walk)
+  }
+
+  expect names_in(records.read(text), "at 0 | where has({walk})") == if is_met { "0" } else { "" }
+}
