@@ -1,7 +1,7 @@
 // Decides whether a walker meets a condition.
 import ./flow { Flow }
 import ./route { Detour }
-import ./script { Comparison, Condition, Operand, Walk }
+import ./script { Comparison, Condition, Nested, Operand }
 import ./site { Site }
 import ./value { Value }
 import ./walker { State, Walker, is_on }
@@ -57,7 +57,7 @@ fn Judge.decide(
     :has_detail(detail) => keep_if(not dig.values(here, detail).is_empty(), candidate)
     :compare(detail, comparison, operand) =>
       keep_if(any_value_compares(detail, comparison, operand, candidate), candidate)
-    :has(walk, offset) => @scout(walk, offset, candidate, needs_evidence)
+    :has(walk) => @scout(walk, candidate, needs_evidence)
     :negated(inner) => keep_if(@decide(inner, candidate, needs_evidence: false) is none, candidate)
     :all_of(parts) => {
       var survivor = copy candidate
@@ -74,17 +74,13 @@ fn Judge.decide(
   }
 }
 
-fn Judge.scout(
-  edit self,
-  walk: Walk,
-  offset: Size,
-  sender: Walker,
-  needs_evidence: Bool,
-) -> Walker? {
+fn Judge.scout(edit self, walk: Nested, sender: Walker, needs_evidence: Bool) -> Walker? {
   proved require is_on(sender, @site)
   claim is_on(result, @site), identical(@site, old @site)
 
-  key = (offset, sender.state())
+  // What the walk never mentions is the same for all its scouts, so it can't change the verdict.
+  memory = Frozen.of(sender.memory.only(walk.names))
+  key = (walk.offset, State { place: sender.route.place(), memory })
   match @verdicts.get(key) {
     none => {}
     :unmet => return none
@@ -97,7 +93,7 @@ fn Judge.scout(
     }
   }
 
-  var scouts = Flow(walk, [sender])
+  var scouts = Flow(walk.steps, [sender])
   first_back = scouts.next(edit self) else {
     @verdicts[key] = :unmet
     return none

@@ -110,3 +110,10 @@ test "nor do names that a filter makes no use of" (choices: [u8; 8]) {
 
   expect names_in(records.read(text), "at 0 | where has({walk})") == if is_met { "0" } else { "" }
 }
+
+test "a name that a filter only overwrites can still change its verdict" {
+  // The first two scouts go on as one, and leave room for the third, only if @p was 104 already.
+  arrivals = "at 101 | either(remember @p | covers, covers | remember @p)"
+  scouts = "either(maybe(remember @p), covers) | first 2 | where at 105"
+  expect names("{arrivals} | where has({scouts}) | back @p") == "104"
+}

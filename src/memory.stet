@@ -30,6 +30,14 @@ pub fn Memory.without(self, name: Str) -> Memory {
   Memory { marks: @marks.filter(mark => mark.name != name) }
 }
 
+pub fn Memory.only(self, names: Set<Text>) -> Memory {
+  claim every mark: Mark {
+    result.marks.has(mark) == (names.has(mark.name) and @marks.has(mark))
+  }
+
+  Memory { marks: @marks.filter(mark => names.has(mark.name)) }
+}
+
 pub fn Memory.with_mark(self, name: Str, place: Place) -> Memory {
   // A name's old mark is replaced, so a loop can't make a memory grow for ever.
   claim every mark: Mark {

@@ -22,11 +22,7 @@ fn Parser.simple_condition(edit self) -> Condition {
     return if @is_at_memory_name() { :at_remembered(@memory_name()) } else { :at(@item()) }
   }
 
-  if @eat("has") {
-    offset = @offset()
-    return :has(@nested_walk(), offset)
-  }
-
+  if @eat("has") { return :has(@nested_walk()) }
   if not @input.eat_token("(") { return @detail_condition() }
 
   inner = @condition()

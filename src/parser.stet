@@ -5,7 +5,9 @@ part parse_conditions
 import scan { Scanner }
 import ./route { Way }
 import ./scope
-import ./script { Comparison, Condition, Count, MemoryName, Operand, Question, Repeat, Step, Walk }
+import ./script {
+  Comparison, Condition, Count, MemoryName, Nested, Operand, Question, Repeat, Step, Walk,
+}
 import ./site { Id, Site, Sort }
 import ./words { Mistake }
 
@@ -13,13 +15,14 @@ import ./words { Mistake }
 // line of a script can double that, so a name can't be used to take it past this.
 const max_size = 100_000
 
-type NamedWalk { steps: Walk, size: Int }
+type NamedWalk { steps: Walk, size: Int, names: Set<Text> }
 
 type Parser {
   input: Scanner,
   dig: Frozen<Site>,
   named_walks: Map<Text, NamedWalk> = Map(),
-  size: Int = 0,  // of what has been read of the outermost walk
+  size: Int = 0,             // of what has been read of the outermost walk
+  names: Set<Text> = Set(),  // the @names so far in the innermost walk
 }
 
 // Reads a whole script, so that a mistake in it is reported before any question is answered.
@@ -61,7 +64,7 @@ fn Parser.define_walk(edit self) {
 
   words.expect_symbol(edit @input, "=")
   steps = @outermost_walk()
-  @named_walks[name] = NamedWalk { steps, size: @size }
+  @named_walks[name] = NamedWalk { steps, size: @size, names: @names }
 }
 
 // With nothing after it, a built-in step is either complete, or a mistake.
@@ -103,6 +106,7 @@ fn too_deep(offset: Size) -> Mistake { Mistake { offset, message: "this is neste
 
 fn Parser.outermost_walk(edit self) -> Walk {
   @size = 0
+  @names = Set()
   @walk() catch TooDeep(_) { fail too_deep(@offset()) }
 }
 
@@ -120,6 +124,7 @@ fn Parser.walk(edit self) -> Walk {
       }
 
       walk.extend(named.steps)
+      @names.add_all(named.names)
     } else {
       @size += 1
       step = @step(word) else fail Mistake { offset, message: "there is no step `{word}`" }
@@ -130,9 +135,18 @@ fn Parser.walk(edit self) -> Walk {
   }
 }
 
-fn Parser.nested_walk(edit self) -> Walk {
+fn Parser.inner_walk(edit self) -> Nested {
+  offset = @offset()
+  outer_names = replace(edit @names, Set())
+  steps = @walk()
+  names = replace(edit @names, outer_names)
+  @names.add_all(names)
+  Nested { steps, offset, names }
+}
+
+fn Parser.nested_walk(edit self) -> Nested {
   words.expect_symbol(edit @input, "(")
-  walk = @walk()
+  walk = @inner_walk()
   words.expect_symbol(edit @input, ")")
   walk
 }
@@ -165,8 +179,8 @@ fn Parser.step(edit self, word: Str) -> Step? {
 
   match word {
     "either" => :either(@branches())
-    "maybe" => :either([[], @nested_walk()])
-    "each" => :either([@nested_walk()])
+    "maybe" => :either([[], @nested_walk().steps])
+    "each" => :either([@nested_walk().steps])
     "repeat" => :repeat(@repeat())
     "below" => all_the_way(route.downward)
     "above" => all_the_way(route.upward)
@@ -186,7 +200,7 @@ fn Parser.step(edit self, word: Str) -> Step? {
 fn all_the_way(ways: [Way]) -> Step { :repeat(Repeat { body: [Frozen.of(Step.follow(ways))] }) }
 
 fn Parser.repeat(edit self) -> Repeat {
-  body = @nested_walk()
+  body = @nested_walk().steps
   max_rounds: Count? = if @eat("max") { @count() } else { none }
   until: Condition? = if @eat("until") { @condition() } else { none }
   Repeat { body, max_rounds, until }
@@ -197,7 +211,9 @@ fn Parser.is_at_memory_name(edit self) -> Bool { @input.skip_to_token() == '@' }
 fn Parser.memory_name(edit self) -> MemoryName {
   offset = @offset()
   if not @input.eat("@") { fail words.expected(edit @input, "a name such as `@wall`") }
-  MemoryName { text: words.read_name(edit @input, "a name"), offset }
+  text = words.read_name(edit @input, "a name")
+  @names.add(text)
+  MemoryName { text, offset }
 }
 
 fn Parser.count(edit self) -> Count {

@@ -187,3 +187,10 @@ test "a repeat needs the same names as its walk does when it's written twice" (c
       == (complaint("at 104 | remember @a | {written_twice}") == "accepted")
   }
 }
+
+test "a nested walk has the names of all the walks inside it, and no others" {
+  text = "let a = back @x let b = back @y "
+    + "ask at 104 | remember @x | remember @y | remember @z | where has(each(a | where has(back @z)))"
+  question = parse_script(bypass.load(), text)[0]
+  expect question.walk[3].value is :filter(:has(walk)) and walk.names == Set.of(["x", "z"])
+}

@@ -9,6 +9,13 @@ pub data Question { starts: List<Id>, walk: Walk, title: Text? }
 // Steps are shared, since a nested walk is set up again for each walker that reaches it.
 pub type Walk = List<Frozen<Step>>
 
+// A walk in brackets.
+pub data Nested {
+  steps: Walk,
+  offset: Size,      // Where it is in the script tells it from the others.
+  names: Set<Text>,  // all the @names in it, at any depth
+}
+
 // Nested walks are read and run by recursion, so this keeps them well within the stack.
 pub const max_nesting = 200
 
@@ -39,7 +46,7 @@ pub type Condition =
   | at_remembered(MemoryName)
   | has_detail(Text)
   | compare(detail: Text, Comparison, Operand)
-  | has(Walk, offset: Size)  // Its offset in the script tells one `has` from another.
+  | has(Nested)
   | negated(Condition)
   | all_of(List<Condition>)
   | any_of(List<Condition>)
