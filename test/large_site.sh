@@ -43,6 +43,11 @@ done
 under_each='all layers | remember @top | below'
 expect_total rich "$under_each | where has(below | finds | where kind = gold)" 'No answers'
 
+# And each of 400,000 needs the newest find beneath it.
+newest_below='each(below | finds | newest)'
+expect_total rich "all layers | each(below | $newest_below | newest)" 'Total: 898 finds'
+expect_total rich "$under_each | $newest_below | oldest" 'Total: 1 find'
+
 { cat deep; echo '899 covers 0'; } > looped
 expect_total looped 'at 0 | repeat(repeat(below)) | finds' 'Total: 900 finds'
 grep -q '899 covers 0' err
