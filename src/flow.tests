@@ -1,5 +1,6 @@
-import ./bypass { names, routes }
+import ./bypass { names, names_in, routes }
 import ./parser
+import ./records
 
 test "each sort of link is followed both ways" {
   expect names("at 101 | covers") == "104" and names("at 104 | covered_by") == "101"
@@ -44,4 +45,28 @@ test "a walker takes every branch, and those that meet go on as one" {
 test "a nested walk starts afresh for each walker" {
   expect names("at 100, 105 | each(covers | first 1)") == "101 106"
   expect names("at 100, 105 | covers | first 1") == "101"
+}
+
+// On a loop, each of these leads from any layer to just the newest, if the walk W does.
+const choosing_wrappers: List<Text> = [
+  "below | each(W) | newest",
+  "above | maybe(W) | newest",
+  "below | either(W, cuts) | first 2",
+  "below | repeat(W) | oldest",
+  "below | repeat(W) max 2 | highest year",
+  "below | each(W) | where has(covers) | first 2",
+]
+
+test "walks that choose inside others don't multiply the work" (choices: [u8; 8]) {
+  var text = ""
+  for n in 0..20 {
+    text.add("layer {n} fill year={n}\n{n} covers {(n + 1) % 20}\n")
+  }
+
+  var walk = "below | newest"
+  for choice in choices {
+    walk = choosing_wrappers[Int(choice) % choosing_wrappers.size].replace("W", walk)
+  }
+
+  expect names_in(records.read(text), "at 0, 1 | remember @start | each({walk})") == "19 19"
 }

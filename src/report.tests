@@ -1,12 +1,13 @@
 // Asks random questions about random sites, which often have loops, and checks the printed answers.
 import random
 import ./filter { Judge }
-import ./flow
+import ./flow { Flow }
 import ./model { World, find_count }
 import ./parser
 import ./random_walks { Step }
 import ./records
 import ./route
+import ./script { Walk }
 import ./small_site { layer_count }
 import ./walker { Walker }
 
@@ -79,6 +80,13 @@ test "the answers are the model's when a crowd takes a nested walk" (seed: u64) 
   }
 }
 
+// These reach the same states by different layers, and each of them comes three times.
+fn crowd_in(dig: Frozen<Site>) -> List<Walker> {
+  starts = List.filled_by(layer_count * 3, n => Walker(dig, n % layer_count).remembering("m0"))
+  crowd = starts + starts.flat_map(start => start.follow(route.downward + route.upward))
+  crowd.map(arrival => arrival.remembering("m1"))
+}
+
 test "a walker's evidence is the same whoever has asked before it" (seed: u64) {
   var rng = random.new(seed)
   for _ in 0..10 {
@@ -87,12 +95,8 @@ test "a walker's evidence is the same whoever has asked before it" (seed: u64) {
     question = parser.parse_question(dig, "at L0 | remember @m0 | remember @m1 | where has({walk})")
     :filter(condition) = question.walk[2].value else panic("the third step is the filter")
 
-    // These reach the same states by different layers, and each of them asks three times.
-    starts = List.filled_by(layer_count * 3, n => Walker(dig, n % layer_count).remembering("m0"))
-    crowd = starts + starts.flat_map(start => start.follow(route.downward + route.upward))
     var seasoned = Judge(dig)
-    for arrival in crowd {
-      candidate = arrival.remembering("m1")
+    for candidate in crowd_in(dig) {
       var fresh = Judge(dig)
       expect seasoned.apply(condition, candidate)?.route.moves()
         == fresh.apply(condition, candidate)?.route.moves()
@@ -155,4 +159,28 @@ test "the random questions aren't trivial" {
   }
 
   expect with_several > 100
+}
+
+fn walk_alone(walk: Walk, start: Walker, edit judge: Judge) -> List<Text> {
+  var answers = Flow(walk, [start]), printed = List<Text>()
+  while answers.next(edit judge) is some(found) { printed.push(answer(found)) }
+  printed
+}
+
+test "a walker's answers and routes are the same whoever has chosen before it" (seed: u64) {
+  var rng = random.new(seed)
+  for _ in 0..10 {
+    dig = records.read(write_records(model.draw_world(edit rng)))
+    walk = random_walks.write_walk(random_walks.draw_walk(edit rng, 1))
+    choice = ["newest", "first 3"][rng.below(2)]
+    question =
+      parser.parse_question(dig, "at L0 | remember @m0 | remember @m1 | each({walk} | {choice})")
+
+    var seasoned = Judge(dig)
+    for candidate in crowd_in(dig) {
+      var fresh = Judge(dig)
+      expect walk_alone(question.walk[2..], candidate, edit seasoned)
+        == walk_alone(question.walk[2..], candidate, edit fresh)
+    }
+  }
 }
