@@ -17,6 +17,8 @@ pub type Detour {
     }
   }
 
+pub fn Detour.size(self) -> Size { @moves.size }
+
 // The moves that this route has made since it was `earlier`, or none if it hasn't made any.
 pub fn Route.detour_since(self, earlier: Route) -> Detour? {
   claim if result is some(detour) { @is_on(detour.site) }

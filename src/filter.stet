@@ -1,14 +1,27 @@
 // Decides whether a walker meets a condition.
+part kept_answers
+
 import ./flow { Flow }
 import ./route { Detour }
 import ./script { Comparison, Condition, Nested, Operand }
-import ./site { Site }
+import ./site { Id, Site }
 import ./value { Value }
-import ./walker { State, Walker, is_on }
+import ./walker { State, Walker, are_on, is_on }
 
 // Keeps the verdict of each `has` on each state, for as long as one question runs. Without that,
 // every level of nesting would multiply the work by the size of the site.
-pub type Judge { pub readonly site: Frozen<Site>, verdicts: Map<(Size, State), Verdict> }
+pub type Judge {
+  pub readonly site: Frozen<Site>,
+  verdicts: Map<(Size?, State), Verdict> = Map(),
+  walked: Set<(Size, Id)> = Set(),  // each choosing walk's offset, with the starts that it has had
+  answers: Map<(Size, Id), KeptAnswers> = Map(),
+  room_for_moves: Int = max_kept_moves,
+}
+  claim every _, kept in @answers {
+    every moves in kept {
+      if moves is some(detour) { identical(detour.site, @site) }
+    }
+  }
   claim every _, verdict in @verdicts {
     if verdict is :met(detours) {
       every detour in detours { identical(detour.site, @site) }
@@ -29,7 +42,7 @@ fn Verdict.keep(edit self, take evidence: Detour?) {
   if edit self is :met(detours) { detours.push(detour) }
 }
 
-pub fn Judge.new(dig: Frozen<Site>) -> Judge { Judge { site: dig, verdicts: Map() } }
+pub fn Judge.new(dig: Frozen<Site>) -> Judge { Judge { site: dig } }
 
 // Returns the walker if it meets the condition, with any nested walks that show it added to its
 // route.

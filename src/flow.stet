@@ -1,5 +1,6 @@
 // Runs a walk lazily. Each step is a stage, which only asks the one before it for a walker when it
 // has nothing more to pass on.
+import ./branch { Branch }
 import ./filter { Judge }
 import ./ranking
 import ./repetition { Repetition }
@@ -35,6 +36,10 @@ pub fn Flow.new(walk: Walk, take starts: List<Walker>) -> Flow {
   Flow { starts: Deque.of(starts), stages: walk.map(step => Stage { step }) }
 }
 
+pub fn Flow.is_choosy(self) -> Bool {
+  @stages.any(stage => stage.step.value is :first(_) | :best(_, _))
+}
+
 // Sends another walker through a nested walk, once `next` has no more for the last one. Answers
 // that were given before may be left out, which saves going over the same ground for every walker.
 // But a step that chooses among walkers has to see all of this one's, so such a walk starts afresh.
@@ -42,7 +47,7 @@ pub fn Flow.send(edit self, take start: Walker) {
   proved require @is_on(start.route.site)
   claim @is_on(old start.route.site)
 
-  is_choosy = @stages.any(stage => stage.step.value is :first(_) | :best(_, _))
+  is_choosy = @is_choosy()
   for edit stage in @stages {
     if is_choosy { stage = Stage { step: stage.step } } else { stage.has_input_ended = false }
   }
@@ -83,7 +88,7 @@ type Stage {
   has_input_ended: Bool = false,
   passed: Sieve = Sieve(),
   ready: Deque<Walker> = Deque(),
-  branches: List<Flow> = [],  // one for each walk of an `either`
+  branches: List<Branch> = [],  // one for each walk of an `either`
   repetition: Repetition = Repetition(),
   entrants: List<Walker> = [],  // the walkers that a `best` holds until it has seen them all
 }
@@ -113,8 +118,8 @@ fn Stage.feed(edit self, take input: Walker?, edit judge: Judge) {
   match @step.value {
     :follow(ways) => @ready = Deque.of(arrival.follow(ways))
     :either(walks) => {
-      if @branches.is_empty() { @branches = walks.map(walk => Flow(walk, [])) }
-      for edit branch in @branches { branch.send(arrival) }
+      if @branches.is_empty() { @branches = walks.map(walk => Branch(walk)) }
+      for edit branch in @branches { branch.send(arrival, judge) }
     }
     :repeat(rule) => @repetition.feed(rule, arrival)
     :filter(condition) => if judge.apply(condition, arrival) is some(kept) {

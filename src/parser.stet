@@ -151,10 +151,10 @@ fn Parser.nested_walk(edit self) -> Nested {
   walk
 }
 
-fn Parser.branches(edit self) -> List<Walk> {
+fn Parser.branches(edit self) -> List<Nested> {
   words.expect_symbol(edit @input, "(")
-  var walks: List<Walk> = [@walk()]
-  while @input.eat_token(",") { walks.push(@walk()) }
+  var walks: List<Nested> = [@inner_walk()]
+  while @input.eat_token(",") { walks.push(@inner_walk()) }
   words.expect_symbol(edit @input, ")")
   walks
 }
@@ -179,8 +179,8 @@ fn Parser.step(edit self, word: Str) -> Step? {
 
   match word {
     "either" => :either(@branches())
-    "maybe" => :either([[], @nested_walk().steps])
-    "each" => :either([@nested_walk().steps])
+    "maybe" => :either([Nested { steps: [] }, @nested_walk()])
+    "each" => :either([@nested_walk()])
     "repeat" => :repeat(@repeat())
     "below" => all_the_way(route.downward)
     "above" => all_the_way(route.upward)
@@ -197,10 +197,12 @@ fn Parser.step(edit self, word: Str) -> Step? {
   }
 }
 
-fn all_the_way(ways: [Way]) -> Step { :repeat(Repeat { body: [Frozen.of(Step.follow(ways))] }) }
+fn all_the_way(ways: [Way]) -> Step {
+  :repeat(Repeat { body: Nested { steps: [Frozen.of(Step.follow(ways))] } })
+}
 
 fn Parser.repeat(edit self) -> Repeat {
-  body = @nested_walk().steps
+  body = @nested_walk()
   max_rounds: Count? = if @eat("max") { @count() } else { none }
   until: Condition? = if @eat("until") { @condition() } else { none }
   Repeat { body, max_rounds, until }

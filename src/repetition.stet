@@ -1,6 +1,6 @@
 // Runs a `repeat` breadth first, so that each walker's nearest answers come first.
+import ./branch { Branch }
 import ./filter { Judge }
-import ./flow { Flow }
 import ./script { Repeat }
 import ./site { Site }
 import ./walker { State, Walker, is_on }
@@ -87,7 +87,7 @@ fn earns_round(rounds: Size, earlier: Size?, max_rounds: Int?) -> Bool {
 }
 
 // The body, and which round it is for the walker that's in it.
-type Round { flow: Flow, number: Size }
+type Round { body: Branch, number: Size }
 
 pub type Repetition { frontier: Frontier, round: Round? }
 
@@ -95,7 +95,7 @@ pub fn Repetition.new() -> Repetition { Repetition { frontier: Frontier {}, roun
 
 pub spec fn Repetition.is_on(self, dig: Frozen<Site>) -> Bool {
   (every entrant in @frontier.waiting { is_on(entrant.walker, dig) })
-    and if @round is some(round) { round.flow.is_on(dig) }
+    and if @round is some(round) { round.body.is_on(dig) }
 }
 
 pub fn Repetition.feed(edit self, rule: Repeat, take arrival: Walker) {
@@ -106,7 +106,7 @@ pub fn Repetition.feed(edit self, rule: Repeat, take arrival: Walker) {
   // If the rounds are limited, the body has to forget where earlier arrivals went, since this one
   // may get there with more rounds to spare.
   if @round is none or rule.max_rounds is not none {
-    @round = Round { flow: Flow(rule.body, []), number: 0 }
+    @round = Round { body: Branch(rule.body), number: 0 }
   }
 
   @frontier.offer(Entrant { walker: arrival, rounds: 0 }, rule.max_rounds)
@@ -137,12 +137,12 @@ fn Repetition.next_finisher(edit self, edit judge: Judge) -> Entrant? {
 
   edit round = @round else return none
   loop {
-    if round.flow.next(edit judge) is some(found) {
+    if round.body.next(edit judge) is some(found) {
       return Entrant { walker: found, rounds: round.number }
     }
 
     entrant = try @frontier.next()
     round.number = entrant.rounds + 1
-    round.flow.send(entrant.walker)
+    round.body.send(entrant.walker, judge)
   }
 }

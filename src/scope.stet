@@ -25,17 +25,17 @@ fn after_step(step: Step, take known: Set<Text>, is_recheck: Bool) -> Set<Text> 
       known.swap_remove(name.text)
     }
     :either(walks) => {
-      var common = after_walk(walks[0], known, is_recheck)
-      for walk in walks[1..] { common.retain_all(after_walk(walk, known, is_recheck)) }
+      var common = after_walk(walks[0].steps, known, is_recheck)
+      for walk in walks[1..] { common.retain_all(after_walk(walk.steps, known, is_recheck)) }
       return common
     }
     :repeat(rule) => {
-      after_round = after_walk(rule.body, known, is_recheck)
+      after_round = after_walk(rule.body.steps, known, is_recheck)
 
       // A later round has to do without what the first one forgot. Whether it can doesn't depend on
       // the repeats around this one, so it isn't asked again when they are rechecked.
       if not is_recheck and not after_round.has_all(known) {
-        _ = after_walk(rule.body, after_round, is_recheck: true)
+        _ = after_walk(rule.body.steps, after_round, is_recheck: true)
       }
 
       if rule.until is some(goal) { check_condition(goal, after_round, is_recheck) }

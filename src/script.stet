@@ -9,11 +9,11 @@ pub data Question { starts: List<Id>, walk: Walk, title: Text? }
 // Steps are shared, since a nested walk is set up again for each walker that reaches it.
 pub type Walk = List<Frozen<Step>>
 
-// A walk in brackets.
+// A walk in brackets, or one that a step such as `below` implies.
 pub data Nested {
   steps: Walk,
-  offset: Size,      // Where it is in the script tells it from the others.
-  names: Set<Text>,  // all the @names in it, at any depth
+  offset: Size? = none,      // Where it's written in the script tells it from the others.
+  names: Set<Text> = Set(),  // all the @names in it, at any depth
 }
 
 // Nested walks are read and run by recursion, so this keeps them well within the stack.
@@ -26,7 +26,7 @@ pub data MemoryName { text: Text, offset: Size }
 
 pub type Step =
   | follow(List<Way>)
-  | either(List<Walk>)  // Each walker takes every one of the walks, apart from other walkers.
+  | either(List<Nested>)  // Each walker takes every one of the walks, apart from other walkers.
   | repeat(Repeat)
   | filter(Condition)
   | remember(MemoryName)
@@ -39,7 +39,7 @@ pub type Extreme = highest | lowest
 
 // Takes a walk once or more, and passes on the walkers that finish each round. With `until`, it
 // passes on only those that meet the condition, and they go no further.
-pub data Repeat { body: Walk, max_rounds: Count? = none, until: Condition? = none }
+pub data Repeat { body: Nested, max_rounds: Count? = none, until: Condition? = none }
 
 pub type Condition =
   | at(Id)

@@ -1,0 +1,65 @@
+// The walk inside an `either` or a `repeat`, which walkers take one after another.
+import ./filter { Judge }
+import ./flow { Flow }
+import ./script { Nested }
+import ./site { Site }
+import ./walker { Walker, are_on, is_on }
+
+// A walker that's taking the walk, and the answers that it has had so far.
+type Outing { offset: Size, start: Walker, answers: List<Walker> = [] }
+
+// A walk that chooses has to start afresh for each walker, so one inside another would multiply the
+// work by the size of the site. But if it mentions no @name, its answers depend only on where it
+// starts, and the judge keeps them for the next walker to start there.
+pub type Branch {
+  flow: Flow,
+  offset: Size?,  // the walk's, if its answers are to be kept
+  outing: Outing? = none,
+  recalled: Deque<Walker> = Deque(),
+}
+
+pub spec fn Branch.is_on(self, dig: Frozen<Site>) -> Bool {
+  @flow.is_on(dig)
+    and are_on(@recalled.items(), dig)
+    and if @outing is some(outing) { are_on(outing.answers, dig) }
+}
+
+pub fn Branch.new(walk: Nested) -> Branch {
+  claim every dig: Frozen<Site> { result.is_on(dig) }
+
+  steps = Flow(walk.steps, [])
+  offset = if steps.is_choosy() and walk.names.is_empty() { walk.offset } else { none }
+  Branch { flow: steps, offset }
+}
+
+// Sends another walker, once `next` has no more for the last one.
+pub fn Branch.send(edit self, take start: Walker, judge: Judge) {
+  proved require @is_on(judge.site), is_on(start, judge.site)
+  claim @is_on(judge.site)
+
+  if @offset is some(offset) {
+    if judge.recall_answers(offset, start) is some(answers) {
+      @recalled = Deque.of(answers)
+      return
+    }
+
+    @outing = Outing { offset, start }
+  }
+
+  @flow.send(start)
+}
+
+pub fn Branch.next(edit self, edit judge: Judge) -> Walker? {
+  proved require @is_on(judge.site)
+  claim @is_on(judge.site), is_on(result, judge.site), identical(judge.site, old judge.site)
+
+  if @recalled.pop_front() is some(answer) { return answer }
+
+  found = @flow.next(edit judge) else {
+    if @outing.take() is some(done) { judge.keep_answers(done.offset, done.start, done.answers) }
+    return none
+  }
+
+  if edit @outing is some(outing) { outing.answers.push(found) }
+  found
+}
