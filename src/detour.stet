@@ -17,6 +17,8 @@ pub type Detour {
     }
   }
 
+pub spec fn Detour.made(self) -> [Move] { @moves.value }
+
 pub fn Detour.size(self) -> Size { @moves.size }
 
 // The moves that this route has made since it was `earlier`, or none if it hasn't made any.
@@ -50,7 +52,9 @@ fn stops_before(start: Id, moves: [Move]) -> List<Id> {
 // very layer that the detour starts from, and `back_to` has to lead it to the same layers.
 pub fn Route.with_detour(self, detour: Detour) -> Route? {
   proved require @is_on(detour.site)
-  claim if result is some(longer) { longer.is_on(@site) }
+  claim if result is some(longer) {
+    longer.is_on(@site) and longer.made() == @made() + detour.made()
+  }
 
   if detour.start != @end() { return none }
   if not detour.earlier_stops.all(id => @last_stop_in(@site.place_of(id)) == id) { return none }

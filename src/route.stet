@@ -93,6 +93,7 @@ pub type Route {
 
 pub fn Route.new(dig: Frozen<Site>, start: Id) -> Route {
   require start < dig.items.size
+  claim result.is_on(dig), result.made() == [Move.start(start)]
 
   Route { site: dig, trail: Frozen.of(Trail.first(start)), depth: 0 }
 }
@@ -314,6 +315,10 @@ fn one_to_each_place(take routes: List<Route>) -> List<Route> {
 
 // Returns to where the route last was in this place, or none if it has never been there.
 pub fn Route.back_to(self, place: Place) -> Route? {
+  claim if result is some(returned) {
+    returned.place() == place and @made().is_prefix_of(returned.made())
+  }
+
   if @place() == place { return self }
 
   @then(:back(try @last_stop_in(place)))
