@@ -8,8 +8,8 @@ import ./site { Id, Site }
 import ./value { Value }
 import ./walker { State, Walker, are_on, is_on }
 
-// Keeps the verdict of each `has` on each state, for as long as one question runs. Without that,
-// every level of nesting would multiply the work by the size of the site.
+// Keeps the verdict of each `has`, and the answers of nested walks that choose, for as long as one
+// question runs. Without that, every level of nesting would multiply the work by the site's size.
 pub type Judge {
   pub readonly site: Frozen<Site>,
   verdicts: Map<(Size?, State), Verdict> = Map(),
