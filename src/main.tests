@@ -187,3 +187,84 @@ test "it makes no difference how lines end" (ends: [LineEnd; 3]) with scenarios 
     expect run_command("ask site '{question}'").stderr == "question:4:3: there is no step `cover`\n"
   })
 }
+
+const with_a_unit = """
+  layer 1 topsoil depth=0.2
+  layer 2 pit depth=1.5m
+  layer 3 floor depth=0.9
+  1 covers 2
+  2 cuts 3
+  """
+
+test "the deepest layer isn't passed over for having a unit" with scenarios {
+  with_tool(() => {
+    write_file("site", with_a_unit)
+    message = "`depth` has to be a number here, but layer 2 has depth=1.5m"
+    expect run_command("ask site 'all layers | highest depth'")
+      == CommandResult { exit_code: 2, stderr: "question:1:22: {message}\n" }
+    expect run_command("ask site 'all layers | where depth > 1'")
+      == CommandResult { exit_code: 2, stderr: "question:1:20: {message}\n" }
+  })
+}
+
+test "a value with a unit can still be recorded and matched" with scenarios {
+  with_tool(() => {
+    write_file("site", with_a_unit)
+    expect run_command("check site")
+      == CommandResult { stdout: "3 layers in 3 places, 0 finds, 0 contradictions\n" }
+    expect run_command("ask site 'all layers | where depth = 1.5m'")
+      == CommandResult { stdout: "2 pit (depth=1.5m)\n    start at 2\nTotal: 1 place\n" }
+  })
+}
+
+test "the first value that isn't a number is named, even if no walker gets there" with scenarios {
+  site = """
+    layer 1 fill
+    layer 2 fill
+    find SF1 coin in 1 grams=3.5
+    find SF7 nail in 2 grams=unknown
+    find SF8 pin in 2 grams=2g
+    """
+  with_tool(() => {
+    write_file("site", site)
+    stderr = "question:1:22: `grams` has to be a number here, but find SF7 has grams=unknown\n"
+    expect run_command("ask site 'at 1 | finds | where grams < 5'")
+      == CommandResult { exit_code: 2, stderr }
+  })
+}
+
+test "a script that compares with remembered text by size answers nothing" with scenarios {
+  script = """
+    ask "Under the wall" at 1 | covers
+    ask "Lower than its base" at 1 | remember @wall
+      | where has(below | where top > @wall.base)
+    """
+  with_tool(() => {
+    write_file("site", "layer 1 wall top=0.2 base=\"1.25\"\nlayer 2 floor top=1.3\n1 covers 2\n")
+    write_file("script", script)
+    stderr = "script:3:41: `base` has to be a number here, but layer 1 has base=\"1.25\"\n"
+    expect run_command("run site script") == CommandResult { exit_code: 2, stderr }
+  })
+}
+
+test "a ranking isn't stopped by a missing detail, or by text in another" with scenarios {
+  site = """
+    layer 1 topsoil depth=0.2 width=2m
+    layer 2 pit
+    layer 3 floor depth=1.250
+    1 covers 2
+    2 cuts 3
+    """
+  stdout = """
+    3 floor (depth=1.250)
+        start at 1
+        1 covers 2 (line 4)
+        2 cuts 3 (line 5)
+    Total: 1 place
+
+    """
+  with_tool(() => {
+    write_file("site", site)
+    expect run_command("ask site 'at 1 | below | highest depth'") == CommandResult { stdout }
+  })
+}
