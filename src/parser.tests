@@ -1,5 +1,6 @@
 import ./bypass
 import ./entry
+import ./records
 
 // The mistake in a question, after its offset.
 fn complaint(question: Str) -> Text {
@@ -193,4 +194,86 @@ test "a nested walk has the names of all the walks inside it, and no others" {
     + "ask at 104 | remember @x | remember @y | remember @z | where has(each(a | where has(back @z)))"
   question = parse_script(bypass.load(), text)[0]
   expect question.walk[3].value is :filter(:has(walk)) and walk.names == Set.of(["x", "z"])
+}
+
+const numeric_depths: List<Text> = ["2", "-0.5", "1.250", ".5", "3."]
+const other_depths: List<Text> = ["1.5m", "Unknown", `"1.5"`, `""`, `"6"" down"`, "1-2", "1.2.3"]
+
+// A # marks each place where the step needs a number. Every `top` is one.
+const uses_by_size: List<Text> = [
+  "highest #depth",
+  "lowest #Depth",
+  "where #depth OP 1",
+  "where #depth OP @m.top",
+  "where top OP @m.#depth",
+  "where year OP @m.#depth",
+  "where #depth OP @m.#depth",
+  "highest top | where depth = 2 or not (depth and #depth OP 1)",
+  "repeat(covers) until #depth OP 1",
+]
+
+const other_uses: List<Text> = [
+  "where depth",
+  "where depth = 1.5m",
+  "where depth != 2",
+  "where depth = @m.depth",
+  "where top != @m.depth",
+  "where depth and top OP @m.top | lowest top",
+]
+
+// Each of these scripts has the walk W, though no walker ever takes it.
+const unreached_walks: List<Text> = [
+  "ask at a | remember @m | covers | W",
+  "ask at a ask at a | remember @m | covers | either(cuts, each(maybe(W)))",
+  "ask at a | remember @m | covers | repeat(where not has(W)) max 2",
+  "let w = W ask at a | remember @m | covers | w",
+  "let unused = W ask at a",
+]
+
+// Returns the records, with how to name the first thing in them whose depth isn't a number.
+fn draw_depths(choices: [u8; 4]) -> (Text, Text?) {
+  things = [("layer a", ""), ("find z", "in b"), ("layer b", ""), ("find f", "in a")]
+  var text = "", first_odd: Text? = none
+  for at, (thing, place) in things {
+    pick = Int(choices[at]) / 3
+    depth = match choices[at] % 3 {
+      0 => ""
+      1 => "depth={numeric_depths[pick % numeric_depths.size]}"
+      else => "depth={other_depths[pick % other_depths.size]}"
+    }
+
+    text.add("{thing} x {place} top={at} {depth}\n")
+    if choices[at] % 3 == 2 and first_odd is none { first_odd = "{thing} has {depth}" }
+  }
+
+  (text + "layer c x depth=1\nc equals a", first_odd)
+}
+
+fn mistake_in(dig: Frozen<Site>, text: Str) -> Mistake? {
+  _ = parse_script(dig, text) catch mistake { return mistake }
+  none
+}
+
+test "a script is refused just if it needs a number where there's text" (choices: [u8; 4]) {
+  (text, first_odd) = draw_depths(choices)
+  dig = records.read(text)
+  for use in uses_by_size + other_uses {
+    for outline in unreached_walks {
+      for symbol in ["<", "<=", ">", ">="] {
+        marked = outline.replace("W", use.replace("OP", symbol))
+        var expected: Mistake? = none
+        if first_odd is some(odd) and marked.find('#') is some(offset) {
+          expected = Mistake { offset, message: "`depth` has to be a number here, but {odd}" }
+        }
+
+        expect mistake_in(dig, marked.replace("#", "")) == expected
+      }
+    }
+  }
+}
+
+test "a kind is a detail like any other, and a year is always a number" {
+  expect complaint("all finds | {each("highest kind", "where   kind < 3")}")
+    == "20: `kind` has to be a number here, but layer 100 has kind=topsoil"
+  expect mistake_in(records.read("layer a 7"), "ask at a | lowest kind | highest year") is none
 }
