@@ -5,7 +5,6 @@
 - **Should records with a contradictory loop still be answered?** Here they are, after the loop is reported, and the exit code is 1. An answer's route may then use a link that the loop shows to be doubtful.
 - **Can one find be entered under two layers?** Only if they are equal, and its details agree. Joining sherds from different layers need a name each.
 - **How is a find dated?** By one whole `year`. A range such as 330-335 is refused and not guessed at, in the records and in questions. But `335.0` is taken for 335, and so `-2.000` is 2 BC and not 2000 BC. A year with a point could be refused.
-- **Should a measurement with a unit be a mistake?** Here `depth=1.5m` is text, so `highest depth` and `depth > 1` pass over it without a word, as `newest` does an undated find. They could refuse, or say how many they left out.
 - **How quick does every question have to be?** Most take a few seconds at most on 900 layers. The shapes that README.md lists as multiplying the work can take minutes there, and aren't refused or cut short.
 
 ## Rules that must always hold
@@ -16,6 +15,7 @@
 5. A loop never traps a walker: every question comes to an end.
 6. No answer is missed or made up: the newest coin beneath a wall really is the newest.
 7. We don't wait for answers that we didn't ask for.
+8. No ranking, and no comparison by size, passes over a value that we recorded without telling us.
 
 ## Other rules
 - Loops that share a layer are reported as one contradiction, with all their layers and one example. Mending that one may reveal the next.
@@ -26,6 +26,7 @@
 - A place meets a comparison if any of its layers does, so it can have both `trench = A` and `trench = B`.
 - Records with a mistake, or a script with one, give no answers at all. A question with no answers isn't a mistake.
 - It's a mistake for a script to name a layer, a find or a detail that isn't in the records (apart from `kind` and `year`), or an `@name` that some walker might not remember.
+- A detail that has to be a number is checked even in a `let` that's never used, and `kind` is no exception. The message names the first layer or find, in the order of the records, that has something else.
 - Each step gives its places in the order that they were declared, and `repeat` gives each walker's nearest first. An answer has the first route that reached it, which isn't always the shortest.
 - What's remembered inside a `has` is dropped when it ends.
 - A `let` can't use itself, or take the name of another step. Walks and conditions nest at most 200 deep, and named walks can't bring one walk to more than 100,000 steps and conditions.

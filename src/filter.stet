@@ -158,6 +158,6 @@ fn compare(left: Value, comparison: Comparison, right: Value) -> Bool {
     (:at_most, some(a), some(b)) => not b.is_less(a)
     (:greater, some(a), some(b)) => b.is_less(a)
     (:at_least, some(a), some(b)) => not a.is_less(b)
-    (_, none, _) | (_, _, none) => false
+    (_, none, _) | (_, _, none) => panic("the parser only lets numbers be compared by size")
   }
 }

@@ -1,6 +1,7 @@
 import ./bypass { names, names_in, routes }
 import ./parser
 import ./records
+import ./words { Mistake }
 
 test "numbers are compared by their amounts" {
   expect names("all finds | where year < 270") == "SF4 SF6"
@@ -12,7 +13,10 @@ test "numbers are compared by their amounts" {
 
 test "text can match, but has no order" {
   expect names(`all finds | where ruler = "constantine i"`) == "SF5"
-  expect names("all finds | where ruler {each("<", "<=", ">", ">=")} 5") == ""
+  expect names("all finds | where ruler {each("<", "<=", ">", ">=")} 5") fails Mistake {
+    offset: 18,
+    ..,
+  }
 }
 
 test "a missing detail equals nothing" {

@@ -31,6 +31,7 @@ fn Parser.simple_condition(edit self) -> Condition {
 }
 
 fn Parser.detail_condition(edit self) -> Condition {
+  offset = @offset()
   detail = @detail()
   if @input.eat_token("!=") {
     return :negated(:compare(detail, :equal, @operand(detail, :equal)))
@@ -38,6 +39,7 @@ fn Parser.detail_condition(edit self) -> Condition {
 
   for comparison in Comparison.all {
     if @input.eat_token(comparison.symbol) {
+      if comparison is not :equal { @check_numbers(detail, offset) }
       return :compare(detail, comparison, @operand(detail, comparison))
     }
   }
@@ -58,11 +60,31 @@ fn Parser.detail(edit self) -> Text {
   name
 }
 
+fn Parser.numeric_detail(edit self) -> Text {
+  offset = @offset()
+  detail = @detail()
+  @check_numbers(detail, offset)
+  detail
+}
+
+// Only numbers have an order, so a ranking or a `<` would have to pass over a value such as 1.5m.
+fn Parser.check_numbers(edit self, detail: Str, offset: Size) {
+  if @numeric_details.has(detail) { return }
+  if @dig.first_non_number(detail) is some(id) {
+    item = @dig.items[id]
+    message = "`{detail}` has to be a number here, "
+      + "but {item.sort.name} {item.name} has {detail}={item.details[detail].spelling}"
+    fail Mistake { offset, message }
+  }
+
+  @numeric_details.add(detail)
+}
+
 fn Parser.operand(edit self, detail: Str, comparison: Comparison) -> Operand {
   if @is_at_memory_name() {
     name = @memory_name()
     words.expect_symbol(edit @input, ".")
-    return :remembered(name, @detail())
+    return :remembered(name, if comparison is :equal { @detail() } else { @numeric_detail() })
   }
 
   if comparison is :equal { return :value(words.read_value_of(edit @input, detail)) }

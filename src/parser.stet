@@ -21,8 +21,9 @@ type Parser {
   input: Scanner,
   dig: Frozen<Site>,
   named_walks: Map<Text, NamedWalk> = Map(),
-  size: Int = 0,             // of what has been read of the outermost walk
-  names: Set<Text> = Set(),  // the @names so far in the innermost walk
+  size: Int = 0,                       // of what has been read of the outermost walk
+  names: Set<Text> = Set(),            // the @names so far in the innermost walk
+  numeric_details: Set<Text> = Set(),  // These have been checked, which takes a pass over the site.
 }
 
 // Reads a whole script, so that a mistake in it is reported before any question is answered.
@@ -190,8 +191,8 @@ fn Parser.step(edit self, word: Str) -> Step? {
     "forget" => :forget(@memory_name())
     "newest" => :best(:highest, "year")
     "oldest" => :best(:lowest, "year")
-    "highest" => :best(:highest, @detail())
-    "lowest" => :best(:lowest, @detail())
+    "highest" => :best(:highest, @numeric_detail())
+    "lowest" => :best(:lowest, @numeric_detail())
     "first" => :first(@count())
     else => :follow([try way_named(word)])
   }

@@ -41,7 +41,7 @@ pub spec fn is_best(number: Number, entrants: [Walker], extreme: Extreme, detail
   }
 }
 
-// Keeps all that tie, in their order. A walker that has no number for the detail can't win.
+// Keeps all that tie, in their order. A walker that lacks the detail can't win.
 pub fn winners(entrants: [Walker], extreme: Extreme, detail: Str) -> List<Walker> {
   claim every winner in result {
     any entrant in entrants {
@@ -91,7 +91,8 @@ fn gather_scores(entrants: [Walker], detail: Str) -> List<Score> {
         if done.number is some(number) { scores.has(Score { entrant, number }) }
       }
 
-      if value.number is some(number) { scores.push(Score { entrant, number }) }
+      number = value.number else panic("the parser only lets numbers be ranked")
+      scores.push(Score { entrant, number })
     }
   }
 

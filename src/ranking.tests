@@ -1,5 +1,6 @@
 import ./bypass { names, names_in, routes }
 import ./records
+import ./words { Mistake }
 
 test "the newest coin beneath the wall is in the other trench" {
   expect routes("at 104 | below | finds | where kind = coin | newest") == ["104 105 201 202 SF5"]
@@ -14,7 +15,7 @@ test "each wall can have its own newest coin" {
 test "there's no winner without a number" {
   expect names("at SF3 | newest") == ""
   expect names("at 107 | finds | oldest") == ""
-  expect names("all finds | highest ruler") == ""
+  expect names("all finds | highest ruler") fails Mistake { offset: 20, .. }
 }
 
 test "ties are all kept, and a place competes with its best layer" {

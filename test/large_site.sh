@@ -24,6 +24,11 @@ expect_total() {
 make_site 50000 1 > huge
 expect_total huge 'at 0 | below | finds | oldest' 'Total: 1 find'
 
+# The site is searched once for a year that isn't a number, and not once for each condition.
+{ echo 'ask at 0 | finds | where year > 0'; yes 'and year > 0' | head -n 99000; } > long
+[ "$(timeout 30 "$PROGRAM" run huge long | tail -n 1)" = 'Total: 1 find' ] \
+  || { echo 'a long script was not answered'; exit 1; }
+
 echo '49999 covers 0' >> huge
 expect_total huge 'at 0 | below | finds | oldest' 'Total: 1 find'
 [ "$(grep -c 'contradictory loop among 0, 1, .*, 49999$' err)" = 1 ] || { echo 'no loop'; exit 1; }
