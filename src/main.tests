@@ -268,3 +268,25 @@ test "a ranking isn't stopped by a missing detail, or by text in another" with s
     expect run_command("ask site 'at 1 | below | highest depth'") == CommandResult { stdout }
   })
 }
+
+const coin_and_axe = "layer 1 fill\nfind A coin in 1 year=-20\nfind B axe in 1 year="
+const no_point = "a year is one whole number, such as 335, or -44 for 44 BC, and has no point"
+
+test "an axe of -2.000 isn't taken to be of 2 BC" with scenarios {
+  with_tool(() => {
+    write_file("site", coin_and_axe + "-2.000")
+    expect run_command(each("ask site 'at 1 | finds | newest'", "check site"))
+      == CommandResult { exit_code: 2, stderr: "site:3: {no_point}\n" }
+  })
+}
+
+test "a question has to write its year without a point too" with scenarios {
+  with_tool(() => {
+    write_file("site", coin_and_axe + "-2000")
+    expect run_command("ask site 'all finds | where year < -1.000'")
+      == CommandResult { exit_code: 2, stderr: "question:1:26: {no_point}\n" }
+
+    stdout = "B axe (year=-2000)\n    start at 1\n    1 holds B (line 3)\nTotal: 1 find\n"
+    expect run_command("ask site 'at 1 | finds | where year < -1000'") == CommandResult { stdout }
+  })
+}
