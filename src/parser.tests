@@ -118,9 +118,36 @@ test "a range of years is refused" {
 test "a question can ask for just the years that can be recorded" (parts: [u8; 3]) {
   pieces = ["", "0", "335", "-", ".", "/", "c", "BC", `"335"`]
   year = parts.map(part => pieces[Int(part) % pieces.size]).join("")
-  is_recordable = (entry.parse("find f coin in a year={year}") is not none) catch _ { false }
   expect (complaint("all finds | where year {each("=", "!=")} {year}") == "accepted")
-    == is_recordable
+    == is_recordable("find f coin in a year={year}")
+}
+
+fn is_recordable(line: Str) -> Bool {
+  (entry.parse(line) is not none) catch _ { false }
+}
+
+test "a year is digits after an optional minus, wherever it's written" (parts: [u8; 4]) {
+  pieces = ["", "-", "2", ".", "000", "335"]
+  written = parts.map(part => pieces[Int(part) % pieces.size]).join("")
+  digits = written.trim_prefix("-")
+  is_year = not digits.is_empty() and digits.bytes.all(byte => byte.is_digit())
+
+  expect is_recordable("layer a fill year={written}") == is_year
+  expect is_recordable("find f coin in a Year={written}") == is_year
+  for symbol in ["=", "!=", "<", "<=", ">", ">="] {
+    expect (complaint("all finds | where year {symbol} {written}") == "accepted") == is_year
+    expect (script_complaint("let w = repeat(cuts) until YEAR{symbol}{written}") == "accepted")
+      == is_year
+  }
+}
+
+test "only a year has to do without a point" {
+  number = each("335.0", "335.", "-2.000", ".0", "3.5")
+  symbol = each("=", "!=", "<", "<=", ">", ">=")
+  expect complaint("all finds | where year {symbol} {number}")
+    .ends_with(": a year is one whole number, such as 335, or -44 for 44 BC, and has no point")
+  expect complaint("all finds | where grams {symbol} {number}") == "accepted"
+  expect is_recordable("find f coin in a years={number}")
 }
 
 test "named walks that double are refused before they fill the memory" {
