@@ -4,7 +4,7 @@
 - **Does "beneath" include what a layer cuts?** Here it does: a layer is later than all that it covers or cuts, so `below` follows both, and a loop may be made of both.
 - **Should records with a contradictory loop still be answered?** Here they are, after the loop is reported, and the exit code is 1. An answer's route may then use a link that the loop shows to be doubtful.
 - **Can one find be entered under two layers?** Only if they are equal, and its details agree. Joining sherds from different layers need a name each.
-- **How is a find dated?** By one whole `year`. A range such as 330-335 is refused and not guessed at, in the records and in questions. But `335.0` is taken for 335, and so `-2.000` is 2 BC and not 2000 BC. A year with a point could be refused.
+- **How is a find dated?** By one whole `year`. A range such as 330-335 is refused and not guessed at, in the records and in questions.
 - **How quick does every question have to be?** Most take a few seconds at most on 900 layers. The shapes that README.md lists as multiplying the work can take minutes there, and aren't refused or cut short.
 
 ## Rules that must always hold
@@ -23,6 +23,7 @@
 - Every layer has to be declared, and only once. Layers and finds share one set of names, in which case matters. No layer can be named `layer` or `find`.
 - A name, or a value without quotes, is made of letters, digits and `_ - . /`, with no invisible characters, even a joiner. Inside quotes, a quote is written twice, and a value in quotes is never a number.
 - The case of a detail's name is ignored, so one that's named `at`, `has` or `not` can be asked for with a capital. Numbers are exact decimals of any length.
+- Only `year` does without a point. In any other detail a point is a decimal point, so `made=-2.000` is -2, even in `year > @coin.made`.
 - A place meets a comparison if any of its layers does, so it can have both `trench = A` and `trench = B`.
 - Records with a mistake, or a script with one, give no answers at all. A question with no answers isn't a mistake.
 - It's a mistake for a script to name a layer, a find or a detail that isn't in the records (apart from `kind` and `year`), or an `@name` that some walker might not remember.

@@ -28,8 +28,10 @@ test "a malformed line is explained" {
 }
 
 test "a year that can't be compared is refused" {
-  expect complaint("find C1 coin in 106 year={each("330-335", "c.330", "3.5", `"335"`)}")
+  expect complaint("find C1 coin in 106 year={each("330-335", "c.330", `"335"`)}")
     == "a year is one whole number, such as 335, or -44 for 44 BC"
+  expect complaint("find C1 coin in 106 year=3.5")
+    == "a year is one whole number, such as 335, or -44 for 44 BC, and has no point"
 }
 
 test "a # in the middle of a value doesn't hide the year" {

@@ -87,13 +87,12 @@ fn Parser.operand(edit self, detail: Str, comparison: Comparison) -> Operand {
     return :remembered(name, if comparison is :equal { @detail() } else { @numeric_detail() })
   }
 
-  if comparison is :equal { return :value(words.read_value_of(edit @input, detail)) }
-
   offset = @offset()
   value = words.read_value(edit @input, "a value")
-  if value.number is none {
+  if comparison is not :equal and value.number is none {
     fail Mistake { offset, message: "`{comparison.symbol}` only compares numbers" }
   }
 
+  words.check_value(detail, value, offset)
   :value(value)
 }

@@ -91,8 +91,6 @@ pub proof fn equal_amounts_are_one_number(a: Number, b: Number) {
   prove (a == b) == not (a.is_less(b) or b.is_less(a))
 }
 
-pub fn Number.is_whole(self) -> Bool { @fraction.is_empty() }
-
 pub type Value {
   pub readonly spelling: Text,  // This is how it was written, with its quotes if it had any.
   pub readonly number: Number?,

@@ -110,16 +110,18 @@ pub fn read_value(edit input: Scanner, wanted: Str) -> Value {
   Value.bare(read_word(edit input, wanted))
 }
 
-// Reads a value that this detail can have.
-pub fn read_value_of(edit input: Scanner, detail: Str) -> Value {
-  offset = next_offset(edit input)
-  value = read_value(edit input, "a value")
+const how_to_write_a_year = "a year is one whole number, such as 335, or -44 for 44 BC"
 
-  // Otherwise `newest` would silently pass over a coin with year=330-335, and a question that asked
-  // for that year would find nothing.
-  if detail == "year" and not (value.number is some(year) and year.is_whole()) {
-    fail Mistake { offset, message: "a year is one whole number, such as 335, or -44 for 44 BC" }
+// Fails if the detail can't have this value, which was written at the offset.
+pub fn check_value(detail: Str, value: Value, offset: Size) {
+  if detail != "year" { return }
+
+  // Otherwise a coin with year=330-335 couldn't be ranked, and a question that asked for that year
+  // would find nothing.
+  if value.number is none { fail Mistake { offset, message: how_to_write_a_year } }
+
+  // Some people write 2000 BC as -2.000, which is the same amount as -2.
+  if value.spelling.has('.') {
+    fail Mistake { offset, message: "{how_to_write_a_year}, and has no point" }
   }
-
-  value
 }
