@@ -1,11 +1,7 @@
 # Notes
 
 ## Open questions about the spec
-- **Does "beneath" include what a layer cuts?** Here it does: a layer is later than all that it covers or cuts, so `below` follows both, and a loop may be made of both.
-- **Should records with a contradictory loop still be answered?** Here they are, after the loop is reported, and the exit code is 1. An answer's route may then use a link that the loop shows to be doubtful.
-- **Can one find be entered under two layers?** Only if they are equal, and its details agree. Joining sherds from different layers need a name each.
-- **How is a find dated?** By one whole `year`. A range such as 330-335 is refused and not guessed at, in the records and in questions.
-- **How quick does every question have to be?** Most take a few seconds at most on 900 layers. The shapes that README.md lists as multiplying the work can take minutes there, and aren't refused or cut short.
+None.
 
 ## Rules that must always hold
 1. Every route that is printed follows links that we really recorded, each from where the last one ended.
@@ -18,6 +14,11 @@
 8. No ranking, and no comparison by size, passes over a value that we recorded without telling us.
 
 ## Other rules
+- A layer is later than all that it covers or cuts, so `below` and `above` follow both, and a loop may be made of both.
+- Records with a contradictory loop are still answered, after the loop is reported, and the exit code is 1. An answer's route may then use a link that the loop shows to be doubtful.
+- A find may be entered twice only under equal layers, and its details have to agree. Joining sherds from different layers need a name each.
+- A find is dated by one whole `year`. A range such as 330-335 is refused for now, in the records and in questions.
+- The shapes of question that README.md lists as multiplying the work are neither refused nor cut short, though they can take minutes on 900 layers.
 - Loops that share a layer are reported as one contradiction, with all their layers and one example. Mending that one may reveal the next.
 - `check` prints contradictions on standard output. `ask` and `run` print them on standard error, before any answers.
 - Every layer has to be declared, and only once. Layers and finds share one set of names, in which case matters. No layer can be named `layer` or `find`.
