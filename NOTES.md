@@ -12,19 +12,27 @@ None.
 6. No answer is missed or made up: the newest coin beneath a wall really is the newest.
 7. We don't wait for answers that we didn't ask for.
 8. No ranking, and no comparison by size, passes over a value that we recorded without telling us.
+9. No place is dated earlier than a place below it, and each date comes from a find that really lies in or below that place.
+10. `newest` and `oldest` never leave out something that could be the newest or the oldest.
+11. On records without ranges, every step but `dated_by` gives the answers and routes that it gave before there were ranges.
 
 ## Other rules
 - A layer is later than all that it covers or cuts, so `below` and `above` follow both, and a loop may be made of both.
 - Records with a contradictory loop are still answered, after the loop is reported, and the exit code is 1. An answer's route may then use a link that the loop shows to be doubtful.
 - A find may be entered twice only under equal layers, and its details have to agree. Joining sherds from different layers need a name each.
-- A find is dated by one whole `year`. A range such as 330-335 is refused for now, in the records and in questions.
+- A range is written without spaces or quotes. `330..330` is allowed, and agrees with `330` in a find's other entry.
+- Another detail's number acts as a range when it's compared with a year, as in `made < @coin.year`. Another detail's text, such as `phase=1..2`, equals a year only if they are spelled alike.
+- Each layer of a place is ranked by its own range. So the place is kept if any of them could be the newest, and any of them can rule out another walker.
+- A date is printed as the find after `by` has it written, so `year=0330..0335` gives `0330 or later`.
+- `dated_by` takes the route that `maybe(below) | finds` would take to the same find.
+- `intrusive=yes` means nothing on a layer. A script can only name `intrusive` if the records have it, as with any other detail.
 - The shapes of question that README.md lists as multiplying the work are neither refused nor cut short, though they can take minutes on 900 layers.
 - Loops that share a layer are reported as one contradiction, with all their layers and one example. Mending that one may reveal the next.
-- `check` prints contradictions on standard output. `ask` and `run` print them on standard error, before any answers.
+- `check` prints contradictions on standard output. `ask`, `run` and `dates` print them on standard error, before any answers.
 - Every layer has to be declared, and only once. Layers and finds share one set of names, in which case matters. No layer can be named `layer` or `find`.
 - A name, or a value without quotes, is made of letters, digits and `_ - . /`, with no invisible characters, even a joiner. Inside quotes, a quote is written twice, and a value in quotes is never a number.
 - The case of a detail's name is ignored, so one that's named `at`, `has` or `not` can be asked for with a capital. Numbers are exact decimals of any length.
-- Only `year` does without a point. In any other detail a point is a decimal point, so `made=-2.000` is -2, even in `year > @coin.made`.
+- Only `year` does without a decimal point. In any other detail a point is a decimal point, so `made=-2.000` is -2, even in `year > @coin.made`.
 - A place meets a comparison if any of its layers does, so it can have both `trench = A` and `trench = B`.
 - Records with a mistake, or a script with one, give no answers at all. A question with no answers isn't a mistake.
 - It's a mistake for a script to name a layer, a find or a detail that isn't in the records (apart from `kind` and `year`), or an `@name` that some walker might not remember.
