@@ -140,24 +140,27 @@ fn any_value_compares(
   })
 }
 
-// Only numbers have an order.
+// Only numbers and ranges have an order.
 fn compare(left: Value, comparison: Comparison, right: Value) -> Bool {
-  claim if left.number is some(a) and right.number is some(b) {
+  claim if left.span is some(a) and right.span is some(b) {
+    ends_before = a.last.minus(b.first) < 0
+    begins_after = a.first.minus(b.last) > 0
+    overlaps = a.first.minus(b.last) <= 0 and a.last.minus(b.first) >= 0
     result == match comparison {
-      :equal => a.minus(b) == 0
-      :less => a.minus(b) < 0
-      :at_most => a.minus(b) <= 0
-      :greater => a.minus(b) > 0
-      :at_least => a.minus(b) >= 0
+      :equal => overlaps
+      :less => ends_before
+      :at_most => ends_before or overlaps
+      :greater => begins_after
+      :at_least => begins_after or overlaps
     }
   }
 
-  match (comparison, left.number, right.number) {
+  match (comparison, left.span, right.span) {
     (:equal, _, _) => left.matches(right)
-    (:less, some(a), some(b)) => a.is_less(b)
-    (:at_most, some(a), some(b)) => not b.is_less(a)
-    (:greater, some(a), some(b)) => b.is_less(a)
-    (:at_least, some(a), some(b)) => not a.is_less(b)
+    (:less, some(a), some(b)) => a.is_before(b)
+    (:at_most, some(a), some(b)) => not b.is_before(a)
+    (:greater, some(a), some(b)) => b.is_before(a)
+    (:at_least, some(a), some(b)) => not a.is_before(b)
     (_, none, _) | (_, _, none) => panic("the parser only lets numbers be compared by size")
   }
 }

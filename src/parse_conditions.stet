@@ -89,7 +89,7 @@ fn Parser.operand(edit self, detail: Str, comparison: Comparison) -> Operand {
 
   offset = @offset()
   value = words.read_value(edit @input, "a value")
-  if comparison is not :equal and value.number is none {
+  if comparison is not :equal and value.span is none {
     fail Mistake { offset, message: "`{comparison.symbol}` only compares numbers" }
   }
 

@@ -1,42 +1,42 @@
-// Picks the walkers with the highest or the lowest number for a detail.
+// Picks the walkers that could have the highest or the lowest number for a detail.
 import ./script { Extreme }
-import ./value { Number }
+import ./value { Span }
 import ./walker { Walker }
 import ./site { Id }
 
-// A number that an entrant has for the detail. A place has one for each layer that gives one.
-data Score { entrant: Size, number: Number }
+// An entrant's number or range for the detail. A place has one for each layer that gives one.
+data Score { entrant: Size, span: read Span }
 
-// Whether a layer or the find in the walker's place has this number for the detail.
-pub spec fn has_number(candidate: Walker, detail: Str, number: Number) -> Bool {
+// Whether a layer or the find in the walker's place has this span for the detail.
+pub spec fn has_span(candidate: Walker, detail: Str, span: Span) -> Bool {
   dig = candidate.route.site
   any id: Id {
     dig.is_in(id, candidate.route.place())
       and dig.items[id].details.get(detail) is some(value)
-      and value.number == number
+      and value.span == span
   }
 }
 
-pub spec fn is_beyond(a: Number, b: Number, extreme: Extreme) -> Bool {
-  if extreme is :highest { a.minus(b) > 0 } else { a.minus(b) < 0 }
+pub spec fn is_beyond(a: Span, b: Span, extreme: Extreme) -> Bool {
+  if extreme is :highest { a.first.minus(b.last) > 0 } else { a.last.minus(b.first) < 0 }
 }
 
-// Whether it has a number that no entrant's goes beyond.
+// Whether it has a span that no entrant's goes beyond.
 pub spec fn deserves_to_win(
   candidate: Walker,
   entrants: [Walker],
   extreme: Extreme,
   detail: Str,
 ) -> Bool {
-  any mine: Number {
-    has_number(candidate, detail, mine) and is_best(mine, entrants, extreme, detail)
+  any mine: Span {
+    has_span(candidate, detail, mine) and is_best(mine, entrants, extreme, detail)
   }
 }
 
-pub spec fn is_best(number: Number, entrants: [Walker], extreme: Extreme, detail: Str) -> Bool {
+pub spec fn is_best(span: Span, entrants: [Walker], extreme: Extreme, detail: Str) -> Bool {
   every rival in entrants {
-    every theirs: Number {
-      if has_number(rival, detail, theirs) { not is_beyond(theirs, number, extreme) }
+    every theirs: Span {
+      if has_span(rival, detail, theirs) { not is_beyond(theirs, span, extreme) }
     }
   }
 }
@@ -68,12 +68,12 @@ pub fn winners(entrants: [Walker], extreme: Extreme, detail: Str) -> List<Walker
 
 spec fn are_scores_of(scores: [Score], entrants: [Walker], count: Int, detail: Str) -> Bool {
   (every score in scores {
-    score.entrant < entrants.size and has_number(entrants[score.entrant], detail, score.number)
+    score.entrant < entrants.size and has_span(entrants[score.entrant], detail, score.span)
   })
     and every at, entrant in entrants {
-      every number: Number {
-        if at < count and has_number(entrant, detail, number) {
-          any score in scores { score.entrant == at and score.number == number }
+      every span: Span {
+        if at < count and has_span(entrant, detail, span) {
+          any score in scores { score.entrant == at and score.span == span }
         }
       }
     }
@@ -88,30 +88,38 @@ fn gather_scores(entrants: [Walker], detail: Str) -> List<Score> {
     for at, value in values {
       invariant are_scores_of(scores, entrants, entrant, detail)
       invariant every done in values[..at] {
-        if done.number is some(number) { scores.has(Score { entrant, number }) }
+        if done.span is some(span) { scores.has(Score { entrant, span }) }
       }
 
-      number = value.number else panic("the parser only lets numbers be ranked")
-      scores.push(Score { entrant, number })
+      span = value.span else panic("the parser only lets numbers be ranked")
+      scores.push(Score { entrant, span })
     }
   }
 
   scores
 }
 
-fn beats(a: Number, b: Number, extreme: Extreme) -> Bool {
+fn beats(a: Span, b: Span, extreme: Extreme) -> Bool {
   claim result == is_beyond(a, b, extreme)
 
   match extreme {
-    :highest => b.is_less(a)
-    :lowest => a.is_less(b)
+    :highest => b.is_before(a)
+    :lowest => a.is_before(b)
+  }
+}
+
+// Whether `a` beats everything that `b` does, and perhaps more.
+fn is_stronger(a: Span, b: Span, extreme: Extreme) -> Bool {
+  match extreme {
+    :highest => b.first.is_less(a.first)
+    :lowest => a.last.is_less(b.last)
   }
 }
 
 fn unbeaten(scores: [Score], extreme: Extreme) -> List<Score> {
   // A score is kept exactly if no other beats it, and there's always a winner if there's a score.
   claim every score in scores {
-    result.has(score) == every other in scores { not beats(other.number, score.number, extreme) }
+    result.has(score) == every other in scores { not beats(other.span, score.span, extreme) }
   }
 
   claim every score in result { scores.has(score) }
@@ -122,11 +130,11 @@ fn unbeaten(scores: [Score], extreme: Extreme) -> List<Score> {
   var best = 0
   for at, score in scores {
     invariant every earlier in scores[..at] {
-      not beats(earlier.number, scores[best].number, extreme)
+      not is_stronger(earlier.span, scores[best].span, extreme)
     }
 
-    if beats(score.number, scores[best].number, extreme) { best = at }
+    if is_stronger(score.span, scores[best].span, extreme) { best = at }
   }
 
-  scores.filter(score => not beats(scores[best].number, score.number, extreme))
+  scores.filter(score => not beats(scores[best].span, score.span, extreme))
 }

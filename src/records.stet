@@ -68,13 +68,14 @@ fn Draft.declare(edit self, item: Item, line: Int) {
   }
 }
 
-// Only one entry is kept, so text in quotes can't stand in for a number that it matches.
+// Only one entry is kept, so it isn't enough for values to match. Text in quotes can match a
+// number, and a range matches any that it overlaps.
 fn have_same_details(a: Item, b: Item) -> Bool {
   a.details.size == b.details.size
     and a.details.all(
       (name, value) => b.details.get(name) is some(other)
         and value.matches(other)
-        and value.number == other.number
+        and value.span == other.span
     )
 }
 

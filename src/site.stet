@@ -281,15 +281,15 @@ pub fn Site.values(self, place: Place, detail: Str) -> List<read Value> {
   values
 }
 
-// The first layer or find in the records whose value for this detail isn't a number.
+// The first layer or find in the records whose value for this detail isn't a number or a range.
 pub fn Site.first_non_number(self, detail: Str) -> Id? {
   claim if result is some(id) {
-    id < @items.size and @items[id].details.get(detail) is some(value) and value.number is none
+    id < @items.size and @items[id].details.get(detail) is some(value) and value.span is none
   }
 
   claim every item in @items[..(result else @items.size)] {
-    if item.details.get(detail) is some(value) { value.number is not none }
+    if item.details.get(detail) is some(value) { value.span is not none }
   }
 
-  @items.find_where(item => item.details.get(detail) is some(value) and value.number is none)
+  @items.find_where(item => item.details.get(detail) is some(value) and value.span is none)
 }

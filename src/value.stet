@@ -91,30 +91,44 @@ pub proof fn equal_amounts_are_one_number(a: Number, b: Number) {
   prove (a == b) == not (a.is_less(b) or b.is_less(a))
 }
 
+// A range that includes both its ends. A single number is one that begins and ends there.
+pub type Span { pub readonly first: Number, pub readonly last: Number }
+  claim @first.minus(@last) <= 0
+
+fn Span.at(number: Number) -> Span { Span { first: number, last: number } }
+
+pub fn Span.is_before(self, other: Span) -> Bool {
+  claim result == (@last.minus(other.first) < 0)
+
+  @last.is_less(other.first)
+}
+
 pub type Value {
   pub readonly spelling: Text,  // This is how it was written, with its quotes if it had any.
-  pub readonly number: Number?,
+  pub readonly span: Span?,     // Text has none.
   text_key: Text,
 }
 
 // A value that was written without quotes, which is a number if it looks like one.
 pub fn Value.bare(word: Str) -> Value {
-  Value { spelling: word, number: Number.parse(word), text_key: unicode.name_key(word) }
+  span = Number.parse(word).map(number => Span.at(number))
+  Value { spelling: word, span, text_key: unicode.name_key(word) }
 }
 
 // A value that was written in quotes, which is never a number.
 pub fn Value.quoted(text: Str) -> Value {
   spelling = `"` + text.replace(`"`, `""`) + `"`
-  Value { spelling, number: none, text_key: unicode.name_key(text) }
+  Value { spelling, span: none, text_key: unicode.name_key(text) }
 }
 
-// Two numbers match if they are the same amount. Anything else is compared as text, in any case.
+// Numbers and ranges match if they overlap. Anything else is compared as text, in any case.
 pub fn Value.matches(self, other: Value) -> Bool {
-  claim if @number is some(a) and other.number is some(b) { result == (a.minus(b) == 0) }
+  claim if @span is some(a) and other.span is some(b) {
+    result == (a.first.minus(b.last) <= 0 and a.last.minus(b.first) >= 0)
+  }
 
-  if @number is some(mine) and other.number is some(theirs) {
-    proof equal_amounts_are_one_number(mine, theirs)
-    return mine == theirs
+  if @span is some(mine) and other.span is some(theirs) {
+    return not (mine.is_before(theirs) or theirs.is_before(mine))
   }
 
   @text_key == other.text_key

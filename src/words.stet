@@ -118,7 +118,7 @@ pub fn check_value(detail: Str, value: Value, offset: Size) {
 
   // Otherwise a coin with year=330-335 couldn't be ranked, and a question that asked for that year
   // would find nothing.
-  if value.number is none { fail Mistake { offset, message: how_to_write_a_year } }
+  if value.span is none { fail Mistake { offset, message: how_to_write_a_year } }
 
   // Some people write 2000 BC as -2.000, which is the same amount as -2.
   if value.spelling.has('.') {
