@@ -7,6 +7,9 @@ import ./walker { Walker }
 
 pub const contents: [u8] = embed "../examples/bypass.dig"
 
+pub const how_to_write_a_year = "a year is one whole number, such as 335, or -44 for 44 BC, "
+  + "or a range of them from first to last, such as 330..335 or -50..-20"
+
 pub fn load() -> Frozen<Site> {
   records.read(contents.utf8_lossy()) catch _ { panic("the example has a mistake") }
 }

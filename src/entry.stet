@@ -44,9 +44,7 @@ fn parse_details(edit input: Scanner, kind: Value) -> Map<Text, Value> {
     offset = words.next_offset(edit input)
     name = words.read_detail_name(edit input)
     words.expect_symbol(edit input, "=")
-    value_offset = words.next_offset(edit input)
-    value = words.read_value(edit input, "a value")
-    words.check_value(name, value, value_offset)
+    value = words.read_value_of(edit input, name)
     if details.has(name) { fail Mistake { offset, message: "`{name}` is given twice" } }
     details[name] = value
   }

@@ -1,3 +1,5 @@
+import ./bypass { how_to_write_a_year }
+
 fn complaint(line: Str) -> Text {
   _ = parse(line) catch mistake { return mistake.message }
   "accepted"
@@ -29,9 +31,31 @@ test "a malformed line is explained" {
 
 test "a year that can't be compared is refused" {
   expect complaint("find C1 coin in 106 year={each("330-335", "c.330", `"335"`)}")
-    == "a year is one whole number, such as 335, or -44 for 44 BC"
+    == how_to_write_a_year
   expect complaint("find C1 coin in 106 year=3.5")
-    == "a year is one whole number, such as 335, or -44 for 44 BC, and has no point"
+    == "{how_to_write_a_year}, and has no decimal point"
+}
+
+test "a range needs two whole years, in order" {
+  range = each(
+    "335..330",
+    "-20..-50",
+    "330..",
+    "..335",
+    "..",
+    "330.0..335",
+    "330..335.5",
+    "1...3",
+    "1..2..3",
+    `"330..335"`,
+  )
+  expect complaint("{each("layer 106 dump", "find C1 coin in 106")} year={range}")
+    == how_to_write_a_year
+}
+
+test "a range may be one year long, or cross into AD, or be of any length" {
+  range = each("330..330", "-50..-20", "-19..43", "9..10", "0..-0", "1..99999999999999999999")
+  expect complaint("{each("layer 106 dump", "find C1 coin in 106")} year={range}") == "accepted"
 }
 
 test "a # in the middle of a value doesn't hide the year" {

@@ -1,6 +1,7 @@
 // These tests run the real main on a simulated machine.
 import server/scenarios { CommandResult, run_command, start_command, write_file }
-import ./bypass
+import ./bypass { how_to_write_a_year }
+import ./records
 
 const dating_script: [u8] = embed "../examples/dating.walk"
 const dating_output: [u8] = embed "../examples/dating.out"
@@ -270,7 +271,7 @@ test "a ranking isn't stopped by a missing detail, or by text in another" with s
 }
 
 const coin_and_axe = "layer 1 fill\nfind A coin in 1 year=-20\nfind B axe in 1 year="
-const no_point = "a year is one whole number, such as 335, or -44 for 44 BC, and has no point"
+const no_point = "{how_to_write_a_year}, and has no decimal point"
 
 test "an axe of -2.000 isn't taken to be of 2 BC" with scenarios {
   with_tool(() => {
@@ -288,5 +289,70 @@ test "a question has to write its year without a point too" with scenarios {
 
     stdout = "B axe (year=-2000)\n    start at 1\n    1 holds B (line 3)\nTotal: 1 find\n"
     expect run_command("ask site 'at 1 | finds | where year < -1000'") == CommandResult { stdout }
+  })
+}
+
+const with_ranges = """
+  layer 1 fill
+  find A coin in 1 year=330..335
+  find B coin in 1 year=335..341
+  find C coin in 1 year=300..334
+  find D coin in 1
+  find E pot in 1 year=-50..-20
+  find F pot in 1 year=-20
+  find G pot in 1 year=-19..43
+  """
+
+test "all that could be the newest or the oldest are given, as they were written" with scenarios {
+  script = """
+    ask "Newest" at 1 | finds | newest
+    ask "Oldest" at 1 | finds | oldest
+    """
+  stdout = """
+    == Newest
+    A coin (year=330..335)
+        start at 1
+        1 holds A (line 2)
+    B coin (year=335..341)
+        start at 1
+        1 holds B (line 3)
+    Total: 2 finds
+
+    == Oldest
+    E pot (year=-50..-20)
+        start at 1
+        1 holds E (line 6)
+    F pot (year=-20)
+        start at 1
+        1 holds F (line 7)
+    Total: 2 finds
+
+    """
+  with_tool(() => {
+    write_file("site", with_ranges)
+    write_file("script", script)
+    expect run_command("run site script") == CommandResult { stdout }
+  })
+}
+
+test "ranges are compared by their ends" {
+  dig = records.read(with_ranges)
+  coins = "at 1 | finds | where kind = coin"
+  expect bypass.names_in(dig, "{coins} | where year < 335") == "C"
+  expect bypass.names_in(dig, "{coins} | where year = 335") == "A B"
+  expect bypass.names_in(dig, "{coins} | where year <= 330") == "A C"
+  expect bypass.names_in(dig, "{coins} | where year > 320..330") == "B"
+  expect bypass.names_in(dig, "{coins} | where year != 334..335") == "D"
+}
+
+test "a range that's miswritten is answered with how to write one" with scenarios {
+  with_tool(() => {
+    write_file("site", "layer 1 fill\nfind A coin in 1 year=-20..-50\n")
+    expect run_command("check site")
+      == CommandResult { exit_code: 2, stderr: "site:2: {how_to_write_a_year}\n" }
+
+    write_file("site", with_ranges)
+    expect run_command("ask site 'all finds | where year = 330-335'")
+      == CommandResult { exit_code: 2, stderr: "question:1:26: {how_to_write_a_year}\n" }
   })
 }

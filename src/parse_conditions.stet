@@ -88,11 +88,10 @@ fn Parser.operand(edit self, detail: Str, comparison: Comparison) -> Operand {
   }
 
   offset = @offset()
-  value = words.read_value(edit @input, "a value")
+  value = words.read_value_of(edit @input, detail)
   if comparison is not :equal and value.span is none {
     fail Mistake { offset, message: "`{comparison.symbol}` only compares numbers" }
   }
 
-  words.check_value(detail, value, offset)
   :value(value)
 }

@@ -1,4 +1,4 @@
-import ./bypass
+import ./bypass { how_to_write_a_year }
 import ./entry
 import ./records
 
@@ -42,7 +42,9 @@ test "brackets have to match, and can't overflow the stack" {
 
 test "mistakes in conditions are explained" {
   expect complaint("at 104 | where yaer > 3") == "15: no layer or find has a detail named `yaer`"
-  expect complaint("at 104 | where year > late") == "22: `>` only compares numbers"
+  expect complaint("at 104 | where grams > {each("late", "1..2")}")
+    == "23: `>` only compares numbers"
+  expect complaint("at 104 | where year > late") == "22: {how_to_write_a_year}"
   expect complaint("at 104 | where kind == wall") == "21: expected a value, but found `=`"
   expect complaint("at 104 | where {"(".repeat(100_000)}") == "215: this is nested too deeply"
 }
@@ -110,13 +112,14 @@ test "a stray character inside a word never costs a question its steps" {
   }
 }
 
-test "a range of years is refused" {
-  expect complaint("all finds | where year = 330-335")
-    == "25: a year is one whole number, such as 335, or -44 for 44 BC"
+test "every comparison shows how to write a range of years" {
+  symbol = each("= ", "!=", "< ", "<=", "> ", ">=")
+  range = each("330-335", "335..330", "330..", "..335", "330.5..335")
+  expect complaint("all finds | where year {symbol} {range}") == "26: {how_to_write_a_year}"
 }
 
 test "a question can ask for just the years that can be recorded" (parts: [u8; 3]) {
-  pieces = ["", "0", "335", "-", ".", "/", "c", "BC", `"335"`]
+  pieces = ["", "0", "335", "-", ".", "/", "c", "BC", `"335"`, ".."]
   year = parts.map(part => pieces[Int(part) % pieces.size]).join("")
   expect (complaint("all finds | where year {each("=", "!=")} {year}") == "accepted")
     == is_recordable("find f coin in a year={year}")
@@ -126,11 +129,30 @@ fn is_recordable(line: Str) -> Bool {
   (entry.parse(line) is not none) catch _ { false }
 }
 
-test "a year is digits after an optional minus, wherever it's written" (parts: [u8; 4]) {
+fn draw_spelling(parts: [u8]) -> Text {
   pieces = ["", "-", "2", ".", "000", "335"]
-  written = parts.map(part => pieces[Int(part) % pieces.size]).join("")
+  parts.map(part => pieces[Int(part) % pieces.size]).join("")
+}
+
+fn is_whole(written: Str) -> Bool {
   digits = written.trim_prefix("-")
-  is_year = not digits.is_empty() and digits.bytes.all(byte => byte.is_digit())
+  not digits.is_empty() and digits.bytes.all(byte => byte.is_digit())
+}
+
+fn is_range(written: Str) -> Bool {
+  [start, end] = written.split_text("..") else return false
+  is_whole(start)
+    and is_whole(end)
+    and start.to_int() is some(first)
+    and end.to_int() is some(last)
+    and first <= last
+}
+
+test "a year is digits after an optional minus, or a range, wherever it's written" (
+  parts: [u8; 4],
+) {
+  written = each(draw_spelling(parts), "{draw_spelling(parts[..2])}..{draw_spelling(parts[2..])}")
+  is_year = is_whole(written) or is_range(written)
 
   expect is_recordable("layer a fill year={written}") == is_year
   expect is_recordable("find f coin in a Year={written}") == is_year
@@ -145,7 +167,7 @@ test "only a year has to do without a point" {
   number = each("335.0", "335.", "-2.000", ".0", "3.5")
   symbol = each("=", "!=", "<", "<=", ">", ">=")
   expect complaint("all finds | where year {symbol} {number}")
-    .ends_with(": a year is one whole number, such as 335, or -44 for 44 BC, and has no point")
+    .ends_with(": {how_to_write_a_year}, and has no decimal point")
   expect complaint("all finds | where grams {symbol} {number}") == "accepted"
   expect is_recordable("find f coin in a years={number}")
 }
@@ -224,7 +246,17 @@ test "a nested walk has the names of all the walks inside it, and no others" {
 }
 
 const numeric_depths: List<Text> = ["2", "-0.5", "1.250", ".5", "3."]
-const other_depths: List<Text> = ["1.5m", "Unknown", `"1.5"`, `""`, `"6"" down"`, "1-2", "1.2.3"]
+
+const other_depths: List<Text> = [
+  "1.5m",
+  "Unknown",
+  `"1.5"`,
+  `""`,
+  `"6"" down"`,
+  "1-2",
+  "1.2.3",
+  "1..2",
+]
 
 // A # marks each place where the step needs a number. Every `top` is one.
 const uses_by_size: List<Text> = [

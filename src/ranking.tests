@@ -29,3 +29,29 @@ test "ties are all kept, and a place competes with its best layer" {
   expect names_in(dig, "all layers | highest depth") == "a b"
   expect names_in(dig, "all layers | lowest depth") == "b"
 }
+
+test "a range is only left out if it's wholly beaten" {
+  dig = records.read("""
+    layer long x year=0..500
+    layer early x year=100..199
+    layer middle x year=199..300
+    layer late x year=300..310
+    layer undated x
+    """)
+  expect names_in(dig, "all layers | {each("newest", "highest year")}") == "long middle late"
+  expect names_in(dig, "all layers | {each("oldest", "lowest year")}") == "long early middle"
+}
+
+test "a place's layers each compete with their own range" {
+  dig = records.read("""
+    layer a x year=100..400
+    layer b x year=300..310
+    layer c x year=200..250
+    layer d x year=305..320
+    layer e x year=311
+    a equals b
+    """)
+  expect names_in(dig, "at a, c | newest") == "a"
+  expect names_in(dig, "all layers | newest") == "a d e"
+  expect names_in(dig, "all layers | oldest") == "a c"
+}

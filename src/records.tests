@@ -75,3 +75,13 @@ test "it makes no difference which of a find's two entries comes first" {
     }
   }
 }
+
+test "a find's two entries agree only if both ends of their years do" {
+  first = "layer a x\nfind f coin in a year=330..335"
+  other = each("330..337", "329..335", "330", "335", "331..334")
+  expect complaints([first, "find f coin in a year={other}"])
+    == ["3: find f was already entered with other details"]
+  expect complaints([first, "find f coin in a year=0330..335"]).is_empty()
+  expect complaints(["layer a x", "find f coin in a year=7", "find f coin in a year=7..7"])
+    .is_empty()
+}

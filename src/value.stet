@@ -1,4 +1,4 @@
-// The values of details, as in `year=335` or `ruler="Constantine I"`, and how they compare.
+// The values of details, as in `year=330..335` or `ruler="Constantine I"`, and how they compare.
 part digit_proofs
 
 import unicode
@@ -97,6 +97,19 @@ pub type Span { pub readonly first: Number, pub readonly last: Number }
 
 fn Span.at(number: Number) -> Span { Span { first: number, last: number } }
 
+// Some people write 2000 BC as -2.000, which is the same amount as -2, so a year has no point.
+fn parse_year(text: Str) -> Number? {
+  if text.has('.') { none } else { Number.parse(text) }
+}
+
+// Reads one year, such as -44, or a range of them, such as 330..335.
+fn Span.parse_years(text: Str) -> Span? {
+  (start, end) = text.cut_text("..")
+  first = try parse_year(start)
+  last = try parse_year(end else start)
+  if last.is_less(first) { none } else { Span { first, last } }
+}
+
 pub fn Span.is_before(self, other: Span) -> Bool {
   claim result == (@last.minus(other.first) < 0)
 
@@ -119,6 +132,12 @@ pub fn Value.bare(word: Str) -> Value {
 pub fn Value.quoted(text: Str) -> Value {
   spelling = `"` + text.replace(`"`, `""`) + `"`
   Value { spelling, span: none, text_key: unicode.name_key(text) }
+}
+
+// Reads this as a year, which is the only detail that can be a range.
+pub fn Value.as_year(take self) -> Value? {
+  @span = try Span.parse_years(@spelling)
+  self
 }
 
 // Numbers and ranges match if they overlap. Anything else is compared as text, in any case.

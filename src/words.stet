@@ -110,18 +110,17 @@ pub fn read_value(edit input: Scanner, wanted: Str) -> Value {
   Value.bare(read_word(edit input, wanted))
 }
 
-const how_to_write_a_year = "a year is one whole number, such as 335, or -44 for 44 BC"
+const how_to_write_a_year = "a year is one whole number, such as 335, or -44 for 44 BC, "
+  + "or a range of them from first to last, such as 330..335 or -50..-20"
 
-// Fails if the detail can't have this value, which was written at the offset.
-pub fn check_value(detail: Str, value: Value, offset: Size) {
-  if detail != "year" { return }
+// Reads a value for this detail, or one to compare it with.
+pub fn read_value_of(edit input: Scanner, detail: Str) -> Value {
+  offset = next_offset(edit input)
+  value = read_value(edit input, "a value")
+  if detail != "year" { return value }
 
-  // Otherwise a coin with year=330-335 couldn't be ranked, and a question that asked for that year
-  // would find nothing.
-  if value.span is none { fail Mistake { offset, message: how_to_write_a_year } }
-
-  // Some people write 2000 BC as -2.000, which is the same amount as -2.
-  if value.spelling.has('.') {
-    fail Mistake { offset, message: "{how_to_write_a_year}, and has no point" }
-  }
+  // If it were kept as text, a coin with year=330-335 couldn't be ranked, and a question that asked
+  // for that year would find nothing.
+  hint = if value.span is none { "" } else { ", and has no decimal point" }
+  value.as_year() else fail Mistake { offset, message: how_to_write_a_year + hint }
 }
