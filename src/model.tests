@@ -4,8 +4,10 @@ import random { Rng }
 import ./random_walks { Condition, Step }
 import ./small_site { Fact, Verb, layer_count }
 
+pub data Years { first: Int, last: Int }
+
 // Layers are numbered first, and then finds. A place is known by the lowest number in it.
-pub data World { facts: List<Fact>, find_layers: List<Int>, years: List<Int?>, places: List<Int> }
+pub data World { facts: List<Fact>, find_layers: List<Int>, years: List<Years?>, places: List<Int> }
 
 pub const find_count = 4
 
@@ -18,9 +20,12 @@ pub fn draw_world(edit rng: Rng) -> World {
   })
 
   find_layers = List.filled_by(find_count, _ => Int(rng.below(layer_count)))
-  var years = List<Int?>()
+  has_ranges = rng.below(2) == 0
+  var years = List<Years?>()
   for _ in 0..layer_count + find_count {
-    years.push(if rng.below(4) == 0 { none } else { rng.below(4) * 50 - 50 })
+    first = rng.below(4) * 50 - 50
+    last = if has_ranges { first + rng.below(4) * 25 } else { first }
+    years.push(if rng.below(4) == 0 { none } else { Years { first, last } })
   }
 
   places = small_site.lowest_equals(facts) + List.filled_by(find_count, find => layer_count + find)
@@ -61,14 +66,18 @@ fn World.step(self, step: Step, walkers: [Walker]) -> List<Walker> {
     :remember(slot) => walkers.map(walker => walker.with_slot(slot, walker.place))
     :forget(slot) => walkers.map(walker => walker.with_slot(slot, none))
     :back(slot) => walkers.map(walker => Walker { ..walker, place: walker.recall(slot) })
-    :newest => walkers.filter(walker => @years_of(walker.place).any(year => years.max() == year))
-    :oldest => walkers.filter(walker => @years_of(walker.place).any(year => years.min() == year))
+    :newest => walkers.filter(
+      walker => @years_of(walker.place).any(mine => not years.any(other => mine.last < other.first))
+    )
+    :oldest => walkers.filter(
+      walker => @years_of(walker.place).any(mine => not years.any(other => mine.first > other.last))
+    )
     :first(count) => walkers.first_items(count)
   }
 }
 
-fn World.years_of(self, place: Int) -> List<Int> {
-  var found = List<Int>()
+fn World.years_of(self, place: Int) -> List<Years> {
+  var found = List<Years>()
   for member, given in @years {
     if @places[member] == place and given is some(year) { found.push(year) }
   }
@@ -128,8 +137,8 @@ fn World.meets(self, condition: Condition, walker: Walker) -> Bool {
     :at(layer) => walker.place == @places[layer]
     :at_remembered(slot) => walker.place == walker.recall(slot)
     :is_wall => walker.place == @places[0] or walker.place == @places[3]
-    :newer_than(slot) =>
-      @years_of(walker.place).any(mine => @years_of(walker.recall(slot)).any(other => mine > other))
+    :newer_than(slot) => @years_of(walker.place)
+      .any(mine => @years_of(walker.recall(slot)).any(other => mine.first > other.last))
     :has(walk) => not @walk(walk, [walker]).is_empty()
     :negated(inner) => not @meets(inner, walker)
     :both(a, b) => @meets(a, walker) and @meets(b, walker)

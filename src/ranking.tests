@@ -55,3 +55,23 @@ test "a place's layers each compete with their own range" {
   expect names_in(dig, "all layers | newest") == "a d e"
   expect names_in(dig, "all layers | oldest") == "a c"
 }
+
+type Year = Int where -20 <= it <= 20
+
+// Each find has three years: the middle one is the truth, and the others are what was recorded.
+test "whatever the true years are, the newest and the oldest are kept" (finds: [[Year; 3]; 5]) {
+  years = finds.map(drawn => drawn.sorted())
+  var text = "layer a x\n"
+  for n, year in years { text.add("find f{n} pot in a year={year[0]}..{year[2]}\n") }
+
+  dig = records.read(text)
+  for n, year in years {
+    if years.all(other => other[1] <= year[1]) {
+      expect names_in(dig, "all finds | newest").contains("f{n}")
+    }
+
+    if years.all(other => other[1] >= year[1]) {
+      expect names_in(dig, "all finds | oldest").contains("f{n}")
+    }
+  }
+}

@@ -19,8 +19,13 @@ fn number_of(name: Str) -> Int {
   name[1..].to_int() else panic("{name} isn't a generated name")
 }
 
+fn write_years(given: model.Years?) -> Text {
+  years = given else return ""
+  if years.first == years.last { "year={years.first}" } else { "year={years.first}..{years.last}" }
+}
+
 fn write_records(world: World) -> Text {
-  years = world.years.map(given => if given is some(year) { "year={year}" } else { "" })
+  years = world.years.map(given => write_years(given))
   var text = small_site.write_layers(world.facts, years)
   for find, layer in world.find_layers {
     text.add("find {name_of(layer_count + find)} coin in L{layer} {years[layer_count + find]}\n")
