@@ -2,6 +2,7 @@
 import cli
 import io
 import scan
+import ./date_table
 import ./flow
 import ./loops { Tangle }
 import ./parser
@@ -17,6 +18,7 @@ type Command =
   | check(records: cli.File)  // look for mistakes and contradictory loops in the records
   | ask(records: cli.File, question: Text)  // answer a question, such as 'at 104 | below | finds'
   | run(records: cli.File, script: cli.File)  // answer all the questions in a script
+  | dates(records: cli.File)  // list how early each place can be
 
 Command is cli.Cli
 
@@ -83,6 +85,22 @@ fn print_answers(dig: Frozen<Site>, question: Question) {
   io.write_stdout(report.total(counted))
 }
 
+// Reports any loops on standard error, apart from the answers.
+fn warn_of_loops(file: cli.File, dig: Frozen<Site>) -> List<Tangle> {
+  tangles = loops.find_tangles(dig)
+  for tangle in tangles { complain(report.contradiction(file.text(), tangle)) }
+  tangles
+}
+
+fn print_dates(file: cli.File) -> u8 {
+  dig = read_records(file)
+  tangles = warn_of_loops(file, dig)
+  rows = date_table.rows(dig)
+  for row in rows { io.write_stdout(report.date_row(dig.value, row)) }
+  io.write_stdout(report.date_total(rows))
+  exit_code(tangles)
+}
+
 // Answers the questions that `parse` finds in the text. Loops in the records are reported first.
 fn answer(
   records_file: cli.File,
@@ -91,8 +109,7 @@ fn answer(
   parse: fn(Frozen<Site>) -> List<Question> fails Mistake,
 ) -> u8 {
   dig = read_records(records_file)
-  tangles = loops.find_tangles(dig)
-  for tangle in tangles { complain(report.contradiction(records_file.text(), tangle)) }
+  tangles = warn_of_loops(records_file, dig)
 
   questions = parse(dig) catch mistake { fail bad_script(source_name, text, mistake) }
   for index, question in questions {
@@ -114,6 +131,7 @@ fn run(command: Command) -> u8 {
       text = read_text(script_file)
       answer(file, script_file.text(), text, dig => parser.parse_script(dig, text))
     }
+    :dates(file) => print_dates(file)
   }
 }
 

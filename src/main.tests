@@ -356,3 +356,50 @@ test "a range that's miswritten is answered with how to write one" with scenario
       == CommandResult { exit_code: 2, stderr: "question:1:26: {how_to_write_a_year}\n" }
   })
 }
+
+test "dates takes each place's date from the latest find in or below it" with scenarios {
+  stdout = """
+    100 topsoil (trench=A) = 200 topsoil (trench=B): 388 or later, by SF1
+    101 rubble (trench=A): 388 or later, by SF1
+    102 fill (trench=A): 335 or later, by SF5
+    103 pit (trench=A): 335 or later, by SF5
+    104 wall (trench=A note="flint, on a chalk footing"): 335 or later, by SF5
+    105 floor (trench=A) = 201 floor (trench=B): 335 or later, by SF5
+    106 dump (trench=A): 119 or later, by SF4
+    107 natural (trench=A) = 205 natural (trench=B): undated
+    202 hearth (trench=B): 335 or later, by SF5
+    203 wall (trench=B): -20 or later, by SF6
+    204 ditch (trench=B): -20 or later, by SF6
+    Total: 11 places, 10 dated
+
+    """
+  with_tool(() => {
+    expect run_command("dates bypass") == CommandResult { stdout }
+  })
+}
+
+test "dates counts no places, or one" with scenarios {
+  with_tool(() => {
+    write_file("site", "")
+    expect run_command("dates site") == CommandResult { stdout: "Total: 0 places, 0 dated\n" }
+
+    write_file("site", "layer 1 fill year=900\nfind A pot in 1 year=0330..0335")
+    stdout = "1 fill (year=900): 0330 or later, by A\nTotal: 1 place, 1 dated\n"
+    expect run_command("dates site") == CommandResult { stdout }
+  })
+}
+
+test "dates gives no table for records with a mistake" with scenarios {
+  site = """
+    layer 1 floor
+    layer 2 floor
+    1 equals 2
+    find A coin in 1 year=330..335
+    find A coin in 2 year=330..337
+    """
+  with_tool(() => {
+    write_file("site", site)
+    stderr = "site:5: find A was already entered with other details\n"
+    expect run_command("dates site") == CommandResult { exit_code: 2, stderr }
+  })
+}

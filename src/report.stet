@@ -1,8 +1,9 @@
 // Puts what the program finds into words.
 import printf
+import ./date_table { Row }
 import ./loops { Tangle }
 import ./route { Move, Route }
-import ./site { Hop, Item, Site }
+import ./site { Hop, Id, Item, Place, Site }
 import ./tally { Tally }
 import ./walker { Walker }
 
@@ -24,8 +25,7 @@ pub fn contradiction(file_name: Str, tangle: Tangle) -> Text {
 
 pub fn answer(found: Walker) -> Text {
   dig = found.route.site
-  var heading =
-    dig.members_of(found.route.place()).map(id => describe_item(dig.items[id])).join(" = ")
+  var heading = describe_place(dig.value, found.route.place())
   for mark in found.memory.marks {
     heading.add(
       ", @{mark.name} is {dig.members_of(mark.place).map(id => dig.name(id)).join(" = ")}"
@@ -40,6 +40,24 @@ pub fn total(counted: Tally) -> Text {
   if counted.layers.size > 0 { parts.push(counted.layers.size.with_noun("place", "places")) }
   if counted.finds.size > 0 { parts.push(counted.finds.size.with_noun("find", "finds")) }
   line(if parts.is_empty() { "No answers" } else { "Total: {parts.join(" and ")}" })
+}
+
+pub fn date_row(dig: Site, row: Row) -> Text {
+  line("{describe_place(dig, row.place)}: {describe_date(dig, row.dated_by)}")
+}
+
+pub fn date_total(rows: [Row]) -> Text {
+  dated = rows.count(row => row.dated_by is not none)
+  line("Total: {rows.size.with_noun("place", "places")}, {dated} dated")
+}
+
+fn describe_date(dig: Site, dated_by: Id?) -> Text {
+  find = dig.items[dated_by else return "undated"]
+  "{find.details["year"].first_year_spelling()} or later, by {find.name}"
+}
+
+fn describe_place(dig: Site, place: Place) -> Text {
+  dig.members_of(place).map(id => describe_item(dig.items[id])).join(" = ")
 }
 
 fn describe_item(item: Item) -> Text {

@@ -140,6 +140,8 @@ pub fn Value.as_year(take self) -> Value? {
   self
 }
 
+pub fn Value.first_year_spelling(self) -> Str { @spelling.cut_text("..").0 }
+
 // Numbers and ranges match if they overlap. Anything else is compared as text, in any case.
 pub fn Value.matches(self, other: Value) -> Bool {
   claim if @span is some(a) and other.span is some(b) {
