@@ -1,10 +1,39 @@
 // The table that `dig dates` prints.
-import ./dating { Dates }
-import ./site { Id, Place, Site }
+import ./dating { Clue, Dates }
+import ./loops { Tangle }
+import ./route { Route }
+import ./sequence
+import ./site { Id, Item, Place, Site }
 
-pub data Row { place: Place, dated_by: Id? }
+pub data Row {
+  place: Place,
+  dated_by: Id?,
+  residual: List<Id>,
+  intrusive: List<Id>,
+  is_doubtful: Bool,
+}
 
-pub fn rows(dig: Frozen<Site>) -> List<Row> {
+pub fn rows(dig: Frozen<Site>, tangles: [Tangle]) -> List<Row> {
   dates = Dates(dig)
-  dig.places(:layer).map(place => Row { place, dated_by: dates.of(place.first_member)?.find })
+  loops_beneath = sequence.first_beneath(dig, tangles.flat_map(tangle => tangle.layers))
+  dig.places(:layer).map(place => {
+    date = dates.of(place.first_member)
+    finds = own_finds(dig, place)
+    Row {
+      place,
+      dated_by: date?.find,
+      residual: finds.filter(id => date is some(clue) and is_residual(dig.items[id], clue)),
+      intrusive: finds.filter(id => dating.is_intrusive(dig.items[id])),
+      is_doubtful: loops_beneath[place.first_member] is not none,
+    }
+  })
+}
+
+// Gives each find once, in the order of the records.
+fn own_finds(dig: Frozen<Site>, place: Place) -> List<Id> {
+  Route(dig, place.first_member).follow([route.to_finds]).map(found => found.end())
+}
+
+fn is_residual(find: Item, date: Clue) -> Bool {
+  dating.dating_years(find) is some(years) and years.last.is_less(date.year)
 }

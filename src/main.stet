@@ -18,7 +18,7 @@ type Command =
   | check(records: cli.File)  // look for mistakes and contradictory loops in the records
   | ask(records: cli.File, question: Text)  // answer a question, such as 'at 104 | below | finds'
   | run(records: cli.File, script: cli.File)  // answer all the questions in a script
-  | dates(records: cli.File)  // list how early each place can be
+  | dates(records: cli.File)  // list how early each place can be, and its leftover finds
 
 Command is cli.Cli
 
@@ -95,7 +95,7 @@ fn warn_of_loops(file: cli.File, dig: Frozen<Site>) -> List<Tangle> {
 fn print_dates(file: cli.File) -> u8 {
   dig = read_records(file)
   tangles = warn_of_loops(file, dig)
-  rows = date_table.rows(dig)
+  rows = date_table.rows(dig, tangles)
   for row in rows { io.write_stdout(report.date_row(dig.value, row)) }
   io.write_stdout(report.date_total(rows))
   exit_code(tangles)

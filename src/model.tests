@@ -7,7 +7,13 @@ import ./small_site { Fact, Verb, layer_count }
 pub data Years { first: Int, last: Int }
 
 // Layers are numbered first, and then finds. A place is known by the lowest number in it.
-pub data World { facts: List<Fact>, find_layers: List<Int>, years: List<Years?>, places: List<Int> }
+pub data World {
+  facts: List<Fact>,
+  find_layers: List<Int>,
+  years: List<Years?>,
+  intrusive: List<Int>,
+  places: List<Int>,
+}
 
 pub const find_count = 4
 
@@ -29,7 +35,8 @@ pub fn draw_world(edit rng: Rng) -> World {
   }
 
   places = small_site.lowest_equals(facts) + List.filled_by(find_count, find => layer_count + find)
-  World { facts, find_layers, years, places }
+  intrusive = List.filled_by(rng.below(3), _ => layer_count + rng.below(find_count))
+  World { facts, find_layers, years, intrusive, places }
 }
 
 pub data Walker { place: Int, slots: [Int?; 2] }
@@ -144,4 +151,38 @@ fn World.meets(self, condition: Condition, walker: Walker) -> Bool {
     :both(a, b) => @meets(a, walker) and @meets(b, walker)
     :one_of(a, b) => @meets(a, walker) or @meets(b, walker)
   }
+}
+
+// Where the walk leads from one place.
+fn World.places_after(self, steps: [Step], place: Int) -> List<Int> {
+  @walk(steps, [Walker { place, slots: [none, none] }]).map(walker => walker.place).sorted()
+}
+
+// The finds that give a place its date, in the order of the records.
+fn World.dating_finds(self, place: Int) -> List<Int> {
+  beneath = @places_after([:maybe([:below]), :link("finds")], place)
+    .filter(find => not @intrusive.has(find))
+  date = beneath.flat_map(find => @years_of(find)).map(years => years.first).max()
+  beneath.filter(find => @years_of(find).any(years => date == years.first))
+}
+
+// What `dig dates` says of a place, after the colon. Find n is named Fn.
+pub fn World.dates_line(self, place: Int) -> Text {
+  own = @places_after([:link("finds")], place)
+  var text = "undated", residual = List<Int>()
+  if @dating_finds(place).first() is some(by) {
+    date = @years_of(by)[0].first
+    text = "{date} or later, by F{by}"
+    residual = own.filter(find => @years_of(find).any(years => years.last < date))
+  }
+
+  text.add(write_list("residual", residual.filter(find => not @intrusive.has(find))))
+  text.add(write_list("intrusive", own.filter(find => @intrusive.has(find))))
+  is_doubtful =
+    @places_after([:maybe([:below])], place).any(lower => @places_after([:below], lower).has(lower))
+  if is_doubtful { text + "; doubtful" } else { text }
+}
+
+fn write_list(title: Str, finds: [Int]) -> Text {
+  if finds.is_empty() { "" } else { "; {title} {finds.map(find => "F{find}").join(", ")}" }
 }

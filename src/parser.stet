@@ -166,7 +166,7 @@ table way_named(word: Str) -> Way? {
   "covered_by" => Way { relation: :covers, direction: :backward }
   "cuts"       => Way { relation: :cuts, direction: :forward }
   "cut_by"     => Way { relation: :cuts, direction: :backward }
-  "finds"      => Way { relation: :holds, direction: :forward }
+  "finds"      => route.to_finds
   "found_in"   => Way { relation: :holds, direction: :backward }
   else         => none
 }

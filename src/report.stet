@@ -19,7 +19,7 @@ pub fn summary(dig: Site, tangles: [Tangle]) -> Text {
 }
 
 pub fn contradiction(file_name: Str, tangle: Tangle) -> Text {
-  names = tangle.layers.map(id => tangle.example.site.name(id)).join(", ")
+  names = list_names(tangle.example.site.value, tangle.layers)
   line("{file_name}: contradictory loop among {names}") + route_lines(tangle.example)
 }
 
@@ -43,7 +43,11 @@ pub fn total(counted: Tally) -> Text {
 }
 
 pub fn date_row(dig: Site, row: Row) -> Text {
-  line("{describe_place(dig, row.place)}: {describe_date(dig, row.dated_by)}")
+  var parts: List<Text> = [describe_date(dig, row.dated_by)]
+  if not row.residual.is_empty() { parts.push("residual {list_names(dig, row.residual)}") }
+  if not row.intrusive.is_empty() { parts.push("intrusive {list_names(dig, row.intrusive)}") }
+  if row.is_doubtful { parts.push("doubtful") }
+  line("{describe_place(dig, row.place)}: {parts.join("; ")}")
 }
 
 pub fn date_total(rows: [Row]) -> Text {
@@ -55,6 +59,8 @@ fn describe_date(dig: Site, dated_by: Id?) -> Text {
   find = dig.items[dated_by else return "undated"]
   "{find.details["year"].first_year_spelling()} or later, by {find.name}"
 }
+
+fn list_names(dig: Site, ids: [Id]) -> Text { ids.map(id => dig.name(id)).join(", ") }
 
 fn describe_place(dig: Site, place: Place) -> Text {
   dig.members_of(place).map(id => describe_item(dig.items[id])).join(" = ")

@@ -1,7 +1,9 @@
 // Asks random questions about random sites, which often have loops, and checks the printed answers.
 import random
+import ./date_table
 import ./filter { Judge }
 import ./flow { Flow }
+import ./loops
 import ./model { World, find_count }
 import ./parser
 import ./random_walks { Step }
@@ -28,7 +30,9 @@ fn write_records(world: World) -> Text {
   years = world.years.map(given => write_years(given))
   var text = small_site.write_layers(world.facts, years)
   for find, layer in world.find_layers {
-    text.add("find {name_of(layer_count + find)} coin in L{layer} {years[layer_count + find]}\n")
+    number = layer_count + find
+    intrusive = if world.intrusive.has(number) { "intrusive=yes" } else { "" }
+    text.add("find {name_of(number)} coin in L{layer} {years[number]} {intrusive}\n")
   }
 
   text
@@ -187,5 +191,18 @@ test "a walker's answers and routes are the same whoever has chosen before it" (
       expect walk_alone(question.walk[2..], candidate, edit seasoned)
         == walk_alone(question.walk[2..], candidate, edit fresh)
     }
+  }
+}
+
+test "the table of dates is the model's" (seed: u64) {
+  var rng = random.new(seed)
+  for _ in 0..20 {
+    world = model.draw_world(edit rng)
+    dig = records.read(write_records(world))
+    rows = date_table.rows(dig, loops.find_tangles(dig))
+    places = Set.of(world.places[..layer_count]).keys()
+    expect rows.map(row => date_row(dig.value, row)) == places.map(
+      place => "{describe_place(dig.value, Place { first_member: place })}: {world.dates_line(place)}\n"
+    )
   }
 }

@@ -139,6 +139,8 @@ pub const sideways: List<Way> = [
   Way { relation: :equals, direction: :backward },
 ]
 
+pub const to_finds = Way { relation: :holds, direction: :forward }
+
 pub spec fn goes(hop: Hop, ways: [Way]) -> Bool {
   any way in ways {
     hop.link.relation == way.relation and hop.direction == way.direction
