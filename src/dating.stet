@@ -44,3 +44,7 @@ fn latest_first(take clues: List<Clue>) -> List<Clue> {
 
 // The date of this layer's place, with the first find that gives it, or none if it's undated.
 pub fn Dates.of(self, id: Id) -> read Clue? { @clues[try @ranks[id]] }
+
+// Where that find stands among all that can date a place. Those with the same first year have
+// consecutive ranks, in the order of the records.
+pub fn Dates.rank(self, id: Id) -> Size? { @ranks[id] }

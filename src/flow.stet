@@ -1,6 +1,7 @@
 // Runs a walk lazily. Each step is a stage, which only asks the one before it for a walker when it
 // has nothing more to pass on.
 import ./branch { Branch }
+import ./descent { Descent }
 import ./filter { Judge }
 import ./ranking
 import ./repetition { Repetition }
@@ -90,6 +91,7 @@ type Stage {
   ready: Deque<Walker> = Deque(),
   branches: List<Branch> = [],  // one for each walk of an `either`
   repetition: Repetition = Repetition(),
+  descent: Descent = Descent(),
   entrants: List<Walker> = [],  // the walkers that a `best` holds until it has seen them all
 }
 
@@ -97,6 +99,7 @@ spec fn Stage.is_on(self, dig: Frozen<Site>) -> Bool {
   are_on(@ready.items(), dig)
     and are_on(@entrants, dig)
     and @repetition.is_on(dig)
+    and @descent.is_on(dig)
     and every branch in @branches { branch.is_on(dig) }
 }
 
@@ -117,6 +120,7 @@ fn Stage.feed(edit self, take input: Walker?, edit judge: Judge) {
 
   match @step.value {
     :follow(ways) => @ready = Deque.of(arrival.follow(ways))
+    :dated_by(dates) => @descent.feed(dates.value, arrival)
     :either(walks) => {
       if @branches.is_empty() { @branches = walks.map(walk => Branch(walk)) }
       for edit branch in @branches { branch.send(arrival, judge) }
@@ -160,6 +164,7 @@ fn Stage.next_candidate(edit self, edit judge: Judge) -> Walker? {
   claim identical(@passed, old @passed)
 
   if @step.value is :repeat(rule) { return @repetition.next(rule, edit judge) }
+  if @step.value is :dated_by(dates) { return @descent.next(dates.value) }
 
   for edit branch in @branches {
     if branch.next(edit judge) is some(found) { return found }

@@ -481,3 +481,49 @@ test "dates doubts the places that are on a loop or above one" with scenarios {
     expect run_command("dates site") == CommandResult { exit_code: 1, stdout, stderr }
   })
 }
+
+test "dated_by shows the way to each find that gives a date" with scenarios {
+  script = """
+    ask "Walls that we thought were older"
+      all layers | where kind = wall | remember @wall
+      | dated_by | where year > @wall.year
+    ask "The dump" at 106 | dated_by
+    ask "Its newest find" at 106 | finds | newest
+    ask "The natural" at 107 | dated_by
+    """
+  stdout = """
+    == Walls that we thought were older
+    C1 coin (year=330..335), @wall is 104
+        start at 104
+        104 covers 105 (line 9)
+        105 equals 201 (line 10)
+        201 covers 202 (line 11)
+        202 holds C1 (line 19)
+    C2 coin (year=330), @wall is 104
+        start at 104
+        104 covers 105 (line 9)
+        105 holds C2 (line 20)
+    Total: 2 finds
+
+    == The dump
+    C4 coin (year=-50..-20 intrusive=no)
+        start at 106
+        106 holds C4 (line 22)
+    Total: 1 find
+
+    == Its newest find
+    C3 coin (year=1971 intrusive=Yes)
+        start at 106
+        106 holds C3 (line 21)
+    Total: 1 find
+
+    == The natural
+    No answers
+
+    """
+  with_tool(() => {
+    write_file("site", with_leftovers)
+    write_file("script", script)
+    expect run_command("run site script") == CommandResult { stdout }
+  })
+}

@@ -65,6 +65,8 @@ fn World.step(self, step: Step, walkers: [Walker]) -> List<Walker> {
     :link(word) => walkers.flat_map(walker => @neighbors(walker, [word]))
     :below => walkers.flat_map(walker => @all_the_way(walker, ["covers", "cuts"]))
     :above => walkers.flat_map(walker => @all_the_way(walker, ["covered_by", "cut_by"]))
+    :dated_by => walkers.flat_map(walker => @dating_finds(walker.place)
+      .map(place => Walker { ..walker, place }))
     :either(a, b) => walkers.flat_map(walker => @walk(a, [walker]) + @walk(b, [walker]))
     :maybe(walk) => walkers.flat_map(walker => @walk([], [walker]) + @walk(walk, [walker]))
     :each(walk) => walkers.flat_map(walker => @walk(walk, [walker]))

@@ -3,6 +3,7 @@
 part parse_conditions
 
 import scan { Scanner }
+import ./dating { Dates }
 import ./route { Way }
 import ./scope
 import ./script {
@@ -24,6 +25,7 @@ type Parser {
   size: Int = 0,                       // of what has been read of the outermost walk
   names: Set<Text> = Set(),            // the @names so far in the innermost walk
   numeric_details: Set<Text> = Set(),  // These have been checked, which takes a pass over the site.
+  dates: Frozen<Dates>? = none,
 }
 
 // Reads a whole script, so that a mistake in it is reported before any question is answered.
@@ -185,6 +187,7 @@ fn Parser.step(edit self, word: Str) -> Step? {
     "repeat" => :repeat(@repeat())
     "below" => all_the_way(route.downward)
     "above" => all_the_way(route.upward)
+    "dated_by" => :dated_by(@site_dates())
     "where" => :filter(@condition())
     "remember" => :remember(@memory_name())
     "back" => :back(@memory_name())
@@ -200,6 +203,13 @@ fn Parser.step(edit self, word: Str) -> Step? {
 
 fn all_the_way(ways: [Way]) -> Step {
   :repeat(Repeat { body: Nested { steps: [Frozen.of(Step.follow(ways))] } })
+}
+
+// The dates are worked out once for a whole script, and only if it asks for them.
+fn Parser.site_dates(edit self) -> Frozen<Dates> {
+  known = @dates else Frozen.of(Dates(@dig))
+  @dates = known
+  known
 }
 
 fn Parser.repeat(edit self) -> Repeat {

@@ -89,7 +89,7 @@ test "mistakes in scripts are explained" {
     == "expected `ask`, `let`, or a `|` before the next step, but found `covers`"
   expect script_complaint("let a = back @w ask at 104 | a")
     == "a walker can get here without remembering @w"
-  name = each("a", "below", "finds", "where")
+  name = each("a", "below", "finds", "where", "dated_by")
   expect script_complaint("let a = covers let {name} = cuts") == "there is already a step `{name}`"
 }
 

@@ -7,6 +7,7 @@ pub type Step =
   | link(word: Text)
   | below
   | above
+  | dated_by
   | either(List<Step>, List<Step>)
   | maybe(List<Step>)
   | each(List<Step>)
@@ -53,7 +54,7 @@ fn draw_steps(edit rng: Rng, depth: Int, edit known: Known) -> List<Step> {
 
 fn draw_step(edit rng: Rng, depth: Int, edit known: Known) -> Step {
   slot: Int = rng.below(2)
-  match rng.below(if depth == 0 { 12 } else { 19 }) {
+  match rng.below(if depth == 0 { 13 } else { 21 }) {
     0..=2 => :link(link_words[rng.below(link_words.size)])
     3 => :below
     4 => :above
@@ -70,6 +71,7 @@ fn draw_step(edit rng: Rng, depth: Int, edit known: Known) -> Step {
     9 => :oldest
     10 => :first(1 + rng.below(3))
     11 => :filter(draw_condition(edit rng, depth, known))
+    12 => :dated_by
     else => draw_nested_step(edit rng, depth, edit known)
   }
 }
@@ -140,6 +142,7 @@ fn write_step(step: Step) -> Text {
     :link(word) => word
     :below => "below"
     :above => "above"
+    :dated_by => "dated_by"
     :either(a, b) => "either({write_walk(a)}, {write_walk(b)})"
     :maybe(walk) => "maybe({write_walk(walk)})"
     :each(walk) => "each({write_walk(walk)})"

@@ -206,3 +206,17 @@ test "the table of dates is the model's" (seed: u64) {
     )
   }
 }
+
+test "dated_by gives the model's finds, by the routes that going below would take" (seed: u64) {
+  var rng = random.new(seed)
+  for _ in 0..40 {
+    world = model.draw_world(edit rng)
+    starts = List.filled_by(1 + rng.below(4), _ => Int(rng.below(layer_count)))
+    Trial { world, starts, walk: [:forget(0), :forget(1), :dated_by] }.expect_model_answers()
+
+    trial = Trial { world, starts, walk: [:dated_by] }
+    trial.expect_model_answers()
+    beneath = Trial { ..trial, walk: [:maybe([:below]), :link("finds")] }.printed_answers()
+    expect trial.printed_answers().all(printed => beneath.has(printed))
+  }
+}

@@ -16,7 +16,7 @@ fn after_walk(walk: Walk, known: Set<Text>, is_recheck: Bool) -> Set<Text> {
 
 fn after_step(step: Step, take known: Set<Text>, is_recheck: Bool) -> Set<Text> {
   match step {
-    :follow(_) | :best(_, _) | :first(_) => {}
+    :follow(_) | :dated_by(_) | :best(_, _) | :first(_) => {}
     :filter(condition) => check_condition(condition, known, is_recheck)
     :remember(name) => known.add(name.text)
     :back(name) => check_known(name, known)

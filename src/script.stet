@@ -1,4 +1,5 @@
 // The language's syntax tree.
+import ./dating { Dates }
 import ./route { Way }
 import ./site { Id }
 import ./value { Value }
@@ -26,6 +27,7 @@ pub data MemoryName { text: Text, offset: Size }
 
 pub type Step =
   | follow(List<Way>)
+  | dated_by(Frozen<Dates>)
   | either(List<Nested>)  // Each walker takes every one of the walks, apart from other walkers.
   | repeat(Repeat)
   | filter(Condition)

@@ -1,0 +1,48 @@
+import ./bypass { names, names_in, routes }
+import ./records
+
+test "a place leads down to the find that dates it" {
+  expect routes("at 103 | dated_by") == ["103 105 201 202 SF5"]
+  expect routes("at 101 | dated_by") == ["101 SF1"]
+}
+
+test "a find and an undated place lead nowhere" {
+  expect names("at {each("SF5", "SF3", "107")} | dated_by") == ""
+}
+
+const tied = """
+  layer top x
+  layer left x
+  layer right x
+  layer bottom x
+  top covers left, right
+  left covers bottom
+  find deep x in bottom year=5..6
+  find east x in right year=5
+  find older x in top year=4..9
+  find own x in top year=5..7
+  find fallen x in left year=5 intrusive=yes
+  find west x in left year=5
+  """
+
+test "finds that tie come in the order of the records, however deep they lie" {
+  dig = records.read(tied + each("", "\nbottom cuts left"))
+  expect names_in(dig, "at top | dated_by") == "deep east own west"
+  expect names_in(dig, "at left | dated_by") == "deep west"
+  expect names_in(dig, "at left, top, right | dated_by") == "deep west east own"
+  expect names_in(dig, "at left, right | remember @p | dated_by | back @p") == "left right"
+}
+
+test "the search stops at the find that's wanted" {
+  dig = records.read(
+    "layer a x\nlayer b x\nlayer c x\na covers b\nb covers c\n"
+      + "find f x in a year=1\nfind g x in b year=1\nfind h x in c year=1"
+  )
+  dates = Dates(dig)
+  var descent = Descent()
+  descent.feed(dates, Walker(dig, 0))
+  for (find, next_layer) in [("f", "b"), ("g", "c")] {
+    expect dig.name((try descent.next(dates)).route.end()) == find
+    expect descent.waiting.map(lower => dig.name(lower.route.end())) == [next_layer]
+  }
+}
