@@ -24,6 +24,7 @@ None.
 - Another detail's number acts as a range when it's compared with a year, as in `made < @coin.year`. Another detail's text, such as `phase=1..2`, equals a year only if they are spelled alike.
 - Each layer of a place is ranked by its own range. So the place is kept if any of them could be the newest, and any of them can rule out another walker.
 - A date is printed as the find after `by` has it written, so `year=0330..0335` gives `0330 or later`.
+- Both counts in the total of `dates` have commas, as other totals do: `Total: 1,200 places, 1,100 dated`.
 - `dated_by` takes the route that `maybe(below) | finds` would take to the same find.
 - `intrusive=yes` means nothing on a layer. A script can only name `intrusive` if the records have it, as with any other detail.
 - The shapes of question that README.md lists as multiplying the work are neither refused nor cut short, though they can take minutes on 900 layers.

@@ -52,7 +52,7 @@ pub fn date_row(dig: Site, row: Row) -> Text {
 
 pub fn date_total(rows: [Row]) -> Text {
   dated = rows.count(row => row.dated_by is not none)
-  line("Total: {rows.size.with_noun("place", "places")}, {dated} dated")
+  line("Total: {rows.size.with_noun("place", "places")}, {dated.with_commas()} dated")
 }
 
 fn describe_date(dig: Site, dated_by: Id?) -> Text {
