@@ -41,7 +41,15 @@ pub fn Descent.next(edit self, dates: Dates) -> Walker? {
   }
 
   while not @has_next_find(dates) and @waiting.pop_front() is some(upper) {
+    invariant every dig: Frozen<Site> {
+      if (old self).is_on(dig) { @is_on(dig) }
+    }
+
     for lower in upper.follow(down_or_to_finds) {
+      invariant every dig: Frozen<Site> {
+        if (old self).is_on(dig) { @is_on(dig) }
+      }
+
       if dates.of(lower.route.end())?.year != dates.of(upper.route.end())?.year { continue }
       if not @reached.admit(lower) { continue }
       if is_at_find(lower) {

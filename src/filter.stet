@@ -155,6 +155,10 @@ fn compare(left: Value, comparison: Comparison, right: Value) -> Bool {
     }
   }
 
+  if left.span is some(a) and right.span is some(b) {
+    proof value.only_one_comes_first(a, b)
+  }
+
   match (comparison, left.span, right.span) {
     (:equal, _, _) => left.matches(right)
     (:less, some(a), some(b)) => a.is_before(b)

@@ -1,6 +1,6 @@
 // Picks the walkers that could have the highest or the lowest number for a detail.
 import ./script { Extreme }
-import ./value { Span }
+import ./value { Number, Span }
 import ./walker { Walker }
 import ./site { Id }
 
@@ -64,6 +64,70 @@ pub fn winners(entrants: [Walker], extreme: Extreme, detail: Str) -> List<Walker
 
   best.dedup_by(score => score.entrant)
   best.map(score => entrants[score.entrant])
+}
+
+spec fn could_be(span: Span, year: Number) -> Bool {
+  span.first.minus(year) <= 0 and year.minus(span.last) <= 0
+}
+
+spec fn is_no_better(a: Number, b: Number, extreme: Extreme) -> Bool {
+  if extreme is :highest { a.minus(b) <= 0 } else { b.minus(a) <= 0 }
+}
+
+// If a walker could be of some year, and everything that's ranked could be no newer than that, then
+// it could be the newest, and isn't left out. The same goes for the oldest.
+pub proof fn no_possible_winner_is_left_out(
+  entrants: List<Walker>,
+  at: Size,
+  mine: Span,
+  year: Number,
+  extreme: Extreme,
+) {
+  require at < entrants.size, has_span(entrants[at], "year", mine), could_be(mine, year)
+  require every rival in entrants {
+    every theirs: Span {
+      if has_span(rival, "year", theirs) {
+        any its_year: Number {
+          could_be(theirs, its_year) and is_no_better(its_year, year, extreme)
+        }
+      }
+    }
+  }
+
+  claim if winners(entrants, extreme, "year") returns kept {
+    any winner in kept { identical(winner, entrants[at]) }
+  }
+
+  prove every theirs: Span {
+    every its_year: Number {
+      if could_be(theirs, its_year) and is_no_better(its_year, year, extreme) {
+        not is_beyond(theirs, mine, extreme)
+      }
+    }
+  } by {
+    a_possible_winner_is_not_beaten(mine, year, theirs, its_year, extreme)
+  }
+
+  prove is_best(mine, entrants, extreme, "year")
+}
+
+proof fn a_possible_winner_is_not_beaten(
+  mine: Span,
+  year: Number,
+  theirs: Span,
+  its_year: Number,
+  extreme: Extreme,
+) {
+  require could_be(mine, year), could_be(theirs, its_year), is_no_better(its_year, year, extreme)
+  claim not is_beyond(theirs, mine, extreme)
+
+  if extreme is :highest {
+    value.amounts_are_in_order(mine.last, year, theirs.first)
+    value.amounts_are_in_order(year, its_year, theirs.first)
+  } else {
+    value.amounts_are_in_order(theirs.last, its_year, mine.first)
+    value.amounts_are_in_order(its_year, year, mine.first)
+  }
 }
 
 spec fn are_scores_of(scores: [Score], entrants: [Walker], count: Int, detail: Str) -> Bool {

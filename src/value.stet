@@ -91,6 +91,14 @@ pub proof fn equal_amounts_are_one_number(a: Number, b: Number) {
   prove (a == b) == not (a.is_less(b) or b.is_less(a))
 }
 
+// The three may have different numbers of decimal places.
+pub proof fn amounts_are_in_order(a: Number, b: Number, c: Number) {
+  claim a.minus(b) == -b.minus(a)
+  claim if a.minus(c) < 0 { a.minus(b) < 0 or b.minus(c) < 0 }
+
+  prove if a.is_less(c) { a.is_less(b) or b.is_less(c) }
+}
+
 // A range that includes both its ends. A single number is one that begins and ends there.
 pub type Span { pub readonly first: Number, pub readonly last: Number }
   claim @first.minus(@last) <= 0
@@ -104,6 +112,12 @@ fn parse_year(text: Str) -> Number? {
 
 // Reads one year, such as -44, or a range of them, such as 330..335.
 fn Span.parse_years(text: Str) -> Span? {
+  spec written_first = text.cut_text("..").0
+  spec written_last = text.cut_text("..").1 else written_first
+  claim if result is some(span) {
+    Number.parse(written_first) == span.first and Number.parse(written_last) == span.last
+  }
+
   (start, end) = text.cut_text("..")
   first = try parse_year(start)
   last = try parse_year(end else start)
@@ -116,6 +130,15 @@ pub fn Span.is_before(self, other: Span) -> Bool {
   @last.is_less(other.first)
 }
 
+// Of two ranges, one ends before the other begins only if it doesn't also begin after that ends.
+pub proof fn only_one_comes_first(a: Span, b: Span) {
+  claim a.last.minus(b.first) >= 0 or a.first.minus(b.last) <= 0
+
+  prove not (a.last.is_less(b.first) and b.last.is_less(a.first)) by {
+    prove not a.last.is_less(a.first) and not b.last.is_less(b.first)
+  }
+}
+
 pub type Value {
   pub readonly spelling: Text,  // This is how it was written, with its quotes if it had any.
   pub readonly span: Span?,     // Text has none.
@@ -124,6 +147,8 @@ pub type Value {
 
 // A value that was written without quotes, which is a number if it looks like one.
 pub fn Value.bare(word: Str) -> Value {
+  claim result.span?.first == Number.parse(word), result.span?.last == Number.parse(word)
+
   span = Number.parse(word).map(number => Span.at(number))
   Value { spelling: word, span, text_key: unicode.name_key(word) }
 }
