@@ -14,6 +14,12 @@ pub data Row {
 }
 
 pub fn rows(dig: Frozen<Site>, tangles: [Tangle]) -> List<Row> {
+  claim every row in result {
+    any date: Clue? {
+      dating.is_date_of(date, row.place.first_member, dig.value) and row.dated_by == date?.find
+    }
+  }
+
   dates = Dates(dig)
   loops_beneath = sequence.first_beneath(dig, tangles.flat_map(tangle => tangle.layers))
   dig.places(:layer).map(place => {

@@ -1,5 +1,5 @@
 // Works out how early each place can be, from the finds in it and below it.
-import ./sequence
+import ./sequence { lies_beneath }
 import ./site { Id, Item, Site }
 import ./value { Number, Span, Value }
 
@@ -16,21 +16,55 @@ pub fn dating_years(item: Item) -> read Span? {
 // A find that can date a place, and its first year.
 pub data Clue { find: Id, year: Number }
 
+spec fn is_clue(clue: Clue, dig: Site) -> Bool {
+  clue.find < dig.items.size
+    and dig.items[clue.find].sort is :find
+    and not is_intrusive(dig.items[clue.find])
+    and dig.items[clue.find].details.get("year") is some(given)
+    and given.span is some(years)
+    and years.first == clue.year
+}
+
+// Whether the date is the latest first year among the finds in or below this layer's place.
+pub spec fn is_date_of(date: Clue?, id: Id, dig: Site) -> Bool {
+  (if date is some(clue) {
+    is_clue(clue, dig) and lies_beneath(clue.find, id, dig.links)
+  })
+    and every other: Clue {
+      if is_clue(other, dig) and lies_beneath(other.find, id, dig.links) {
+        date is some(latest) and latest.year.minus(other.year) >= 0
+      }
+    }
+}
+
 pub type Dates {
   pub readonly site: Frozen<Site>,
   clues: List<Clue>,   // The latest come first, and those that tie are in the order of the records.
   ranks: List<Size?>,  // for each item, the position of the first clue in or below it
 }
+  claim @ranks.size == @site.items.size
+  claim every id, rank in @ranks {
+    match rank {
+      none => is_date_of(none, id, @site.value)
+      some(at) => at < @clues.size and is_date_of(@clues[at], id, @site.value)
+    }
+  }
 
 pub fn Dates.new(dig: Frozen<Site>) -> Dates {
+  claim identical(result.site, dig)
+
   clues = latest_first(gather_clues(dig))
   ranks = sequence.first_beneath(dig, clues.map(clue => clue.find))
   Dates { site: dig, clues, ranks }
 }
 
 fn gather_clues(dig: Site) -> List<Clue> {
+  claim every clue: Clue { result.has(clue) == is_clue(clue, dig) }
+
   var clues = List<Clue>()
   for id, item in dig.items {
+    invariant every clue: Clue { clues.has(clue) == (clue.find < id and is_clue(clue, dig)) }
+
     if dating_years(item) is some(years) { clues.push(Clue { find: id, year: years.first }) }
   }
 
@@ -38,12 +72,30 @@ fn gather_clues(dig: Site) -> List<Clue> {
 }
 
 fn latest_first(take clues: List<Clue>) -> List<Clue> {
+  claim every clue: Clue { result.has(clue) == (old clues).has(clue) }
+  claim every at, clue in result {
+    every ahead in result[..at + 1] { ahead.year.minus(clue.year) >= 0 }
+  }
+
   clues.sort_with((a, b) => b.year.is_less(a.year))
   clues
 }
 
 // The date of this layer's place, with the first find that gives it, or none if it's undated.
-pub fn Dates.of(self, id: Id) -> read Clue? { @clues[try @ranks[id]] }
+pub fn Dates.of(self, id: Id) -> read Clue? {
+  claim is_date_of(result, id, @site.value)
+
+  @clues[try @ranks[id]]
+}
+
+// A place is dated if one below it is, and never earlier. Equal layers are each beneath the other.
+pub proof fn no_place_is_earlier_than_one_below(dates: Dates, upper: Id, lower: Id) {
+  require upper < dates.site.items.size, lower < dates.site.items.size
+  require lies_beneath(lower, upper, dates.site.links)
+  claim if dates.of(lower) is some(below) {
+    dates.of(upper) is some(above) and above.year.minus(below.year) >= 0
+  }
+}
 
 // Where that find stands among all that can date a place. Those with the same first year have
 // consecutive ranks, in the order of the records.
