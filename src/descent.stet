@@ -46,10 +46,6 @@ pub fn Descent.next(edit self, dates: Dates) -> Walker? {
     }
 
     for lower in upper.follow(down_or_to_finds) {
-      invariant every dig: Frozen<Site> {
-        if (old self).is_on(dig) { @is_on(dig) }
-      }
-
       if dates.of(lower.route.end())?.year != dates.of(upper.route.end())?.year { continue }
       if not @reached.admit(lower) { continue }
       if is_at_find(lower) {

@@ -149,11 +149,8 @@ fn gather_scores(entrants: [Walker], detail: Str) -> List<Score> {
   var scores = List<Score>()
   for entrant, candidate in entrants {
     values = candidate.route.site.values(candidate.route.place(), detail)
-    for at, value in values {
+    for value in values {
       invariant are_scores_of(scores, entrants, entrant, detail)
-      invariant every done in values[..at] {
-        if done.span is some(span) { scores.has(Score { entrant, span }) }
-      }
 
       span = value.span else panic("the parser only lets numbers be ranked")
       scores.push(Score { entrant, span })

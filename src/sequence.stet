@@ -76,6 +76,7 @@ pub fn first_beneath(dig: Site, goals: [Id]) -> List<Size?> {
   var firsts = List<Size?>()
   firsts.grow_to(dig.items.size, none)
   for at, goal in goals {
+    // Each earlier goal has reached only what's above it, and has spread as far as it can.
     invariant firsts.size == dig.items.size, are_beneath(firsts, goals, at, dig.links)
     invariant have_spread(firsts, dig.links, -1, [])
     invariant every done in 0..at { is_reached_by(firsts, goals[done], done) }

@@ -78,6 +78,8 @@ pub fn Number.is_less(self, other: Number) -> Bool {
   // Neither number can be a negative zero, so different signs settle it.
   prove if @is_negative != other.is_negative { @is_negative == (@minus(other) < 0) } by {
     only_zero_has_no_magnitude(self, @places_with(other))
+
+    // Either of them may be the negative one.
     only_zero_has_no_magnitude(other, @places_with(other))
   }
 
