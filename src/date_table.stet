@@ -25,10 +25,11 @@ pub fn rows(dig: Frozen<Site>, tangles: [Tangle]) -> List<Row> {
   dig.places(:layer).map(place => {
     date = dates.of(place.first_member)
     finds = own_finds(dig, place)
+    undisturbed = finds.filter(id => not dates.disturbed_finds.has(id))
     Row {
       place,
       dated_by: date?.find,
-      residual: finds.filter(id => date is some(clue) and is_residual(dig.items[id], clue)),
+      residual: undisturbed.filter(id => date is some(clue) and is_residual(dig.items[id], clue)),
       intrusive: finds.filter(id => dating.is_intrusive(dig.items[id])),
       is_doubtful: loops_beneath[place.first_member] is not none,
     }

@@ -1,13 +1,35 @@
 // Works out how early each place can be, from the finds in it and below it.
 import ./sequence { lies_beneath }
-import ./site { Id, Item, Site }
+import ./site { Id, Item, Place, Site }
 import ./value { Number, Span, Value }
 
-pub fn is_intrusive(find: Item) -> Bool {
-  find.details.get("intrusive") is some(value) and value.matches(Value.bare("yes"))
+fn says_yes(item: Item, detail: Str) -> Bool {
+  item.details.get(detail) is some(value) and value.matches(Value.bare("yes"))
 }
 
-// Returns none for an item that dates nothing.
+pub fn is_intrusive(find: Item) -> Bool { says_yes(find, "intrusive") }
+
+// Equal layers are one place, so a mark on any of them disturbs the finds of them all.
+fn disturbed_places(dig: Site) -> Set<Place> {
+  var places = Set<Place>()
+  for id, item in dig.items {
+    if item.sort is :layer and says_yes(item, "disturbed") { places.add(dig.place_of(id)) }
+  }
+
+  places
+}
+
+fn disturbed_finds(dig: Site) -> Set<Id> {
+  places = disturbed_places(dig)
+  var finds = Set<Id>()
+  for link in dig.links {
+    if link.relation is :holds and places.has(dig.place_of(link.subject)) { finds.add(link.object) }
+  }
+
+  finds
+}
+
+// Returns none for an item that dates nothing, wherever it lies.
 pub fn dating_years(item: Item) -> read Span? {
   if item.sort is :layer or is_intrusive(item) { return none }
   (try item.details.get("year")).span else panic("the records refuse a year that's text")
@@ -39,6 +61,7 @@ pub spec fn is_date_of(date: Clue?, id: Id, dig: Site) -> Bool {
 
 pub type Dates {
   pub readonly site: Frozen<Site>,
+  pub readonly disturbed_finds: Set<Id>,
   clues: List<Clue>,   // The latest come first, and those that tie are in the order of the records.
   ranks: List<Size?>,  // for each item, the position of the first clue in or below it
 }
@@ -53,18 +76,20 @@ pub type Dates {
 pub fn Dates.new(dig: Frozen<Site>) -> Dates {
   claim identical(result.site, dig)
 
-  clues = latest_first(gather_clues(dig))
+  disturbed = disturbed_finds(dig)
+  clues = latest_first(gather_clues(dig, disturbed))
   ranks = sequence.first_beneath(dig, clues.map(clue => clue.find))
-  Dates { site: dig, clues, ranks }
+  Dates { site: dig, disturbed_finds: disturbed, clues, ranks }
 }
 
-fn gather_clues(dig: Site) -> List<Clue> {
+fn gather_clues(dig: Site, disturbed: Set<Id>) -> List<Clue> {
   claim every clue: Clue { result.has(clue) == is_clue(clue, dig) }
 
   var clues = List<Clue>()
   for id, item in dig.items {
     invariant every clue: Clue { clues.has(clue) == (clue.find < id and is_clue(clue, dig)) }
 
+    if disturbed.has(id) { continue }
     if dating_years(item) is some(years) { clues.push(Clue { find: id, year: years.first }) }
   }
 

@@ -32,3 +32,31 @@ test "only a find whose intrusive equals yes is passed over" {
   expect dated_by(["find a x in top year=5 intrusive={each("no", "y", "1")}"]) == "a"
   expect dated_by(["layer l x intrusive=yes", "top covers l", "find a x in l year=5"]) == "a"
 }
+
+// The same, where a late coin lies in a layer between top and low that has these details.
+fn dated_through(details: Str) -> Text {
+  dated_by([
+    "layer sett x {details}\ntop covers sett\nsett covers low",
+    "find late x in sett year=1971\nfind early x in low year=330",
+  ])
+}
+
+test "only the finds of a layer whose disturbed equals yes are passed over" {
+  expect dated_through(each("disturbed=yes", "Disturbed=YES", `disturbed="Yes"`)) == "early"
+  expect dated_through("disturbed={each("no", "y", "1")}") == "late"
+  expect dated_by(["find a x in top year=5 disturbed=yes"]) == "a"
+}
+
+test "it makes no difference which of equal layers has the mark, or the find" {
+  marked = each("a", "b", "c")
+  layers = ["a", "b", "c"].map(
+    name => "layer {name} x disturbed={if name == marked { "yes" } else { "no" }}"
+  )
+  entries = each(["a", "a"], ["b", "b"], ["c", "c"], ["a", "c"])
+    .map(layer => "find late x in {layer} year=1971")
+  expect dated_by([
+    layers.join("\n"),
+    "a equals b\nc equals b\ntop covers a\nfind early x in low year=330",
+    entries.join("\n"),
+  ]) == "early"
+}

@@ -46,3 +46,9 @@ test "the search stops at the find that's wanted" {
     expect descent.waiting.map(lower => dig.name(lower.route.end())) == [next_layer]
   }
 }
+
+test "a disturbed find isn't given, even if it ties with the one that is" {
+  dig = records.read(tied.replace("layer left x", "layer left x disturbed=yes"))
+  expect names_in(dig, "at top | dated_by") == "deep east own"
+  expect names_in(dig, "at left | dated_by") == "deep"
+}

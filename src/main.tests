@@ -527,3 +527,87 @@ test "dated_by shows the way to each find that gives a date" with scenarios {
     expect run_command("run site script") == CommandResult { stdout }
   })
 }
+
+const with_disturbed_fill = """
+  layer 101 rubble
+  layer 102 fill disturbed=yes
+  layer 105 floor
+  101 covers 102
+  102 covers 105
+  find SF2 coin in 102 year=330
+  find SF3 coin in 102 year=1971
+  find SF5 coin in 105 year=330..335
+  find SF6 pot in 101 year=100..200
+  """
+
+test "dated_by goes through a disturbed layer, and past its finds" with scenarios {
+  stdout = """
+    SF5 coin (year=330..335)
+        start at 101
+        101 covers 102 (line 4)
+        102 covers 105 (line 5)
+        105 holds SF5 (line 8)
+    Total: 1 find
+
+    """
+  with_tool(() => {
+    write_file("site", with_disturbed_fill)
+    expect run_command("ask site 'at 101 | dated_by'") == CommandResult { stdout }
+  })
+}
+
+test "other steps still see the finds of a disturbed layer" with scenarios {
+  stdout = """
+    SF3 coin (year=1971)
+        start at 101
+        101 covers 102 (line 4)
+        102 holds SF3 (line 7)
+    Total: 1 find
+
+    """
+  with_tool(() => {
+    write_file("site", with_disturbed_fill)
+    expect run_command("ask site 'at 101 | below | finds | newest'") == CommandResult { stdout }
+  })
+}
+
+test "a disturbed layer doesn't make its finds intrusive" with scenarios {
+  site = """
+    layer 2 sett disturbed=yes
+    find F1 coin in 2 year=388
+    find F2 coin in 2 year=1971 intrusive=yes
+    """
+  stdout = """
+    F2 coin (year=1971 intrusive=yes)
+        start at 2
+        2 holds F2 (line 3)
+    Total: 1 find
+
+    """
+  with_tool(() => {
+    write_file("site", site)
+    expect run_command("ask site 'at 2 | finds | where intrusive = yes'")
+      == CommandResult { stdout }
+  })
+}
+
+test "disturbed=no on a layer, and disturbed=yes on a find, change no date" with scenarios {
+  site = """
+    layer 1 dump
+    layer 2 floor disturbed=no
+    1 covers 2
+    find F1 coin in 1 year=388 disturbed=yes
+    find F2 coin in 2 year=335
+    find F3 coin in 2 year=119
+    """
+  stdout = """
+    1 dump: 388 or later, by F1
+    2 floor (disturbed=no): 335 or later, by F2; residual F3
+    Total: 2 places, 2 dated
+
+    """
+  with_tool(() => {
+    write_file("site", site)
+    expect run_command("dates site") == CommandResult { stdout }
+  })
+}

@@ -12,6 +12,7 @@ pub data World {
   find_layers: List<Int>,
   years: List<Years?>,
   intrusive: List<Int>,
+  marked_disturbed: List<Int>,  // These may be layers or finds.
   places: List<Int>,
 }
 
@@ -36,7 +37,8 @@ pub fn draw_world(edit rng: Rng) -> World {
 
   places = small_site.lowest_equals(facts) + List.filled_by(find_count, find => layer_count + find)
   intrusive = List.filled_by(rng.below(3), _ => layer_count + rng.below(find_count))
-  World { facts, find_layers, years, intrusive, places }
+  marked_disturbed = List.filled_by(rng.below(3), _ => Int(rng.below(layer_count + find_count)))
+  World { facts, find_layers, years, intrusive, marked_disturbed, places }
 }
 
 pub data Walker { place: Int, slots: [Int?; 2] }
@@ -160,10 +162,14 @@ fn World.places_after(self, steps: [Step], place: Int) -> List<Int> {
   @walk(steps, [Walker { place, slots: [none, none] }]).map(walker => walker.place).sorted()
 }
 
+fn World.is_disturbed(self, find: Int) -> Bool {
+  @marked_disturbed.any(marked => @is_linked(@places[marked], "finds", find))
+}
+
 // The finds that give a place its date, in the order of the records.
 fn World.dating_finds(self, place: Int) -> List<Int> {
   beneath = @places_after([:maybe([:below]), :link("finds")], place)
-    .filter(find => not @intrusive.has(find))
+    .filter(find => not @intrusive.has(find) and not @is_disturbed(find))
   date = beneath.flat_map(find => @years_of(find)).map(years => years.first).max()
   beneath.filter(find => @years_of(find).any(years => date == years.first))
 }
@@ -178,6 +184,7 @@ pub fn World.dates_line(self, place: Int) -> Text {
     residual = own.filter(find => @years_of(find).any(years => years.last < date))
   }
 
+  residual.retain(find => not @is_disturbed(find))
   text.add(write_list("residual", residual.filter(find => not @intrusive.has(find))))
   text.add(write_list("intrusive", own.filter(find => @intrusive.has(find))))
   is_doubtful =

@@ -27,12 +27,14 @@ fn write_years(given: model.Years?) -> Text {
 }
 
 fn write_records(world: World) -> Text {
-  years = world.years.map(given => write_years(given))
-  var text = small_site.write_layers(world.facts, years)
+  var details = world.years.map(given => write_years(given))
+  for marked in Set.of(world.marked_disturbed) { details[marked].add(" disturbed=yes") }
+
+  var text = small_site.write_layers(world.facts, details)
   for find, layer in world.find_layers {
     number = layer_count + find
     intrusive = if world.intrusive.has(number) { "intrusive=yes" } else { "" }
-    text.add("find {name_of(number)} coin in L{layer} {years[number]} {intrusive}\n")
+    text.add("find {name_of(number)} coin in L{layer} {details[number]} {intrusive}\n")
   }
 
   text
