@@ -10,6 +10,7 @@ pub data Row {
   dated_by: Id?,
   residual: List<Id>,
   intrusive: List<Id>,
+  disturbed: List<Id>,
   is_doubtful: Bool,
 }
 
@@ -31,6 +32,9 @@ pub fn rows(dig: Frozen<Site>, tangles: [Tangle]) -> List<Row> {
       dated_by: date?.find,
       residual: undisturbed.filter(id => date is some(clue) and is_residual(dig.items[id], clue)),
       intrusive: finds.filter(id => dating.is_intrusive(dig.items[id])),
+      disturbed: finds.filter(
+        id => dates.disturbed_finds.has(id) and not dating.is_intrusive(dig.items[id])
+      ),
       is_doubtful: loops_beneath[place.first_member] is not none,
     }
   })

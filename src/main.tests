@@ -611,3 +611,110 @@ test "disturbed=no on a layer, and disturbed=yes on a find, change no date" with
     expect run_command("dates site") == CommandResult { stdout }
   })
 }
+
+test "dates lists a disturbed layer's finds, with or without a year" with scenarios {
+  site = """
+    layer 100 topsoil
+    layer 102 fill disturbed=yes
+    layer 105 floor
+    100 covers 102
+    102 covers 105
+    find SF1 pot in 100 year=340..400
+    find SF2 coin in 102 year=1971
+    find SF3 coin in 102 year=119
+    find SF4 bone in 102
+    find SF5 coin in 105 year=330..335
+    """
+  stdout = """
+    100 topsoil: 340 or later, by SF1
+    102 fill (disturbed=yes): 330 or later, by SF5; disturbed SF2, SF3, SF4
+    105 floor: 330 or later, by SF5
+    Total: 3 places, 3 dated
+
+    """
+  with_tool(() => {
+    write_file("site", site)
+    expect run_command("dates site") == CommandResult { stdout }
+  })
+}
+
+test "dates lists disturbed finds in an undated place, apart from intrusive ones" with scenarios {
+  site = """
+    layer 1 topsoil
+    layer 2 sett disturbed=YES
+    layer 3 natural disturbed=yes
+    1 covers 2
+    2 cuts 3
+    find F9 coin in 2 year=388
+    find F2 coin in 2 year=1971 intrusive=yes
+    find F1 pot in 2 year=240..330
+    """
+  stdout = """
+    1 topsoil: undated
+    2 sett (disturbed=YES): undated; intrusive F2; disturbed F9, F1
+    3 natural (disturbed=yes): undated
+    Total: 3 places, 0 dated
+
+    """
+  with_tool(() => {
+    write_file("site", site)
+    expect run_command("dates site") == CommandResult { stdout }
+  })
+}
+
+test "the disturbed finds come after the intrusive ones, and before doubtful" with scenarios {
+  site = """
+    layer 1 fill disturbed=yes
+    layer 2 floor
+    layer 3 pit
+    1 covers 2
+    2 covers 3
+    3 cuts 2
+    find F1 coin in 1 year=388
+    find F2 coin in 1 year=1971 intrusive=yes
+    find F3 coin in 3 year=119
+    """
+  stdout = """
+    1 fill (disturbed=yes): 119 or later, by F3; intrusive F2; disturbed F1; doubtful
+    2 floor: 119 or later, by F3; doubtful
+    3 pit: 119 or later, by F3; doubtful
+    Total: 3 places, 3 dated
+
+    """
+  stderr = """
+    site: contradictory loop among 2, 3
+        start at 2
+        2 covers 3 (line 5)
+        3 cuts 2 (line 6)
+
+    """
+  with_tool(() => {
+    write_file("site", site)
+    expect run_command("dates site") == CommandResult { exit_code: 1, stdout, stderr }
+  })
+}
+
+test "dates lists each find of a disturbed place once, whichever layer it's in" with scenarios {
+  site = """
+    layer 1 fill
+    layer 2 fill disturbed=yes
+    layer 3 floor
+    1 equals 2
+    1 covers 3
+    find A coin in 2 year=119
+    find B coin in 1 year=1971
+    find C pot in 1 year=400
+    find C pot in 2 year=400
+    find D coin in 3 year=330
+    """
+  stdout = """
+    1 fill = 2 fill (disturbed=yes): 330 or later, by D; disturbed A, B, C
+    3 floor: 330 or later, by D
+    Total: 2 places, 2 dated
+
+    """
+  with_tool(() => {
+    write_file("site", site)
+    expect run_command("dates site") == CommandResult { stdout }
+  })
+}

@@ -187,6 +187,8 @@ pub fn World.dates_line(self, place: Int) -> Text {
   residual.retain(find => not @is_disturbed(find))
   text.add(write_list("residual", residual.filter(find => not @intrusive.has(find))))
   text.add(write_list("intrusive", own.filter(find => @intrusive.has(find))))
+  disturbed = own.filter(find => @is_disturbed(find) and not @intrusive.has(find))
+  text.add(write_list("disturbed", disturbed))
   is_doubtful =
     @places_after([:maybe([:below])], place).any(lower => @places_after([:below], lower).has(lower))
   if is_doubtful { text + "; doubtful" } else { text }

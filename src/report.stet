@@ -46,6 +46,7 @@ pub fn date_row(dig: Site, row: Row) -> Text {
   var parts: List<Text> = [describe_date(dig, row.dated_by)]
   if not row.residual.is_empty() { parts.push("residual {list_names(dig, row.residual)}") }
   if not row.intrusive.is_empty() { parts.push("intrusive {list_names(dig, row.intrusive)}") }
+  if not row.disturbed.is_empty() { parts.push("disturbed {list_names(dig, row.disturbed)}") }
   if row.is_doubtful { parts.push("doubtful") }
   line("{describe_place(dig, row.place)}: {parts.join("; ")}")
 }
