@@ -49,6 +49,16 @@ expect_run 0 'No answers' 'No answers' ask tied 'all layers | dated_by | where k
 yes 'ask at 49999 | dated_by' | head -n 20000 > long
 expect_run 0 "$deepest" 'Total: 1 find' run inverted long
 
+# Every layer but the deepest is disturbed, so its pot dates them all, though it's the oldest.
+sed '/^layer 49999 /!s/ fill$/ fill disturbed=yes/' orderly > churned
+expect_run 0 '0 fill (disturbed=yes): -49999 or later, by F49999; disturbed F0' "$all_dated" \
+  dates churned
+expect_run 0 'F49999 pot (year=-49999..-49989)' 'Total: 1 find' ask churned 'all layers | dated_by'
+
+# The layers are all one place, and only the last of them has the mark.
+sed 's/ covers / equals /; s/^layer 49999 fill$/& disturbed=yes/' orderly > joined
+expect_run 0 'No answers' 'No answers' ask joined 'all layers | dated_by'
+
 echo '49999 covers 0' >> orderly
 expect_run 1 '0 fill: 0 or later, by F0; doubtful' "$all_dated" dates orderly
 [ "$(grep -c ': 0 or later, by F0.*; doubtful$' out)" = 50000 ] || { echo 'not all doubtful'; exit 1; }
