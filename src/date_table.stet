@@ -23,21 +23,30 @@ pub fn rows(dig: Frozen<Site>, tangles: [Tangle]) -> List<Row> {
 
   dates = Dates(dig)
   loops_beneath = sequence.first_beneath(dig, tangles.flat_map(tangle => tangle.layers))
-  dig.places(:layer).map(place => {
-    date = dates.of(place.first_member)
-    finds = own_finds(dig, place)
-    undisturbed = finds.filter(id => not dates.disturbed_finds.has(id))
-    Row {
-      place,
-      dated_by: date?.find,
-      residual: undisturbed.filter(id => date is some(clue) and is_residual(dig.items[id], clue)),
-      intrusive: finds.filter(id => dating.is_intrusive(dig.items[id])),
-      disturbed: finds.filter(
-        id => dates.disturbed_finds.has(id) and not dating.is_intrusive(dig.items[id])
-      ),
-      is_doubtful: loops_beneath[place.first_member] is not none,
-    }
-  })
+  dig.places(:layer)
+    .map(place => row_for(place, dates, loops_beneath[place.first_member] is not none))
+}
+
+fn row_for(place: Place, dates: Dates, is_doubtful: Bool) -> Row {
+  claim result.place == place
+  claim any date: Clue? {
+    dating.is_date_of(date, place.first_member, dates.site.value) and result.dated_by == date?.find
+  }
+
+  dig = dates.site
+  date = dates.of(place.first_member)
+  finds = own_finds(dig, place)
+  undisturbed = finds.filter(id => not dates.disturbed_finds.has(id))
+  Row {
+    place,
+    dated_by: date?.find,
+    residual: undisturbed.filter(id => date is some(clue) and is_residual(dig.items[id], clue)),
+    intrusive: finds.filter(id => dating.is_intrusive(dig.items[id])),
+    disturbed: finds.filter(
+      id => dates.disturbed_finds.has(id) and not dating.is_intrusive(dig.items[id])
+    ),
+    is_doubtful,
+  }
 }
 
 // Gives each find once, in the order of the records.

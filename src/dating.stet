@@ -1,6 +1,6 @@
 // Works out how early each place can be, from the finds in it and below it.
 import ./sequence { lies_beneath }
-import ./site { Id, Item, Place, Site }
+import ./site { Id, Item, Link, Place, Site }
 import ./value { Number, Span, Value }
 
 fn says_yes(item: Item, detail: Str) -> Bool {
@@ -9,8 +9,28 @@ fn says_yes(item: Item, detail: Str) -> Bool {
 
 pub fn is_intrusive(find: Item) -> Bool { says_yes(find, "intrusive") }
 
+spec fn is_disturbed_layer(item: Item) -> Bool {
+  item.sort is :layer
+    and item.details.get("disturbed") is some(value)
+    and value.matches(Value.bare("yes"))
+}
+
+spec fn is_disturbed_place(place: Place, dig: Site) -> Bool {
+  any id, item in dig.items { dig.is_in(id, place) and is_disturbed_layer(item) }
+}
+
+spec fn is_disturbed_find(find: Id, dig: Site) -> Bool {
+  any link in dig.links {
+    link.relation is :holds
+      and link.object == find
+      and is_disturbed_place(dig.place_of(link.subject), dig)
+  }
+}
+
 // Equal layers are one place, so a mark on any of them disturbs the finds of them all.
 fn disturbed_places(dig: Site) -> Set<Place> {
+  claim every place: Place { result.has(place) == is_disturbed_place(place, dig) }
+
   var places = Set<Place>()
   for id, item in dig.items {
     if item.sort is :layer and says_yes(item, "disturbed") { places.add(dig.place_of(id)) }
@@ -20,6 +40,8 @@ fn disturbed_places(dig: Site) -> Set<Place> {
 }
 
 fn disturbed_finds(dig: Site) -> Set<Id> {
+  claim every find: Id { result.has(find) == is_disturbed_find(find, dig) }
+
   places = disturbed_places(dig)
   var finds = Set<Id>()
   for link in dig.links {
@@ -42,6 +64,7 @@ spec fn is_clue(clue: Clue, dig: Site) -> Bool {
   clue.find < dig.items.size
     and dig.items[clue.find].sort is :find
     and not is_intrusive(dig.items[clue.find])
+    and not is_disturbed_find(clue.find, dig)
     and dig.items[clue.find].details.get("year") is some(given)
     and given.span is some(years)
     and years.first == clue.year
@@ -83,6 +106,7 @@ pub fn Dates.new(dig: Frozen<Site>) -> Dates {
 }
 
 fn gather_clues(dig: Site, disturbed: Set<Id>) -> List<Clue> {
+  proved require every find: Id { disturbed.has(find) == is_disturbed_find(find, dig) }
   claim every clue: Clue { result.has(clue) == is_clue(clue, dig) }
 
   var clues = List<Clue>()
@@ -120,6 +144,13 @@ pub proof fn no_place_is_earlier_than_one_below(dates: Dates, upper: Id, lower: 
   claim if dates.of(lower) is some(below) {
     dates.of(upper) is some(above) and above.year.minus(below.year) >= 0
   }
+}
+
+// A find that any line of the records puts in a disturbed layer is never the date of anything.
+pub proof fn a_disturbed_layer_dates_nothing(dates: Dates, entry: Link, id: Id) {
+  require dates.site.links.has(entry), entry.relation is :holds, id < dates.site.items.size
+  require is_disturbed_layer(dates.site.items[entry.subject])
+  claim dates.of(id)?.find != entry.object
 }
 
 // Where that find stands among all that can date a place. Those with the same first year have
