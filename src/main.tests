@@ -718,3 +718,50 @@ test "dates lists each find of a disturbed place once, whichever layer it's in" 
     expect run_command("dates site") == CommandResult { stdout }
   })
 }
+
+test "a mark that's neither yes nor no is refused" with scenarios {
+  site = """
+    layer 1 wall
+    layer 2 fill disturbed=true
+    layer 3 floor
+    1 covers 2
+    2 covers 3
+    find A coin in 2 year=1971 Intrusive=y
+    find B coin in 3 year=330 intrusive=no
+    """
+  stderr = """
+    site:2: a layer's `disturbed` has to be `yes` or `no`, but this one has disturbed=true
+    site:6: a find's `intrusive` has to be `yes` or `no`, but this one has intrusive=y
+
+    """
+  with_tool(() => {
+    write_file("site", site)
+    expect run_command(each("dates site", "check site", "ask site 'at 1 | dated_by'"))
+      == CommandResult { exit_code: 2, stderr }
+  })
+}
+
+test "a layer's intrusive and a find's disturbed are ordinary details" with scenarios {
+  site = """
+    layer 1 pit intrusive=perhaps
+    layer 2 fill disturbed="Yes"
+    layer 3 fill disturbed=NO
+    layer 4 floor
+    1 cuts 2
+    2 equals 3
+    3 covers 4
+    find A coin in 3 year=330
+    find B coin in 4 year=120 disturbed=partly intrusive="no"
+    """
+  stdout = """
+    1 pit (intrusive=perhaps): 120 or later, by B
+    2 fill (disturbed="Yes") = 3 fill (disturbed=NO): 120 or later, by B; disturbed A
+    4 floor: 120 or later, by B
+    Total: 3 places, 3 dated
+
+    """
+  with_tool(() => {
+    write_file("site", site)
+    expect run_command("dates site") == CommandResult { stdout }
+  })
+}
