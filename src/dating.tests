@@ -1,3 +1,4 @@
+import ./bypass
 import ./records
 
 // The find that dates the first layer, which is named top.
@@ -59,4 +60,26 @@ test "it makes no difference which of equal layers has the mark, or the find" {
     "a equals b\nc equals b\ntop covers a\nfind early x in low year=330",
     entries.join("\n"),
   ]) == "early"
+}
+
+test "a mark is understood just as `=` would read it, or else refused" (parts: [u8; 2]) {
+  pieces = ["", "yes", "no", "YES", "No", "y", "true", "1", "ｙｅｓ", "."]
+  word = parts.map(part => pieces[Int(part) % pieces.size]).join("")
+  value = each(word, `"` + word + `"`, `" ` + word + `"`)
+  if value.is_empty() { return }
+
+  as_detail = records.read("layer a x note={value}")
+  expected = if bypass.names_in(as_detail, "at a | where note = yes") == "a" {
+    "nothing"
+  } else if bypass.names_in(as_detail, "at a | where note = no") == "a" {
+    "a"
+  } else {
+    "refused"
+  }
+
+  marked = each(
+    "layer l x disturbed={value}\nfind a x in l year=5",
+    "layer l x\nfind a x in l year=5 intrusive={value}",
+  )
+  expect (dated_by([marked, "top covers l"]) catch _ { "refused" }) == expected
 }

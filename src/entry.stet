@@ -9,8 +9,18 @@ pub type Entry =
   | find(Item, layer: Text)                              // find C1 coin in 106 year=335
   | links(subject: Text, Relation, objects: List<Text>)  // 104 covers 106, 107
 
+spec fn has_no_unclear_mark(item: Item) -> Bool {
+  mark = if item.sort is :layer { "disturbed" } else { "intrusive" }
+  if item.details.get(mark) is some(value) {
+    value.matches(Value.bare("yes")) or value.matches(Value.bare("no"))
+  }
+}
+
 // Returns none for a line that's blank, or only a comment.
 pub fn parse(line: Str) -> Entry? {
+  // Dating trusts a find unless a mark says yes, so a mark that says anything else has to say no.
+  claim if succeeds and result is :layer(item) | :find(item, _) { has_no_unclear_mark(item) }
+
   var input = words.scanner(line)
   if words.is_finished(edit input) { return none }
   if words.eat_keyword(edit input, "layer") { return parse_layer(edit input) }
