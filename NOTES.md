@@ -1,7 +1,7 @@
 # Notes
 
 ## Open questions about the spec
-- Can a layer be disturbed while one that equals it is sound? The ticket on disturbed layers says that finds recorded in other layers count as before, and doesn't mention equal layers. But by rule 2 it can't matter which of two equal layers a find, or the mark, is written under. So for now `disturbed=yes` on one layer disturbs its whole place, even if an equal layer says `disturbed=no`. To trust the other layer's finds, the owner would have to make an exception to rule 2.
+None.
 
 ## Rules that must always hold
 1. Every route that is printed follows links that we really recorded, each from where the last one ended.
@@ -17,6 +17,7 @@
 11. On records without ranges, every step but `dated_by` gives the answers and routes that it gave before there were ranges.
 12. A find in a disturbed layer never gives a date to anything.
 13. Records with no disturbed layer give the same output as they did before layers could be disturbed.
+14. A layer's `disturbed` or a find's `intrusive` is either understood or refused, never ignored.
 
 ## Other rules
 - A layer is later than all that it covers or cuts, so `below` and `above` follow both, and a loop may be made of both.
@@ -28,7 +29,7 @@
 - A date is printed as the find after `by` has it written, so `year=0330..0335` gives `0330 or later`.
 - Both counts in the total of `dates` have commas, as other totals do: `Total: 1,200 places, 1,100 dated`.
 - `dated_by` takes the route that `maybe(below) | finds` would take to the same find.
-- `intrusive=yes` means nothing on a layer, and `disturbed=yes` nothing on a find. A script can only name `intrusive` or `disturbed` if the records have it, as with any other detail.
+- A script can only name `intrusive` or `disturbed` if the records have it, as with any other detail.
 - The shapes of question that README.md lists as multiplying the work are neither refused nor cut short, though they can take minutes on 900 layers.
 - Loops that share a layer are reported as one contradiction, with all their layers and one example. Mending that one may reveal the next.
 - `check` prints contradictions on standard output. `ask`, `run` and `dates` print them on standard error, before any answers.

@@ -1,5 +1,5 @@
 import ./bypass
-import ./records
+import ./records { BadRecords }
 
 // The find that dates the first layer, which is named top.
 fn dated_by(lines: [Str]) -> Text {
@@ -30,7 +30,8 @@ test "neither a layer's year nor a find from above dates a place" {
 test "only a find whose intrusive equals yes is passed over" {
   fell_in = each("intrusive=yes", "Intrusive=YES", `intrusive="Yes"`)
   expect dated_by(["find a x in top year=5 {fell_in}"]) == "nothing"
-  expect dated_by(["find a x in top year=5 intrusive={each("no", "y", "1")}"]) == "a"
+  expect dated_by(["find a x in top year=5 intrusive=no"]) == "a"
+  expect dated_by(["find a x in top year=5 intrusive={each("y", "1")}"]) fails BadRecords { .. }
   expect dated_by(["layer l x intrusive=yes", "top covers l", "find a x in l year=5"]) == "a"
 }
 
@@ -44,7 +45,8 @@ fn dated_through(details: Str) -> Text {
 
 test "only the finds of a layer whose disturbed equals yes are passed over" {
   expect dated_through(each("disturbed=yes", "Disturbed=YES", `disturbed="Yes"`)) == "early"
-  expect dated_through("disturbed={each("no", "y", "1")}") == "late"
+  expect dated_through("disturbed=no") == "late"
+  expect dated_through("disturbed={each("y", "1")}") fails BadRecords { .. }
   expect dated_by(["find a x in top year=5 disturbed=yes"]) == "a"
 }
 

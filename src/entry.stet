@@ -1,6 +1,6 @@
 // One line of the records.
 import scan { Scanner }
-import ./site { Item, Relation }
+import ./site { Item, Relation, Sort }
 import ./value { Value }
 import ./words { Mistake }
 
@@ -36,7 +36,7 @@ fn parse_layer(edit input: Scanner) -> Entry {
   }
 
   kind = words.read_value(edit input, "the layer's kind")
-  :layer(Item { name, sort: :layer, details: parse_details(edit input, kind) })
+  :layer(parse_details(edit input, name, :layer, kind))
 }
 
 fn parse_find(edit input: Scanner) -> Entry {
@@ -44,10 +44,12 @@ fn parse_find(edit input: Scanner) -> Entry {
   kind = words.read_value(edit input, "the find's kind")
   words.expect_keyword(edit input, "in")
   layer = words.read_word(edit input, "a layer's name")
-  :find(Item { name, sort: :find, details: parse_details(edit input, kind) }, layer)
+  :find(parse_details(edit input, name, :find, kind), layer)
 }
 
-fn parse_details(edit input: Scanner, kind: Value) -> Map<Text, Value> {
+fn parse_details(edit input: Scanner, item_name: Str, sort: Sort, kind: Value) -> Item {
+  claim if succeeds { result.sort == sort and has_no_unclear_mark(result) }
+
   var details = Map<Text, Value>()
   details["kind"] = kind
   while not words.is_finished(edit input) {
@@ -56,10 +58,26 @@ fn parse_details(edit input: Scanner, kind: Value) -> Map<Text, Value> {
     words.expect_symbol(edit input, "=")
     value = words.read_value_of(edit input, name)
     if details.has(name) { fail Mistake { offset, message: "`{name}` is given twice" } }
+    if name == mark_of(sort) and not is_yes_or_no(value) {
+      message = "a {sort.name}'s `{name}` has to be `yes` or `no`, "
+        + "but this one has {name}={value.spelling}"
+      fail Mistake { offset, message }
+    }
+
     details[name] = value
   }
 
-  details
+  Item { name: item_name, sort, details }
+}
+
+// The detail that stops finds from dating anything.
+table mark_of(sort: Sort) -> Str {
+  :layer => "disturbed"
+  :find  => "intrusive"
+}
+
+fn is_yes_or_no(value: Value) -> Bool {
+  value.matches(Value.bare("yes")) or value.matches(Value.bare("no"))
 }
 
 fn parse_links(edit input: Scanner) -> Entry {
