@@ -10,6 +10,9 @@ pub const contents: [u8] = embed "../examples/bypass.dig"
 pub const how_to_write_a_year = "a year is one whole number, such as 335, or -44 for 44 BC, "
   + "or a range of them from first to last, such as 330..335 or -50..-20"
 
+pub const how_to_write_a_comment =
+  "put a space on each side of a `#` that begins a comment, or quotes around a value that has one"
+
 pub fn load() -> Frozen<Site> {
   records.read(contents.utf8_lossy()) catch _ { panic("the example has a mistake") }
 }

@@ -765,3 +765,42 @@ test "a layer's intrusive and a find's disturbed are ordinary details" with scen
     expect run_command("dates site") == CommandResult { stdout }
   })
 }
+
+test "a catalogue number doesn't hide a year" with scenarios {
+  ref = each("RIC #12", `"RIC"#12`, `"RIC"# 12`)
+  with_tool(() => {
+    write_file(
+      "site",
+      "layer 1 fill\nfind A coin in 1 ref={ref} year=335\nfind B coin in 1 year=100",
+    )
+    expect run_command(each("ask site 'at 1 | finds | newest'", "dates site"))
+      == CommandResult { exit_code: 2, stderr: "site:2: {bypass.how_to_write_a_comment}\n" }
+  })
+}
+
+test "a line that's only a comment, or a script's comment, needs no spaces" with scenarios {
+  site = "#Trench A\n  #north end\nlayer 1 fill phase=1..2 #\n"
+    + "layer 2 floor phase=1\t#\tsee plan #4\n1 covers 2 # seen in section\n"
+    + "find A coin in 1 ref=\"RIC #12\" year=335 # checked\nfind B coin in 1 year=100\n"
+  script = """
+    ask "Phase" all layers | where phase = "1..2" #as text
+    ask "Late" all finds | where year = 330..340
+    """
+  stdout = """
+    == Phase
+    1 fill (phase=1..2)
+        start at 1
+    Total: 1 place
+
+    == Late
+    A coin (ref="RIC #12" year=335)
+        start at A
+    Total: 1 find
+
+    """
+  with_tool(() => {
+    write_file("site", site)
+    write_file("script", script)
+    expect run_command("run site script") == CommandResult { stdout }
+  })
+}
