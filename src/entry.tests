@@ -82,3 +82,25 @@ test "a character that can't be seen is pointed out" {
   expect complaint("find C1 co\u{ad}in in 106") == "expected `in`, but found the character U+00AD"
   expect complaint("find C1 coin\u{a0}in 106") == "expected `in`, but found the character U+00A0"
 }
+
+test "wherever a # is put, it's part of a value, a plain comment or a mistake" {
+  line = each(
+    `find C1 "a coin" in 106 ref="RIC ""12""" note="" year=335`,
+    "layer 104\twall depth = 1.5 disturbed=yes ",
+    "104 covers 105, 106 , 107",
+  )
+  inserted = each("#", " #", "# ", " # ", "\t#\t", " ## ", " #12 ", " #\u{a0}", "\u{c}# ")
+  for at in 1..=line.size {
+    written = "{line[..at]}{inserted}{line[at..]}"
+    (before, after) = written.replace("\t", " ").cut('#')
+    outcome = complaint(written)
+    if before.count(`"`) % 2 == 1 {
+      expect outcome == "accepted"
+    } else if before.ends_with(" ") and "{try after} ".starts_with(" ") {
+      expect outcome == complaint(before)
+      if outcome == "accepted" { expect parse(written) == parse(before) }
+    } else {
+      expect outcome != "accepted"
+    }
+  }
+}
