@@ -59,8 +59,7 @@ test "a range may be one year long, or cross into AD, or be of any length" {
 }
 
 test "a # in the middle of a value doesn't hide the year" {
-  expect complaint("find C1 coin in 106 ref=RIC#12 year=335")
-    == "put a space before a comment, or quotes around a value that has a `#`"
+  expect complaint("find C1 coin in 106 ref=RIC#12 year=335") == bypass.how_to_write_a_comment
 }
 
 // A line with a slip in it may be refused, but mustn't be accepted without some of its details.
@@ -100,7 +99,7 @@ test "wherever a # is put, it's part of a value, a plain comment or a mistake" {
       expect outcome == complaint(before)
       if outcome == "accepted" { expect parse(written) == parse(before) }
     } else {
-      expect outcome != "accepted"
+      expect outcome == bypass.how_to_write_a_comment
     }
   }
 }

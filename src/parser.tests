@@ -24,6 +24,8 @@ test "mistakes in starts and steps are explained" {
   expect complaint("at 104, 999") == "8: there is no layer or find 999"
   expect complaint("at 104 covers") == "7: expected `|`, but found `covers`"
   expect complaint("at 104 | cover") == "9: there is no step `cover`"
+  expect complaint("at 104 | where kind = RIC#12")
+    == "25: put a space before a comment, or quotes around a value that has a `#`"
   expect complaint("at 104 |") == "8: expected a step at the end"
 }
 

@@ -47,7 +47,7 @@ fn read_chars(edit input: Scanner, wanted: Str, accepts: fn(Char) -> Bool) -> Te
   word: Text = input.eat_chars_while(accepts)
   if word.is_empty() { fail expected(edit input, wanted) }
 
-  // Otherwise `ref=RIC#12 year=335` would silently lose its year to a comment.
+  // Otherwise `where ref = RIC#12 | newest` would silently lose its last step to a comment.
   if input.peek_byte() == '#' {
     message = "put a space before a comment, or quotes around a value that has a `#`"
     fail Mistake { offset: input.offset(), message }
