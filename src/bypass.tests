@@ -13,6 +13,11 @@ pub const how_to_write_a_year = "a year is one whole number, such as 335, or -44
 pub const how_to_write_a_comment =
   "put a space on each side of a `#` that begins a comment, or quotes around a value that has one"
 
+pub fn no_range_of(detail: Str) -> Text {
+  "only `year` takes a range, so compare `{detail}` with each end, using `>=` and `<=`, "
+    + "or put quotes around the value if it's text"
+}
+
 pub fn load() -> Frozen<Site> {
   records.read(contents.utf8_lossy()) catch _ { panic("the example has a mistake") }
 }

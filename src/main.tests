@@ -804,3 +804,11 @@ test "a line that's only a comment, or a script's comment, needs no spaces" with
     expect run_command("run site script") == CommandResult { stdout }
   })
 }
+
+test "a range of depths is refused" with scenarios {
+  with_tool(() => {
+    write_file("site", "layer 1 fill depth=1.5")
+    expect run_command("ask site 'all layers | where depth {each("= ", "!=")} 1..2'")
+      == CommandResult { exit_code: 2, stderr: "question:1:29: {bypass.no_range_of("depth")}\n" }
+  })
+}
