@@ -338,3 +338,21 @@ test "a kind is a detail like any other, and a year is always a number" {
     == "20: `kind` has to be a number here, but layer 100 has kind=topsoil"
   expect mistake_in(records.read("layer a 7"), "ask at a | lowest kind | highest year") is none
 }
+
+test "another detail is never compared with a bare `..`, wherever that's written" (parts: [u8; 4]) {
+  dig = records.read("layer a x depth=1.5 phase=1..2")
+  written = "{draw_spelling(parts[..2])}{each("..", "..c", ".c")}{draw_spelling(parts[2..])}"
+  for outline in unreached_walks {
+    for use in ["where X", "where year or not (kind and X)", "repeat(covers) until X"] {
+      text = outline.replace("W", use)
+      for detail in ["depth", "Phase", "kind"] {
+        expect mistake_in(dig, text.replace("X", "{detail} = \"{written}\"")) is none
+        for symbol in ["=", "!=", "<", "<=", ">", ">="] {
+          mistake = mistake_in(dig, text.replace("X", "{detail} {symbol} {written}"))
+          expect (mistake?.message == bypass.no_range_of(detail.lower_ascii()))
+            == written.contains("..")
+        }
+      }
+    }
+  }
+}
