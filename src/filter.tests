@@ -174,6 +174,7 @@ test "another detail's number compares with a range, but its 1..2 is text" {
   with_a = "at a | remember @a | where"
   expect names_in(dig, "{with_a} made = @a.year and year = @a.made and not made < @a.year") == "a"
   expect names_in(dig, "all layers | where phase = 2") == "b"
-  expect names_in(dig, "all layers | where phase = 1..2") == "a"
-  expect names_in(dig, "all layers | where made = 1..2").is_empty()
+  expect names_in(dig, `all layers | where phase = "1..2"`) == "a"
+  expect names_in(dig, `all layers | where made = "1..2"`).is_empty()
+  expect names_in(dig, "all layers | where {each("phase", "made")} = 1..2") fails Mistake { .. }
 }

@@ -34,17 +34,28 @@ fn Parser.detail_condition(edit self) -> Condition {
   offset = @offset()
   detail = @detail()
   if @input.eat_token("!=") {
+    @check_no_range(detail)
     return :negated(:compare(detail, :equal, @operand(detail, :equal)))
   }
 
   for comparison in Comparison.all {
     if @input.eat_token(comparison.symbol) {
+      @check_no_range(detail)
       if comparison is not :equal { @check_numbers(detail, offset) }
       return :compare(detail, comparison, @operand(detail, comparison))
     }
   }
 
   :has_detail(detail)
+}
+
+// Otherwise `depth = 1..2` would be taken as text, and silently miss a depth of 1.5.
+fn Parser.check_no_range(edit self, detail: Str) {
+  if detail != "year" and words.peek_word(edit @input).contains("..") {
+    message = "only `year` takes a range, so compare `{detail}` with each end, "
+      + "using `>=` and `<=`, or put quotes around the value if it's text"
+    fail Mistake { offset: @offset(), message }
+  }
 }
 
 fn Parser.detail(edit self) -> Text {

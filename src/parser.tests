@@ -44,8 +44,8 @@ test "brackets have to match, and can't overflow the stack" {
 
 test "mistakes in conditions are explained" {
   expect complaint("at 104 | where yaer > 3") == "15: no layer or find has a detail named `yaer`"
-  expect complaint("at 104 | where grams > {each("late", "1..2")}")
-    == "23: `>` only compares numbers"
+  expect complaint("at 104 | where grams > late") == "23: `>` only compares numbers"
+  expect complaint("at 104 | where grams > 1..2") == "23: {bypass.no_range_of("grams")}"
   expect complaint("at 104 | where year > late") == "22: {how_to_write_a_year}"
   expect complaint("at 104 | where kind == wall") == "21: expected a value, but found `=`"
   expect complaint("at 104 | where {"(".repeat(100_000)}") == "215: this is nested too deeply"

@@ -71,11 +71,16 @@ pub fn read_detail_name(edit input: Scanner) -> Text {
   unicode.name_key(read_name(edit input, "the name of a detail"))
 }
 
-// Consumes `keyword` if it's the whole of the next word.
-pub fn eat_keyword(edit input: Scanner, keyword: Str) -> Bool {
+// Doesn't consume the word, which is empty if a quote or other punctuation comes next.
+pub fn peek_word(edit input: Scanner) -> Text {
   _ = input.skip_to_token()
   var ahead = copy input
-  ahead.eat_chars_while(is_word_char) == keyword and input.eat(keyword)
+  ahead.eat_chars_while(is_word_char)
+}
+
+// Consumes `keyword` if it's the whole of the next word.
+pub fn eat_keyword(edit input: Scanner, keyword: Str) -> Bool {
+  peek_word(edit input) == keyword and input.eat(keyword)
 }
 
 pub fn expect_keyword(edit input: Scanner, keyword: Str) {
