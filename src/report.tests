@@ -1,11 +1,12 @@
 // Asks random questions about random sites, which often have loops, and checks the printed answers.
-import random
+import random { Rng }
 import ./date_table
 import ./filter { Judge }
 import ./flow { Flow }
 import ./loops
 import ./model { World, find_count }
 import ./parser
+import ./plain_walks
 import ./random_walks { Step }
 import ./records
 import ./route
@@ -193,6 +194,139 @@ test "a walker's answers and routes are the same whoever has chosen before it" (
       expect walk_alone(question.walk[2..], candidate, edit seasoned)
         == walk_alone(question.walk[2..], candidate, edit fresh)
     }
+  }
+}
+
+fn expect_plain_routes(written: Str, asked: Str) {
+  dig = records.read(written)
+  question = parser.parse_question(dig, asked)
+  var answers = flow.answers(dig, question), printed = List<Text>()
+  while answers.next() is some(found) { printed.push(answer(found)) }
+  plain = plain_walks.walk(question.walk, question.starts.map(id => Walker(dig, id)))
+  expect (asked, printed) == (asked, plain.map(found => answer(found)))
+}
+
+test "the routes are those of walkers that share no work" (seed: u64) {
+  for trial in draw_trials(seed) {
+    expect_plain_routes(write_records(trial.world), trial.question())
+  }
+}
+
+// A stack of layers with some odd links, and finds that are mostly in a few of them.
+fn draw_stack(edit rng: Rng, layers: Int, finds: Int) -> Text {
+  var lines = List<Text>()
+  for n in 0..layers {
+    lines.push("layer L{n} {if n % 3 == 0 { "wall" } else { "fill" }} year={rng.below(3)}")
+    if n > 0 {
+      lines.push("L{n - 1} {if rng.below(8) == 0 { "equals" } else { "covers" }} L{n}")
+    }
+  }
+
+  for _ in 0..rng.below(5) {
+    verb = ["covers", "cuts", "equals"][rng.below(3)]
+    lines.push("L{rng.below(layers)} {verb} L{rng.below(layers)}")
+  }
+
+  for n in 0..finds {
+    kind = if rng.below(3) == 0 { "pot" } else { "coin" }
+    lines.push("find F{n} {kind} in L{rng.below(1 + rng.below(layers))} year={rng.below(3)}")
+  }
+
+  if rng.below(2) == 0 { rng.shuffle(edit lines) }
+  lines.join("\n")
+}
+
+// Replaces each capital letter that `grammar` has with one of its choices, and so on. The first
+// choices have to come to an end, since they're taken once the depth has run out.
+fn expand(edit rng: Rng, text: Str, grammar: Map<Char, List<Text>>, depth: Int) -> Text {
+  var expanded = ""
+  for c in text.chars {
+    choices = grammar.get(c) else {
+      expanded.push_char(c)
+      continue
+    }
+
+    choice = choices[if depth <= 0 { 0 } else { rng.below(choices.size) }]
+    expanded.add(expand(edit rng, choice, grammar, depth - 1))
+  }
+
+  expanded
+}
+
+const about_finds: Map<Char, List<Text>> = Map.of_pairs([
+  (
+    'N',
+    [
+      "where has(W)",
+      "where not has(W)",
+      "each(W)",
+      "maybe(W)",
+      "either(W, W)",
+      "where has(W | B)",
+      "each(W | B)",
+      "each(W | B | T)",
+      "where has(W | B | T)",
+      "repeat(W) max 2",
+      "repeat(maybe(found_in)) until has(W)",
+    ],
+  ),
+  ('W', ["found_in | S", "G | S", "G | S | S", "G | S | T", "T | G | S", "N | S", "S", "G"]),
+  ('G', ["found_in", "maybe(found_in)", "either(found_in, found_in)", "each(found_in)"]),
+  ('S', ["finds", "finds | T", "below | finds", "covers", "maybe(above)", "dated_by", "T", "N"]),
+  ('B', ["newest", "oldest", "first 1", "first 3"]),
+  (
+    'T',
+    [
+      "where kind = pot",
+      "where year > @m.year",
+      "where not at @m",
+      "remember @m",
+      "back @m",
+      "where has(finds)",
+      "B",
+    ],
+  ),
+])
+
+test "the routes are the same when finds ask about their layers" (seed: u64) {
+  var rng = random.new(seed)
+  starts = ["all finds | remember @m", "at L0 | remember @m | maybe(below) | maybe(finds)"]
+  for _ in 0..20 {
+    written = draw_stack(edit rng, 5, 9)
+    expect_plain_routes(written, "{starts[rng.below(2)]} | {expand(edit rng, "N", about_finds, 5)}")
+  }
+}
+
+const limited_repeats: Map<Char, List<Text>> = Map.of_pairs([
+  ('R', ["repeat(W) max K", "repeat(W) max K", "repeat(W) max K until C"]),
+  ('K', ["2", "1", "3", "4", "6", "99"]),
+  ('W', ["covers", "S", "S | S", "either(S, S)", "S | where C"]),
+  (
+    'S',
+    [
+      "covers",
+      "covers",
+      "either(covers, cuts)",
+      "covered_by",
+      "maybe(covers)",
+      "below",
+      "R",
+      "maybe(finds | found_in)",
+      "remember @m | covers",
+      "maybe(back @m)",
+      "covers | first 1",
+    ],
+  ),
+  ('C', ["kind = fill", "kind = wall", "has(covers)", "not at @m", "has(covers | back @m)"]),
+])
+
+test "the routes are the same when a crowd takes a repeat with a limit" (seed: u64) {
+  var rng = random.new(seed)
+  crowds = ["maybe(below)", "either(above, below)", "maybe(covers) | maybe(below | where year = 1)"]
+  for _ in 0..20 {
+    written = draw_stack(edit rng, 12, 6)
+    start = "at L{rng.below(3)} | remember @m | {crowds[rng.below(crowds.size)]}"
+    expect_plain_routes(written, "{start} | {expand(edit rng, "R", limited_repeats, 5)}")
   }
 }
 
