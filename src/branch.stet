@@ -27,9 +27,8 @@ pub spec fn Branch.is_on(self, dig: Frozen<Site>) -> Bool {
 pub fn Branch.new(walk: Nested) -> Branch {
   claim every dig: Frozen<Site> { result.is_on(dig) }
 
-  steps = Flow(walk.steps, [])
-  offset = if steps.is_choosy() and walk.names.is_empty() { walk.offset } else { none }
-  Branch { flow: steps, offset }
+  offset = if script.is_choosy(walk.steps) and walk.names.is_empty() { walk.offset } else { none }
+  Branch { flow: Flow(walk.steps, []), offset }
 }
 
 // Sends another walker, once `next` has no more for the last one.

@@ -3,6 +3,7 @@
 import ./branch { Branch }
 import ./descent { Descent }
 import ./filter { Judge }
+import ./plan
 import ./ranking
 import ./repetition { Repetition }
 import ./script { Question, Step, Walk }
@@ -17,7 +18,7 @@ pub type Answers { flow: Flow, judge: Judge }
 pub fn answers(dig: Frozen<Site>, question: Question) -> Answers {
   var starts = question.starts.map(id => Walker(dig, id)), sieve = Sieve()
   starts.retain(start => sieve.admit(start))
-  Answers { flow: Flow(question.walk, starts), judge: Judge(dig) }
+  Answers { flow: Flow(plan.rewrite(question.walk), starts), judge: Judge(dig) }
 }
 
 pub fn Answers.next(edit self) -> Walker? { @flow.next(edit @judge) }
@@ -37,10 +38,6 @@ pub fn Flow.new(walk: Walk, take starts: List<Walker>) -> Flow {
   Flow { starts: Deque.of(starts), stages: walk.map(step => Stage { step }) }
 }
 
-pub fn Flow.is_choosy(self) -> Bool {
-  @stages.any(stage => stage.step.value is :first(_) | :best(_, _))
-}
-
 // Sends another walker through a nested walk, once `next` has no more for the last one. Answers
 // that were given before may be left out, which saves going over the same ground for every walker.
 // But a step that chooses among walkers has to see all of this one's, so such a walk starts afresh.
@@ -48,7 +45,7 @@ pub fn Flow.send(edit self, take start: Walker) {
   proved require @is_on(start.route.site)
   claim @is_on(old start.route.site)
 
-  is_choosy = @is_choosy()
+  is_choosy = @stages.any(stage => stage.step.is_choosy())
   for edit stage in @stages {
     if is_choosy { stage = Stage { step: stage.step } } else { stage.has_input_ended = false }
   }

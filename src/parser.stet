@@ -16,14 +16,13 @@ import ./words { Mistake }
 // line of a script can double that, so a name can't be used to take it past this.
 const max_size = 100_000
 
-type NamedWalk { steps: Walk, size: Int, names: Set<Text> }
+type NamedWalk { steps: Walk, size: Int }
 
 type Parser {
   input: Scanner,
   dig: Frozen<Site>,
   named_walks: Map<Text, NamedWalk> = Map(),
   size: Int = 0,                       // of what has been read of the outermost walk
-  names: Set<Text> = Set(),            // the @names so far in the innermost walk
   numeric_details: Set<Text> = Set(),  // These have been checked, which takes a pass over the site.
   dates: Frozen<Dates>? = none,
 }
@@ -67,7 +66,7 @@ fn Parser.define_walk(edit self) {
 
   words.expect_symbol(edit @input, "=")
   steps = @outermost_walk()
-  @named_walks[name] = NamedWalk { steps, size: @size, names: @names }
+  @named_walks[name] = NamedWalk { steps, size: @size }
 }
 
 // With nothing after it, a built-in step is either complete, or a mistake.
@@ -109,7 +108,6 @@ fn too_deep(offset: Size) -> Mistake { Mistake { offset, message: "this is neste
 
 fn Parser.outermost_walk(edit self) -> Walk {
   @size = 0
-  @names = Set()
   @walk() catch TooDeep(_) { fail too_deep(@offset()) }
 }
 
@@ -127,7 +125,6 @@ fn Parser.walk(edit self) -> Walk {
       }
 
       walk.extend(named.steps)
-      @names.add_all(named.names)
     } else {
       @size += 1
       step = @step(word) else fail Mistake { offset, message: "there is no step `{word}`" }
@@ -140,11 +137,7 @@ fn Parser.walk(edit self) -> Walk {
 
 fn Parser.inner_walk(edit self) -> Nested {
   offset = @offset()
-  outer_names = replace(edit @names, Set())
-  steps = @walk()
-  names = replace(edit @names, outer_names)
-  @names.add_all(names)
-  Nested { steps, offset, names }
+  script.nest(@walk(), offset)
 }
 
 fn Parser.nested_walk(edit self) -> Nested {
@@ -169,7 +162,7 @@ table way_named(word: Str) -> Way? {
   "cuts"       => Way { relation: :cuts, direction: :forward }
   "cut_by"     => Way { relation: :cuts, direction: :backward }
   "finds"      => route.to_finds
-  "found_in"   => Way { relation: :holds, direction: :backward }
+  "found_in"   => route.to_layer
   else         => none
 }
 
@@ -224,9 +217,7 @@ fn Parser.is_at_memory_name(edit self) -> Bool { @input.skip_to_token() == '@' }
 fn Parser.memory_name(edit self) -> MemoryName {
   offset = @offset()
   if not @input.eat("@") { fail words.expected(edit @input, "a name such as `@wall`") }
-  text = words.read_name(edit @input, "a name")
-  @names.add(text)
-  MemoryName { text, offset }
+  MemoryName { text: words.read_name(edit @input, "a name"), offset }
 }
 
 fn Parser.count(edit self) -> Count {

@@ -140,6 +140,7 @@ pub const sideways: List<Way> = [
 ]
 
 pub const to_finds = Way { relation: :holds, direction: :forward }
+pub const to_layer = Way { relation: :holds, direction: :backward }
 
 pub spec fn goes(hop: Hop, ways: [Way]) -> Bool {
   any way in ways {

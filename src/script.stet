@@ -17,6 +17,11 @@ pub data Nested {
   names: Set<Text> = Set(),  // all the @names in it, at any depth
 }
 
+pub fn nest(take steps: Walk, offset: Size?) -> Nested {
+  names = Set.of(steps.flat_map(step => step.names()))
+  Nested { steps, offset, names }
+}
+
 // Nested walks are read and run by recursion, so this keeps them well within the stack.
 pub const max_nesting = 200
 
@@ -37,6 +42,22 @@ pub type Step =
   | best(Extreme, detail: Text)
   | first(Count)
 
+// Whether it chooses among walkers, so that what becomes of one depends on the others.
+pub fn Step.is_choosy(self) -> Bool { self is :first(_) | :best(_, _) }
+
+pub fn is_choosy(steps: [Frozen<Step>]) -> Bool { steps.any(step => step.is_choosy()) }
+
+// All the @names in it, at any depth.
+pub fn Step.names(self) -> List<Text> {
+  match self {
+    :follow(_) | :dated_by(_) | :best(_, _) | :first(_) => []
+    :remember(name) | :back(name) | :forget(name) => [name.text]
+    :either(walks) => walks.flat_map(walk => walk.names.keys())
+    :repeat(rule) => rule.body.names.keys() + (rule.until?.names() else [])
+    :filter(condition) => condition.names()
+  }
+}
+
 pub type Extreme = highest | lowest
 
 // Takes a walk once or more, and passes on the walkers that finish each round. With `until`, it
@@ -52,6 +73,16 @@ pub type Condition =
   | negated(Condition)
   | all_of(List<Condition>)
   | any_of(List<Condition>)
+
+fn Condition.names(self) -> List<Text> {
+  match self {
+    :at(_) | :has_detail(_) | :compare(_, _, :value(_)) => []
+    :at_remembered(name) | :compare(_, _, :remembered(name, _)) => [name.text]
+    :has(walk) => walk.names.keys()
+    :negated(inner) => inner.names()
+    :all_of(parts) | :any_of(parts) => parts.flat_map(part => part.names())
+  }
+}
 
 pub type Operand = value(Value) | remembered(MemoryName, detail: Text)
 
