@@ -12,7 +12,7 @@ import ./walker { State, Walker, are_on, is_on }
 // question runs. Without that, every level of nesting would multiply the work by the site's size.
 pub type Judge {
   pub readonly site: Frozen<Site>,
-  verdicts: Map<(Size?, State), Verdict> = Map(),
+  verdicts: Map<(Size?, Size?, State), Verdict> = Map(),  // by a walk's offset and part
   walked: Set<(Size, Id)> = Set(),  // each choosing walk's offset, with the starts that it has had
   answers: Map<(Size, Id), KeptAnswers> = Map(),
   room_for_moves: Int = max_kept_moves,
@@ -70,7 +70,8 @@ fn Judge.decide(
     :has_detail(detail) => keep_if(not dig.values(here, detail).is_empty(), candidate)
     :compare(detail, comparison, operand) =>
       keep_if(any_value_compares(detail, comparison, operand, candidate), candidate)
-    :has(walk) => @scout(walk, candidate, needs_evidence)
+    :has(walk) => @scout(walk, none, candidate, needs_evidence)
+    :reaches(walk, part) => @scout(walk, part, candidate, needs_evidence)
     :negated(inner) => keep_if(@decide(inner, candidate, needs_evidence: false) is none, candidate)
     :all_of(parts) => {
       var survivor = copy candidate
@@ -87,13 +88,20 @@ fn Judge.decide(
   }
 }
 
-fn Judge.scout(edit self, walk: Nested, sender: Walker, needs_evidence: Bool) -> Walker? {
+// The evidence for a whole `has` comes back to the sender, and that for a part of one doesn't.
+fn Judge.scout(
+  edit self,
+  walk: Nested,
+  part: Size?,
+  sender: Walker,
+  needs_evidence: Bool,
+) -> Walker? {
   proved require is_on(sender, @site)
   claim is_on(result, @site), identical(@site, old @site)
 
   // What the walk never mentions is the same for all its scouts, so it can't change the verdict.
   memory = Frozen.of(sender.memory.only(walk.names))
-  key = (walk.offset, State { place: sender.route.place(), memory })
+  key = (walk.offset, part, State { place: sender.route.place(), memory })
   match @verdicts.get(key) {
     none => {}
     :unmet => return none
@@ -112,7 +120,7 @@ fn Judge.scout(edit self, walk: Nested, sender: Walker, needs_evidence: Bool) ->
     return none
   }
 
-  shown = sender.with_evidence(first_back)
+  shown = if part is none { sender.with_evidence(first_back) } else { first_back }
   if edit @verdicts.get(key) is some(verdict) {
     verdict.keep(shown.route.detour_since(sender.route))
   } else {

@@ -20,7 +20,7 @@ fn rewrite_step(step: Frozen<Step>) -> Walk {
 
 fn rewrite_condition(condition: Condition) -> Condition {
   match condition {
-    :has(walk) => :has(rewrite_nested(walk))
+    :has(walk) => :has(rewrite_has(rewrite_nested(walk)))
     :negated(inner) => :negated(rewrite_condition(inner))
     :all_of(parts) => :all_of(parts.map(part => rewrite_condition(part)))
     :any_of(parts) => :any_of(parts.map(part => rewrite_condition(part)))
@@ -34,6 +34,31 @@ fn rewrite_nested(walk: Nested) -> Nested {
   steps = rewrite(walk.steps)
   size = way_to_layer(steps) else return Nested { ..walk, steps }
   Nested { ..walk, steps: steps[..size] + alone(script.nest(steps[size..], walk.offset)) }
+}
+
+// A `has` only needs its first answer, so each walker can look for one without the others, unless
+// a later step chooses among them. So if only some branches go to the layer, each takes its own
+// copy of the steps that follow.
+fn rewrite_has(walk: Nested) -> Nested {
+  at = first_move(walk.steps) else return walk
+  rest = walk.steps[at + 1..]
+  if walk.steps[at].value is :either(branches)
+      and branches.any(branch => way_to_layer(branch.steps) is not none)
+      and not script.is_choosy(rest) {
+    longer = List.filled_by(
+      branches.size,
+      part => script.nest(share_verdict(alone(branches[part]) + rest, walk.offset, part), none),
+    )
+    return Nested { ..walk, steps: walk.steps[..at] + [Frozen.of(Step.either(longer))] }
+  }
+
+  Nested { ..walk, steps: share_verdict(walk.steps, walk.offset, 0) }
+}
+
+// Gives the steps after the way to the layer a verdict of their own.
+fn share_verdict(steps: Walk, offset: Size?, part: Size) -> Walk {
+  size = way_to_layer(steps) else return steps
+  steps[..size] + [Frozen.of(Step.filter(:reaches(script.nest(steps[size..], offset), part)))]
 }
 
 // The steps for `each(walk)`, which needs no brackets unless it chooses.

@@ -70,6 +70,7 @@ pub type Condition =
   | has_detail(Text)
   | compare(detail: Text, Comparison, Operand)
   | has(Nested)
+  | reaches(Nested, part: Size)  // a numbered part that ends a `has`, and leaves it to go back
   | negated(Condition)
   | all_of(List<Condition>)
   | any_of(List<Condition>)
@@ -78,7 +79,7 @@ fn Condition.names(self) -> List<Text> {
   match self {
     :at(_) | :has_detail(_) | :compare(_, _, :value(_)) => []
     :at_remembered(name) | :compare(_, _, :remembered(name, _)) => [name.text]
-    :has(walk) => walk.names.keys()
+    :has(walk) | :reaches(walk, _) => walk.names.keys()
     :negated(inner) => inner.names()
     :all_of(parts) | :any_of(parts) => parts.flat_map(part => part.names())
   }
