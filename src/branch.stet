@@ -54,11 +54,14 @@ pub fn Branch.next(edit self, edit judge: Judge) -> Walker? {
 
   if @recalled.pop_front() is some(answer) { return answer }
 
-  found = @flow.next(edit judge) else {
-    if @outing.take() is some(done) { judge.keep_answers(done.offset, done.start, done.answers) }
-    return none
+  found = @flow.next(edit judge)
+  if edit @outing is some(outing) and found is some(answer) { outing.answers.push(answer) }
+
+  // A `has` may never ask again, so the answers are kept as soon as they're all known.
+  if @flow.has_chosen() and @outing.take() is some(done) {
+    while @flow.next(edit judge) is some(answer) { @recalled.push_back(answer) }
+    judge.keep_answers(done.offset, done.start, done.answers + @recalled.map(answer => answer))
   }
 
-  if edit @outing is some(outing) { outing.answers.push(found) }
   found
 }

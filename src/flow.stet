@@ -53,6 +53,9 @@ pub fn Flow.send(edit self, take start: Walker) {
   @starts.push_back(start)
 }
 
+// Whether the last step has made its choice, so that any more answers take no work.
+pub fn Flow.has_chosen(self) -> Bool { @stages.last() is some(last) and last.has_input_ended }
+
 // Does just enough work to find the next walker that finishes the walk.
 pub fn Flow.next(edit self, edit judge: Judge) -> Walker? {
   proved require @is_on(judge.site)

@@ -33,7 +33,16 @@ fn rewrite_condition(condition: Condition) -> Condition {
 fn rewrite_nested(walk: Nested) -> Nested {
   steps = rewrite(walk.steps)
   size = way_to_layer(steps) else return Nested { ..walk, steps }
-  Nested { ..walk, steps: steps[..size] + alone(script.nest(steps[size..], walk.offset)) }
+  rest = script.nest(share_choice(steps[size..], walk.offset), walk.offset)
+  Nested { ..walk, steps: steps[..size] + alone(rest) }
+}
+
+// A walk's answers aren't kept if it mentions an @name, so a choice that's made before any does is
+// put in brackets of its own, as in `each(finds | newest) | where year > @find.year`.
+fn share_choice(steps: Walk, offset: Size?) -> Walk {
+  first_name = steps.find_where(step => not step.names().is_empty()) else return steps
+  choice = steps[..first_name].find_last_where(step => step.is_choosy()) else return steps
+  alone(script.nest(steps[..=choice], offset)) + steps[choice + 1..]
 }
 
 // A `has` only needs its first answer, so each walker can look for one without the others, unless
