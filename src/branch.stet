@@ -1,5 +1,5 @@
 // The walk inside an `either` or a `repeat`, which walkers take one after another.
-import ./filter { Judge }
+import ./filter { Judge, Replay }
 import ./flow { Flow }
 import ./script { Nested }
 import ./site { Site }
@@ -15,12 +15,14 @@ pub type Branch {
   flow: Flow,
   offset: Size?,  // the walk's, if its answers are to be kept
   outing: Outing? = none,
-  recalled: Deque<Walker> = Deque(),
+  ready: Deque<Walker> = Deque(),
+  replay: Replay? = none,
 }
 
 pub spec fn Branch.is_on(self, dig: Frozen<Site>) -> Bool {
   @flow.is_on(dig)
-    and are_on(@recalled.items(), dig)
+    and are_on(@ready.items(), dig)
+    and (if @replay is some(replay) { replay.is_on(dig) })
     and if @outing is some(outing) { are_on(outing.answers, dig) }
 }
 
@@ -37,11 +39,8 @@ pub fn Branch.send(edit self, take start: Walker, judge: Judge) {
   claim @is_on(judge.site)
 
   if @offset is some(offset) {
-    if judge.recall_answers(offset, start) is some(answers) {
-      @recalled = Deque.of(answers)
-      return
-    }
-
+    @replay = judge.recall_answers(:walk(offset), start)
+    if @replay is not none { return }
     @outing = Outing { offset, start }
   }
 
@@ -52,15 +51,16 @@ pub fn Branch.next(edit self, edit judge: Judge) -> Walker? {
   proved require @is_on(judge.site)
   claim @is_on(judge.site), is_on(result, judge.site), identical(judge.site, old judge.site)
 
-  if @recalled.pop_front() is some(answer) { return answer }
+  if edit @replay is some(replay) { return replay.next() }
+  if @ready.pop_front() is some(answer) { return answer }
 
   found = @flow.next(edit judge)
   if edit @outing is some(outing) and found is some(answer) { outing.answers.push(answer) }
 
   // A `has` may never ask again, so the answers are kept as soon as they're all known.
   if @flow.has_chosen() and @outing.take() is some(done) {
-    while @flow.next(edit judge) is some(answer) { @recalled.push_back(answer) }
-    judge.keep_answers(done.offset, done.start, done.answers + @recalled.map(answer => answer))
+    while @flow.next(edit judge) is some(answer) { @ready.push_back(answer) }
+    judge.keep_answers(:walk(done.offset), done.start, done.answers + @ready.map(answer => answer))
   }
 
   found

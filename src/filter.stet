@@ -2,7 +2,7 @@
 part kept_answers
 
 import ./flow { Flow }
-import ./route { Detour }
+import ./route { Detour, Way }
 import ./script { Comparison, Condition, Nested, Operand }
 import ./site { Id, Site }
 import ./value { Value }
@@ -13,15 +13,11 @@ import ./walker { State, Walker, are_on, is_on }
 pub type Judge {
   pub readonly site: Frozen<Site>,
   verdicts: Map<(Size?, Size?, State), Verdict> = Map(),  // by a walk's offset and part
-  walked: Set<(Size, Id)> = Set(),  // each choosing walk's offset, with the starts that it has had
-  answers: Map<(Size, Id), KeptAnswers> = Map(),
+  walked: Set<(Source, Id)> = Set(),  // each source of answers, with the starts that it has had
+  answers: Map<(Source, Id), KeptAnswers> = Map(),
   room_for_moves: Int = max_kept_moves,
 }
-  claim every _, kept in @answers {
-    every moves in kept {
-      if moves is some(detour) { identical(detour.site, @site) }
-    }
-  }
+  claim every _, kept in @answers { are_kept_on(kept.value, @site) }
   claim every _, verdict in @verdicts {
     if verdict is :met(detours) {
       every detour in detours { identical(detour.site, @site) }

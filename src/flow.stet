@@ -2,7 +2,7 @@
 // has nothing more to pass on.
 import ./branch { Branch }
 import ./descent { Descent }
-import ./filter { Judge }
+import ./filter { Judge, Replay }
 import ./plan
 import ./ranking
 import ./repetition { Repetition }
@@ -89,6 +89,7 @@ type Stage {
   has_input_ended: Bool = false,
   passed: Sieve = Sieve(),
   ready: Deque<Walker> = Deque(),
+  replay: Replay? = none,       // takes the place of `ready` for a link from a crowded place
   branches: List<Branch> = [],  // one for each walk of an `either`
   repetition: Repetition = Repetition(),
   descent: Descent = Descent(),
@@ -97,6 +98,7 @@ type Stage {
 
 spec fn Stage.is_on(self, dig: Frozen<Site>) -> Bool {
   are_on(@ready.items(), dig)
+    and (if @replay is some(replay) { replay.is_on(dig) })
     and are_on(@entrants, dig)
     and @repetition.is_on(dig)
     and @descent.is_on(dig)
@@ -119,7 +121,16 @@ fn Stage.feed(edit self, take input: Walker?, edit judge: Judge) {
   }
 
   match @step.value {
-    :follow(ways) => @ready = Deque.of(arrival.follow(ways))
+    :follow(ways) => {
+      // Following a link goes over all of a place's links, which each find of a hoard mustn't do.
+      is_crowded = judge.site.is_crowded(arrival.route.place())
+      @replay = if is_crowded { judge.recall_answers(:links(ways), arrival) } else { none }
+      if @replay is not none { return }
+
+      onward = arrival.follow(ways)
+      if is_crowded { judge.keep_answers(:links(ways), arrival, onward) }
+      @ready = Deque.of(onward)
+    }
     :dated_by(dates) => @descent.feed(dates.value, arrival)
     :either(walks) => {
       if @branches.is_empty() { @branches = walks.map(walk => Branch(walk)) }
@@ -165,6 +176,8 @@ fn Stage.next_candidate(edit self, edit judge: Judge) -> Walker? {
 
   if @step.value is :repeat(rule) { return @repetition.next(rule, edit judge) }
   if @step.value is :dated_by(dates) { return @descent.next(dates.value) }
+
+  if edit @replay is some(replay) { return replay.next() }
 
   for edit branch in @branches {
     if branch.next(edit judge) is some(found) { return found }

@@ -1,23 +1,32 @@
-// The answers of nested walks that choose, which the judge keeps for `Branch`.
+// The answers of nested walks that choose, and of links from crowded places, which the judge keeps
+// for the next walker to start in the same layer or find.
 part of filter
 
 // Keeping an answer copies its moves, and these take about 130 MB. After that, walks are taken
 // anew.
 const max_kept_moves = 4_000_000
 
-// The moves that led to each answer, or none for one that didn't move.
-type KeptAnswers = List<Detour?>
+pub type Source = walk(offset: Size) | links(List<Way>)
 
-// Takes all the answers that the walk at this offset gave a walker. As with a `has`, they are only
-// copied once they have been needed twice.
-pub fn Judge.keep_answers(edit self, offset: Size, start: Walker, answers: [Walker]) {
+// The moves that led to each answer, or none for one that didn't move.
+type KeptAnswers = Frozen<List<Detour?>>
+
+spec fn are_kept_on(kept: [Detour?], dig: Frozen<Site>) -> Bool {
+  every moves in kept {
+    if moves is some(detour) { identical(detour.site, dig) }
+  }
+}
+
+// Takes all the answers that the source gave a walker. As with a `has`, they are only copied once
+// they have been needed twice.
+pub fn Judge.keep_answers(edit self, source: Source, start: Walker, answers: [Walker]) {
   proved require are_on(answers, @site)
   claim identical(@site, old @site)
 
-  key = (offset, start.route.end())
+  key = (source, start.route.end())
   if @walked.add(key) { return }
 
-  var kept: KeptAnswers = []
+  var kept = List<Detour?>()
   for answer in answers {
     if @room_for_moves <= 0 { return }
     moves = answer.route.detour_since(start.route)
@@ -25,22 +34,28 @@ pub fn Judge.keep_answers(edit self, offset: Size, start: Walker, answers: [Walk
     kept.push(moves)
   }
 
-  @answers[key] = kept
+  @answers[key] = Frozen.of(kept)
 }
 
-// Returns what the walk at this offset would give this walker, if that has been kept.
-pub fn Judge.recall_answers(self, offset: Size, start: Walker) -> List<Walker>? {
+// Returns what the source would give this walker, if that has been kept.
+pub fn Judge.recall_answers(self, source: Source, start: Walker) -> Replay? {
   proved require is_on(start, @site)
-  claim if result is some(answers) { are_on(answers, @site) }
+  claim if result is some(replay) { replay.is_on(@site) }
 
-  var answers = List<Walker>()
-  for moves in try @answers.get((offset, start.route.end())) {
-    answers.push(match moves {
-      none => start
-      some(detour) =>
-        start.with_detour(detour) else panic("a walk with no @name only goes back to its own stops")
-    })
-  }
+  Replay { start, kept: try @answers.get((source, start.route.end())) }
+}
 
-  answers
+// Gives kept answers one at a time, so that those which aren't asked for cost nothing.
+pub type Replay { start: Walker, kept: KeptAnswers, given: Size = 0 }
+  claim are_kept_on(@kept.value, @start.route.site)
+
+pub spec fn Replay.is_on(self, dig: Frozen<Site>) -> Bool { @start.route.is_on(dig) }
+
+pub fn Replay.next(edit self) -> Walker? {
+  claim identical(@start, old @start), is_on(result, @start.route.site)
+
+  if @given == @kept.size { return none }
+  @given += 1
+  detour = @kept[@given - 1] else return @start
+  @start.with_detour(detour) else panic("a walk with no @name only goes back to its own stops")
 }

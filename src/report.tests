@@ -297,6 +297,16 @@ test "the routes are the same when finds ask about their layers" (seed: u64) {
   }
 }
 
+test "the routes are the same when a place is crowded" (seed: u64) {
+  var rng = random.new(seed)
+  written = draw_stack(edit rng, 3, 200)
+  dig = records.read(written)
+  expect dig.places(:layer).any(place => dig.is_crowded(place))
+
+  walk = expand(edit rng, "found_in | S | S", about_finds, 2)
+  expect_plain_routes(written, "all finds | first 9 | remember @m | {walk}")
+}
+
 const limited_repeats: Map<Char, List<Text>> = Map.of_pairs([
   ('R', ["repeat(W) max K", "repeat(W) max K", "repeat(W) max K until C"]),
   ('K', ["2", "1", "3", "4", "6", "99"]),
