@@ -12,7 +12,8 @@ data Entrant { walker: Walker, rounds: Size }
 // has only so many states, and a walker that comes back to one is turned away.
 type Frontier {
   waiting: Deque<Entrant> = Deque(),
-  fewest_rounds: Map<State, Size> = Map(),          // for each state that has been let in
+  fewest_rounds: Map<State, Size> = Map(),  // for each state that has been let in
+  stopped: Set<State> = Set(),  // those that have only been reached with no rounds left
   sent: ProofOnly<List<Entrant>> = proof_only([]),  // all that have left `waiting`
 }
   claim are_recorded(@sent + @waiting.items(), @fewest_rounds)
@@ -42,7 +43,12 @@ fn Frontier.next(edit self) -> Entrant? {
 
 fn Frontier.offer(edit self, take entrant: Entrant, max_rounds: Int?) {
   spec offered = (old entrant).walker.state()
-  spec is_let_in = earns_round(old entrant.rounds, (old @fewest_rounds).get(offered), max_rounds)
+  spec is_let_in = earns_round(
+    old entrant.rounds,
+    (old @fewest_rounds).get(offered),
+    max_rounds,
+    old @stopped.size > 0,
+  )
 
   claim identical(
     @waiting.items(),
@@ -59,13 +65,19 @@ fn Frontier.offer(edit self, take entrant: Entrant, max_rounds: Int?) {
   }
 
   state = entrant.walker.state()
-  if not earns_round(entrant.rounds, @fewest_rounds.get(state), max_rounds) { return }
+  earlier = @fewest_rounds.get(state).map(fewest => fewest)
+  if not earns_round(entrant.rounds, earlier, max_rounds, @stopped.size > 0) {
+    if earlier is none { @stopped.add(state) }
+    return
+  }
+
+  @stopped.swap_remove(state)
   @fewest_rounds[state] = entrant.rounds
   @waiting.push_back(entrant)
 }
 
 // `earlier` is the fewest rounds in which a walker has reached the same state, if one has.
-fn earns_round(rounds: Size, earlier: Size?, max_rounds: Int?) -> Bool {
+fn earns_round(rounds: Size, earlier: Size?, max_rounds: Int?, is_any_stopped: Bool) -> Bool {
   // A walker that has come round a loop, and so has only used up rounds, never goes round again.
   claim if earlier is some(fewest) and fewest <= rounds { not result }
 
@@ -74,16 +86,19 @@ fn earns_round(rounds: Size, earlier: Size?, max_rounds: Int?) -> Bool {
     result == not (max_rounds is some(limit) and rounds >= limit)
   }
 
-  // A known state gets another round only if the rounds are limited, and this walker has more left.
+  // A known state gets another round only if the limit has stopped a walker, and this one has more
+  // left.
   claim if earlier is some(fewest) and rounds < fewest {
-    result == (max_rounds is some(limit) and rounds < limit)
+    result == (is_any_stopped and max_rounds is some(limit) and rounds < limit)
   }
 
   limit = max_rounds else return earlier is none
 
-  // If the rounds are limited, a walker that reaches a known state in fewer of them can get further
-  // than the earlier one did, so it has to be let in too.
-  rounds < min(limit, earlier else limit)
+  fewest = earlier else return rounds < limit
+
+  // A walker that reaches a known state in fewer rounds can get further than the earlier one did,
+  // but only by way of a state where the limit stopped one.
+  is_any_stopped and rounds < min(limit, fewest)
 }
 
 // The body, and which round it is for the walker that's in it.
@@ -103,11 +118,11 @@ pub fn Repetition.feed(edit self, rule: Repeat, take arrival: Walker) {
   claim @is_on(old arrival.route.site)
   claim (old @frontier.sent).is_prefix_of(@frontier.sent)
 
-  // If the rounds are limited, the body has to forget where earlier arrivals went, since this one
-  // may get there with more rounds to spare.
-  if @round is none or rule.max_rounds is not none {
-    @round = Round { body: Branch(rule.body), number: 0 }
-  }
+  if @round is none { @round = Round { body: Branch(rule.body), number: 0 } }
+
+  // Unless the limit has stopped them, earlier arrivals have found all that lies beyond where they
+  // went, in whichever round they got there.
+  if edit @round is some(round) and @frontier.stopped.size == 0 { round.number = 0 }
 
   @frontier.offer(Entrant { walker: arrival, rounds: 0 }, rule.max_rounds)
 }
@@ -119,7 +134,7 @@ pub fn Repetition.next(edit self, rule: Repeat, edit judge: Judge) -> Walker? {
   claim (old @frontier.sent).is_prefix_of(@frontier.sent)
 
   loop {
-    finisher = try @next_finisher(edit judge)
+    finisher = try @next_finisher(rule, edit judge)
     if rule.until is some(goal) and judge.apply(goal, finisher.walker) is some(arrived) {
       return arrived
     }
@@ -130,7 +145,7 @@ pub fn Repetition.next(edit self, rule: Repeat, edit judge: Judge) -> Walker? {
 }
 
 // Returns the next walker to finish a round.
-fn Repetition.next_finisher(edit self, edit judge: Judge) -> Entrant? {
+fn Repetition.next_finisher(edit self, rule: Repeat, edit judge: Judge) -> Entrant? {
   proved require @is_on(judge.site)
   claim @is_on(judge.site), is_on(result?.walker, judge.site), identical(judge.site, old judge.site)
   claim (old @frontier.sent).is_prefix_of(@frontier.sent)
@@ -142,6 +157,9 @@ fn Repetition.next_finisher(edit self, edit judge: Judge) -> Entrant? {
     }
 
     entrant = try @frontier.next()
+
+    // The body has to forget where it went in later rounds, since this walker has more to spare.
+    if entrant.rounds + 1 < round.number { round.body = Branch(rule.body) }
     round.number = entrant.rounds + 1
     round.body.send(entrant.walker, judge)
   }
