@@ -21,6 +21,17 @@ pub spec fn Detour.made(self) -> [Move] { @moves.value }
 
 pub fn Detour.size(self) -> Size { @moves.size }
 
+// Whether `with_detour` takes it on every route that ends where it starts.
+pub fn Detour.fits_any_route(self) -> Bool { @earlier_stops.is_empty() }
+
+pub fn Detour.extend(edit self, next: Detour) {
+  require next.start == @moves[@moves.size - 1].end(), next.fits_any_route()
+  proved require identical(next.site, @site)
+  claim identical(@site, old @site)
+
+  @moves.edit_value(moves => moves.extend(next.moves.value))
+}
+
 // The moves that this route has made since it was `earlier`, or none if it hasn't made any.
 pub fn Route.detour_since(self, earlier: Route) -> Detour? {
   claim if result is some(detour) { @is_on(detour.site) }

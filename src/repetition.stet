@@ -1,27 +1,39 @@
 // Runs a `repeat` breadth first, so that each walker's nearest answers come first.
 import ./branch { Branch }
+import ./chart { Chart, Trip }
 import ./filter { Judge }
 import ./script { Repeat }
 import ./site { Site }
 import ./walker { State, Walker, is_on }
 
-// A walker that has been through the body of a `repeat` this many times.
-data Entrant { walker: Walker, rounds: Size }
+// A walker that has been through the body of a `repeat` this many times, and its state's number.
+// It's a return if the state has had a round before.
+data Entrant { trip: Trip, state: Size, rounds: Size, is_return: Bool = false }
 
 // The walkers that are waiting for another round. This is why a loop can't trap a walker: a site
 // has only so many states, and a walker that comes back to one is turned away.
 type Frontier {
   waiting: Deque<Entrant> = Deque(),
-  fewest_rounds: Map<State, Size> = Map(),  // for each state that has been let in
-  stopped: Set<State> = Set(),  // those that have only been reached with no rounds left
+  numbers: Map<State, Size> = Map(),  // for each state that has been reached
+  fewest_rounds: List<Size?> = [],  // for each number, or none if it hasn't been let in
+  let_in: Size = 0,  // how many states have been, since the limit has stopped the rest
   sent: ProofOnly<List<Entrant>> = proof_only([]),  // all that have left `waiting`
 }
   claim are_recorded(@sent + @waiting.items(), @fewest_rounds)
   claim none_returns(@sent + @waiting.items())
+  claim every entrant in @sent + @waiting.items() { is_numbered(entrant, @numbers) }
+  claim every _, number in @numbers { number < @fewest_rounds.size }
+  claim @let_in == @fewest_rounds.count(fewest => fewest is not none)
 
-spec fn are_recorded(entrants: [Entrant], fewest_rounds: Map<State, Size>) -> Bool {
+spec fn is_numbered(entrant: Entrant, numbers: Map<State, Size>) -> Bool {
+  if entrant.trip is :walked(present) { numbers.get(present.state()) == entrant.state }
+}
+
+spec fn are_recorded(entrants: [Entrant], fewest_rounds: [Size?]) -> Bool {
   every entrant in entrants {
-    fewest_rounds.get(entrant.walker.state()) is some(fewest) and fewest <= entrant.rounds
+    entrant.state < fewest_rounds.size
+      and fewest_rounds[entrant.state] is some(fewest)
+      and fewest <= entrant.rounds
   }
 }
 
@@ -30,9 +42,13 @@ spec fn are_recorded(entrants: [Entrant], fewest_rounds: Map<State, Size>) -> Bo
 spec fn none_returns(entrants: [Entrant]) -> Bool {
   every at, later in entrants {
     every earlier in entrants[..at] {
-      if earlier.walker.state() == later.walker.state() { later.rounds < earlier.rounds }
+      if earlier.state == later.state { later.rounds < earlier.rounds }
     }
   }
+}
+
+spec fn Frontier.is_on(self, dig: Frozen<Site>) -> Bool {
+  every entrant in @waiting { entrant.trip.is_on(dig) }
 }
 
 fn Frontier.next(edit self) -> Entrant? {
@@ -41,39 +57,93 @@ fn Frontier.next(edit self) -> Entrant? {
   entrant
 }
 
+fn Frontier.number(edit self, state: State) -> Size {
+  claim @numbers.get(state) == result
+  claim identical(@waiting, old @waiting), identical(@sent, old @sent)
+
+  // No walker is turned away from a state that none has been in.
+  claim if (old @numbers).has(state) {
+    identical(self, old self)
+  } else {
+    result == old @fewest_rounds.size and @fewest_rounds == old @fewest_rounds + [none]
+  }
+
+  if @numbers.get(state) is some(known) { return known }
+  @numbers[state] = @fewest_rounds.size
+  @fewest_rounds.push(none)
+  @fewest_rounds.size - 1
+}
+
+fn Frontier.offer_walker(edit self, take arrival: Walker, rounds: Size, max_rounds: Int?) {
+  state = @number(arrival.state())
+  @offer(Entrant { trip: :walked(arrival), state, rounds }, max_rounds)
+}
+
+fn Frontier.is_any_stopped(self) -> Bool {
+  claim result == @fewest_rounds.has(none)
+
+  @let_in < @fewest_rounds.size
+}
+
 fn Frontier.offer(edit self, take entrant: Entrant, max_rounds: Int?) {
-  spec offered = (old entrant).walker.state()
-  spec is_let_in = earns_round(
-    old entrant.rounds,
-    (old @fewest_rounds).get(offered),
-    max_rounds,
-    old @stopped.size > 0,
-  )
+  require entrant.state < @fewest_rounds.size
+  proved require is_numbered(entrant, @numbers)
+
+  spec before = (old @fewest_rounds)[old entrant.state]
+  spec is_let_in = earns_round(old entrant.rounds, before, max_rounds, (old self).is_any_stopped())
+  spec admitted = Entrant { ..old entrant, is_return: before is not none }
 
   claim identical(
     @waiting.items(),
-    if is_let_in { old @waiting.items() + [old entrant] } else { old @waiting.items() },
+    if is_let_in { old @waiting.items() + [admitted] } else { old @waiting.items() },
   )
 
   // Nothing else is recorded, so no walker is turned away from a state that none has been in.
-  claim every other: State {
-    if is_let_in and other == offered {
-      @fewest_rounds.get(other) == old entrant.rounds
+  claim @fewest_rounds.size == old @fewest_rounds.size
+  claim every state, fewest in @fewest_rounds {
+    if is_let_in and state == old entrant.state {
+      fewest == old entrant.rounds
     } else {
-      @fewest_rounds.get(other) == (old @fewest_rounds).get(other)
+      fewest == (old @fewest_rounds)[state]
     }
   }
 
-  state = entrant.walker.state()
-  earlier = @fewest_rounds.get(state).map(fewest => fewest)
-  if not earns_round(entrant.rounds, earlier, max_rounds, @stopped.size > 0) {
-    if earlier is none { @stopped.add(state) }
-    return
-  }
+  earlier = @fewest_rounds[entrant.state]
+  if not earns_round(entrant.rounds, earlier, max_rounds, @is_any_stopped()) { return }
+  if earlier is none { @let_in += 1 }
+  @fewest_rounds[entrant.state] = entrant.rounds
+  @waiting.push_back(Entrant { ..entrant, is_return: earlier is not none })
+}
 
-  @stopped.swap_remove(state)
-  @fewest_rounds[state] = entrant.rounds
-  @waiting.push_back(entrant)
+// Returns the next entrant that has to walk its round. Those before it take theirs on the chart,
+// since all that finish those rounds have been passed on already.
+fn Frontier.next_uncharted(
+  edit self,
+  edit chart: Chart,
+  rule: Repeat,
+  edit judge: Judge,
+) -> Entrant? {
+  proved require @is_on(judge.site), chart.is_on(judge.site)
+  claim @is_on(judge.site), chart.is_on(judge.site), identical(judge.site, old judge.site)
+  claim if result is some(next) { next.trip.is_on(judge.site) }
+  claim (old @sent).is_prefix_of(@sent)
+
+  loop {
+    entrant = try @next()
+    if not entrant.is_return { return entrant }
+    legs = chart.legs_from(entrant.trip, entrant.state, rule.body.steps, @numbers, edit judge)
+      else return entrant
+    earlier = chart.log(entrant.trip)
+    for leg in legs.first..legs.end {
+      onward = Entrant {
+        trip: :charted(earlier, leg),
+        state: chart.state_after(leg),
+        rounds: entrant.rounds + 1,
+      }
+
+      @offer(onward, rule.max_rounds)
+    }
+  }
 }
 
 // `earlier` is the fewest rounds in which a walker has reached the same state, if one has.
@@ -104,13 +174,14 @@ fn earns_round(rounds: Size, earlier: Size?, max_rounds: Int?, is_any_stopped: B
 // The body, and which round it is for the walker that's in it.
 type Round { body: Branch, number: Size }
 
-pub type Repetition { frontier: Frontier, round: Round? }
+pub type Repetition { frontier: Frontier, round: Round?, chart: Chart }
 
-pub fn Repetition.new() -> Repetition { Repetition { frontier: Frontier {}, round: none } }
+pub fn Repetition.new() -> Repetition {
+  Repetition { frontier: Frontier {}, round: none, chart: Chart() }
+}
 
 pub spec fn Repetition.is_on(self, dig: Frozen<Site>) -> Bool {
-  (every entrant in @frontier.waiting { is_on(entrant.walker, dig) })
-    and if @round is some(round) { round.body.is_on(dig) }
+  @frontier.is_on(dig) and @chart.is_on(dig) and if @round is some(round) { round.body.is_on(dig) }
 }
 
 pub fn Repetition.feed(edit self, rule: Repeat, take arrival: Walker) {
@@ -122,9 +193,10 @@ pub fn Repetition.feed(edit self, rule: Repeat, take arrival: Walker) {
 
   // Unless the limit has stopped them, earlier arrivals have found all that lies beyond where they
   // went, in whichever round they got there.
-  if edit @round is some(round) and @frontier.stopped.size == 0 { round.number = 0 }
+  if edit @round is some(round) and not @frontier.is_any_stopped() { round.number = 0 }
 
-  @frontier.offer(Entrant { walker: arrival, rounds: 0 }, rule.max_rounds)
+  @chart.clear_trips()
+  @frontier.offer_walker(arrival, 0, rule.max_rounds)
 }
 
 // Returns the next walker to pass on, or none if it needs another to be fed in.
@@ -134,33 +206,29 @@ pub fn Repetition.next(edit self, rule: Repeat, edit judge: Judge) -> Walker? {
   claim (old @frontier.sent).is_prefix_of(@frontier.sent)
 
   loop {
-    finisher = try @next_finisher(rule, edit judge)
-    if rule.until is some(goal) and judge.apply(goal, finisher.walker) is some(arrived) {
-      return arrived
-    }
+    (finisher, rounds) = try @next_finisher(rule, edit judge)
+    if rule.until is some(goal) and judge.apply(goal, finisher) is some(arrived) { return arrived }
 
-    @frontier.offer(finisher, rule.max_rounds)
-    if rule.until is none { return finisher.walker }
+    @frontier.offer_walker(finisher, rounds, rule.max_rounds)
+    if rule.until is none { return finisher }
   }
 }
 
 // Returns the next walker to finish a round.
-fn Repetition.next_finisher(edit self, rule: Repeat, edit judge: Judge) -> Entrant? {
+fn Repetition.next_finisher(edit self, rule: Repeat, edit judge: Judge) -> (Walker, Size)? {
   proved require @is_on(judge.site)
-  claim @is_on(judge.site), is_on(result?.walker, judge.site), identical(judge.site, old judge.site)
+  claim @is_on(judge.site), is_on(result?.0, judge.site), identical(judge.site, old judge.site)
   claim (old @frontier.sent).is_prefix_of(@frontier.sent)
 
   edit round = @round else return none
   loop {
-    if round.body.next(edit judge) is some(found) {
-      return Entrant { walker: found, rounds: round.number }
-    }
+    if round.body.next(edit judge) is some(found) { return (found, round.number) }
 
-    entrant = try @frontier.next()
+    entrant = try @frontier.next_uncharted(edit @chart, rule, edit judge)
 
     // The body has to forget where it went in later rounds, since this walker has more to spare.
     if entrant.rounds + 1 < round.number { round.body = Branch(rule.body) }
     round.number = entrant.rounds + 1
-    round.body.send(entrant.walker, judge)
+    round.body.send(@chart.walker_after(entrant.trip, judge.site), judge)
   }
 }

@@ -340,6 +340,14 @@ test "the routes are the same when a crowd takes a repeat with a limit" (seed: u
   }
 }
 
+test "the routes are the same when walkers go a long way over old ground" (seed: u64) {
+  var rng = random.new(seed)
+  written = draw_stack(edit rng, 100, 0)
+  body = ["covers", "either(cuts, covers)", "remember @m | covers", "covers | where has(covers)"]
+  repeat = "repeat({body[rng.below(body.size)]}) max {30 + rng.below(40)}"
+  expect_plain_routes(written, "at L0 | below | first 8 | {repeat}")
+}
+
 test "the table of dates is the model's" (seed: u64) {
   var rng = random.new(seed)
   for _ in 0..20 {

@@ -39,6 +39,8 @@ pub fn Walker.forgetting(self, name: Str) -> Walker {
   Walker { route: @route, memory: Frozen.of(@memory.without(name)) }
 }
 
+pub fn Walker.with_memory(take self, memory: Frozen<Memory>) -> Walker { Walker { ..self, memory } }
+
 pub fn Walker.recall(self, name: Str) -> Place {
   @memory.recall(name) else panic("the scope check refuses a name that may not be remembered")
 }

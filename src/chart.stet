@@ -1,0 +1,171 @@
+// Where each round of a `repeat` has led. Once its limit has stopped a walker, each later one may
+// have to go over the same ground to get a little further. With a chart that takes no steps, and
+// its route is only put together if it does get further.
+import ./filter { Judge }
+import ./flow { Flow }
+import ./memory { Memory }
+import ./route { Detour }
+import ./script { Step, Walk }
+import ./site { Id, Site }
+import ./walker { State, Walker, is_on }
+
+// A round with more moves than this isn't charted. Walkers that take such rounds share much of the
+// work, which a chart would repeat for each of them.
+const max_round_moves = 256
+
+// One way through a round. Its state is the number that the repeat has given to where it ends.
+data Leg { state: Size, end: Id, moves: Detour?, memory: Frozen<Memory> }
+
+// The positions of one round's legs in the chart.
+pub data Legs { first: Size, end: Size }
+
+// A route depends on which layer of its place a round starts from. It has no legs if it isn't to be
+// charted.
+data Round { start: Id, legs: Legs? }
+
+// A walker, or the one that would follow a leg from the end of a logged trip.
+pub type Trip = walked(Walker) | charted(earlier: Size, leg: Size)
+
+pub type Chart {
+  legs: List<Leg> = [],
+  rounds: List<List<Round>> = [],  // for each state's number
+  trips: List<Trip> = [],
+}
+
+pub fn Chart.new() -> Chart { Chart {} }
+
+pub spec fn Trip.is_on(self, dig: Frozen<Site>) -> Bool {
+  if self is :walked(present) { is_on(present, dig) }
+}
+
+pub spec fn Chart.is_on(self, dig: Frozen<Site>) -> Bool {
+  (every trip in @trips { trip.is_on(dig) }) and are_on(@legs, dig)
+}
+
+spec fn are_on(legs: [Leg], dig: Frozen<Site>) -> Bool {
+  every leg in legs {
+    if leg.moves is some(detour) { identical(detour.site, dig) }
+  }
+}
+
+// Returns the number by which other trips can continue this one, until the trips are cleared.
+pub fn Chart.log(edit self, take trip: Trip) -> Size {
+  @trips.push(trip)
+  @trips.size - 1
+}
+
+pub fn Chart.clear_trips(edit self) { @trips.clear() }
+
+pub fn Chart.state_after(self, leg: Size) -> Size { @legs[leg].state }
+
+// Returns the legs of a round from the end of a trip, or none if the round has to be walked. The
+// repeat has to have taken a round from that state before, and numbered all that went on from it.
+pub fn Chart.legs_from(
+  edit self,
+  trip: Trip,
+  state: Size,
+  body: Walk,
+  numbers: Map<State, Size>,
+  edit judge: Judge,
+) -> Legs? {
+  proved require @is_on(judge.site), trip.is_on(judge.site)
+  claim @is_on(judge.site), identical(judge.site, old judge.site)
+
+  start = match trip {
+    :walked(present) => present.route.end()
+    :charted(_, leg) => @legs[leg].end
+  }
+
+  @rounds.grow_to(state + 1, [])
+  if @rounds[state].first_where(round => round.start == start) is some(known) { return known.legs }
+
+  var legs: Legs? = none
+  if not goes_far(body)
+      and survey(body, @walker_after(trip, judge.site), numbers, edit judge) is some(found) {
+    legs = Legs { first: @legs.size, end: @legs.size + found.size }
+    @legs.extend(found)
+  }
+
+  @rounds[state].push(Round { start, legs })
+  legs
+}
+
+// Whether walkers that take these steps in turn may share a long search.
+fn goes_far(steps: [Frozen<Step>]) -> Bool {
+  not script.is_choosy(steps) and steps.any(step => match step.value {
+    :repeat(_) | :dated_by(_) => true
+    :either(walks) => walks.any(walk => goes_far(walk.steps))
+    else => false
+  })
+}
+
+// Takes a round afresh, so that none of its legs is left out for having been taken before.
+fn survey(body: Walk, start: Walker, numbers: Map<State, Size>, edit judge: Judge) -> List<Leg>? {
+  proved require is_on(start, judge.site)
+  claim identical(judge.site, old judge.site)
+  claim if result is some(legs) { are_on(legs, judge.site) }
+
+  var round = Flow(body, [start]), legs = List<Leg>(), move_count = 0
+  while round.next(edit judge) is some(finisher) {
+    moves = finisher.route.detour_since(start.route)
+    if moves is some(detour) {
+      move_count += detour.size()
+      if move_count > max_round_moves or not detour.fits_any_route() { return none }
+    }
+
+    // One that has no number has met the `until`, and goes no further.
+    if numbers.get(finisher.state()) is some(state) {
+      legs.push(Leg { state, end: finisher.route.end(), moves, memory: finisher.memory })
+    }
+  }
+
+  legs
+}
+
+// A logged trip that has no walker yet, and its last leg.
+data Unwalked { trip: Size, leg: Size }
+
+// Adding legs to a route one by one would take most of the time, so this many are joined first.
+const legs_per_detour = 32
+
+// Some of the logged trips on the way become walkers too, for other trips to continue from.
+pub fn Chart.walker_after(edit self, take trip: Trip, dig: Frozen<Site>) -> Walker {
+  proved require @is_on(dig), trip.is_on(dig)
+  claim @is_on(dig), is_on(result, dig)
+
+  if trip is :walked(present) { return present }
+
+  var unwalked = List<Unwalked>(), at = @log(trip)
+  while @trips[at] is :charted(earlier, leg) {
+    unwalked.push(Unwalked { trip: at, leg })
+    at = earlier
+  }
+
+  :walked(known) = @trips[at] else panic("the loop ends at a walker")
+  var traveller = copy known
+  unwalked.reverse()
+  for stretch in unwalked.chunks(legs_per_detour) {
+    invariant @is_on(dig), is_on(traveller, dig)
+
+    traveller = @take_legs(traveller, stretch)
+    @trips[stretch[stretch.size - 1].trip] = :walked(traveller)
+  }
+
+  traveller
+}
+
+fn Chart.take_legs(self, traveller: Walker, stretch: [Unwalked]) -> Walker {
+  proved require are_on(@legs, traveller.route.site)
+  claim is_on(result, traveller.route.site)
+
+  var joined: Detour? = none
+  for unwalked in stretch {
+    invariant if joined is some(detour) { identical(detour.site, traveller.route.site) }
+
+    moves = @legs[unwalked.leg].moves else continue
+    if edit joined is some(detour) { detour.extend(moves) } else { joined = copy moves }
+  }
+
+  changed = traveller.with_memory(@legs[stretch[stretch.size - 1].leg].memory)
+  changed.with_detour(joined else return changed) else panic("a leg fits any route to its start")
+}
