@@ -171,17 +171,28 @@ fn earns_round(rounds: Size, earlier: Size?, max_rounds: Int?, is_any_stopped: B
   is_any_stopped and rounds < min(limit, fewest)
 }
 
-// The body, and which round it is for the walker that's in it.
+// A copy of the body, and which round it was for the last walker to take it. It leaves out what it
+// has given before, so it won't do for a walker in an earlier round, which has more to spare.
 type Round { body: Branch, number: Size }
 
-pub type Repetition { frontier: Frontier, round: Round?, chart: Chart }
-
-pub fn Repetition.new() -> Repetition {
-  Repetition { frontier: Frontier {}, round: none, chart: Chart() }
+spec fn are_on(rounds: [Round], dig: Frozen<Site>) -> Bool {
+  every round in rounds { round.body.is_on(dig) }
 }
 
+// Each copy may hold the whole site, so only those for the first few rounds are kept.
+const max_bodies = 16
+
+pub type Repetition {
+  frontier: Frontier = Frontier {},
+  chart: Chart = Chart(),
+  rounds: List<Round> = [],  // in the order of their numbers
+  current: Size = 0,         // the position of the one that was taken last
+}
+
+pub fn Repetition.new() -> Repetition { Repetition {} }
+
 pub spec fn Repetition.is_on(self, dig: Frozen<Site>) -> Bool {
-  @frontier.is_on(dig) and @chart.is_on(dig) and if @round is some(round) { round.body.is_on(dig) }
+  @frontier.is_on(dig) and @chart.is_on(dig) and are_on(@rounds, dig)
 }
 
 pub fn Repetition.feed(edit self, rule: Repeat, take arrival: Walker) {
@@ -189,11 +200,11 @@ pub fn Repetition.feed(edit self, rule: Repeat, take arrival: Walker) {
   claim @is_on(old arrival.route.site)
   claim (old @frontier.sent).is_prefix_of(@frontier.sent)
 
-  if @round is none { @round = Round { body: Branch(rule.body), number: 0 } }
-
   // Unless the limit has stopped them, earlier arrivals have found all that lies beyond where they
   // went, in whichever round they got there.
-  if edit @round is some(round) and not @frontier.is_any_stopped() { round.number = 0 }
+  if not @frontier.is_any_stopped() {
+    for edit round in @rounds { round.number = 0 }
+  }
 
   @chart.clear_trips()
   @frontier.offer_walker(arrival, 0, rule.max_rounds)
@@ -220,15 +231,29 @@ fn Repetition.next_finisher(edit self, rule: Repeat, edit judge: Judge) -> (Walk
   claim @is_on(judge.site), is_on(result?.0, judge.site), identical(judge.site, old judge.site)
   claim (old @frontier.sent).is_prefix_of(@frontier.sent)
 
-  edit round = @round else return none
   loop {
-    if round.body.next(edit judge) is some(found) { return (found, round.number) }
+    if edit @rounds.get(@current) is some(round) and round.body.next(edit judge) is some(found) {
+      return (found, round.number)
+    }
 
     entrant = try @frontier.next_uncharted(edit @chart, rule, edit judge)
-
-    // The body has to forget where it went in later rounds, since this walker has more to spare.
-    if entrant.rounds + 1 < round.number { round.body = Branch(rule.body) }
-    round.number = entrant.rounds + 1
-    round.body.send(@chart.walker_after(entrant.trip, judge.site), judge)
+    @current = begin_round(edit @rounds, rule, entrant.rounds + 1)
+    @rounds[@current].body.send(@chart.walker_after(entrant.trip, judge.site), judge)
   }
+}
+
+// Returns the position of the latest body that will do for this round.
+fn begin_round(edit rounds: List<Round>, rule: Repeat, number: Size) -> Size {
+  claim every dig: Frozen<Site> {
+    if are_on(old rounds, dig) { are_on(rounds, dig) }
+  }
+
+  if rounds.find_last_where(round => round.number <= number) is some(at) {
+    rounds[at].number = number
+    return at
+  }
+
+  rounds.insert(0, Round { body: Branch(rule.body), number })
+  rounds.truncate(max_bodies)
+  0
 }

@@ -46,3 +46,8 @@ for repeat in 'repeat(either(covers, cuts)) max 300' 'repeat(covers | covers) ma
   'repeat(covers | remember @f | forget @f) max 300'; do
   expect_total deep "all layers | where has(below | $repeat | $walls)" 'No answers'
 done
+
+# A round that searches far isn't charted, but the walkers that take it share the search.
+expect_total deep "all layers | where has(below | repeat(either(covers, above)) max 2 | $walls)" \
+  'No answers'
+expect_total huge "all layers | repeat(covers | maybe(below | $walls)) max 3 | $walls" 'No answers'
