@@ -11,7 +11,7 @@ import ./walker { State, Walker, is_on }
 
 // A round with more moves than this isn't charted. Walkers that take such rounds share much of the
 // work, which a chart would repeat for each of them.
-const max_round_moves = 256
+const max_round_moves = 64
 
 // One way through a round. Its state is the number that the repeat has given to where it ends.
 data Leg { state: Size, end: Id, moves: Detour?, memory: Frozen<Memory> }

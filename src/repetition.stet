@@ -16,7 +16,7 @@ type Frontier {
   waiting: Deque<Entrant> = Deque(),
   numbers: Map<State, Size> = Map(),  // for each state that has been reached
   fewest_rounds: List<Size?> = [],  // for each number, or none if it hasn't been let in
-  let_in: Size = 0,  // how many states have been, since the limit has stopped the rest
+  let_in: Size = 0,  // how many states have been let in. The limit has stopped the rest.
   sent: ProofOnly<List<Entrant>> = proof_only([]),  // all that have left `waiting`
 }
   claim are_recorded(@sent + @waiting.items(), @fewest_rounds)
