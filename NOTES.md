@@ -14,10 +14,11 @@ None.
 8. No ranking, and no comparison by size, passes over a value that we recorded without telling us.
 9. No place is dated earlier than a place below it, and each date comes from a find that really lies in or below that place.
 10. `newest` and `oldest` never leave out something that could be the newest or the oldest.
-11. On records without ranges, every step but `dated_by` gives the answers and routes that it gave before there were ranges.
+11. On records without ranges, every step but `dated_by` gives the answers and routes that it gave before there were ranges, unless the input is now a mistake.
 12. A find in a disturbed layer never gives a date to anything.
-13. Records with no disturbed layer give the same output as they did before layers could be disturbed.
+13. Records with no disturbed layer give the same output as they did before layers could be disturbed, unless the input is now a mistake.
 14. A layer's `disturbed` or a find's `intrusive` is either understood or refused, never ignored.
+15. Saving time never changes the answers, their order or their routes.
 
 ## Other rules
 - A layer is later than all that it covers or cuts, so `below` and `above` follow both, and a loop may be made of both.
