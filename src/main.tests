@@ -812,3 +812,62 @@ test "a range of depths is refused" with scenarios {
       == CommandResult { exit_code: 2, stderr: "question:1:29: {bypass.no_range_of("depth")}\n" }
   })
 }
+
+test "finds that share their layer's evidence each show their own way to it" with scenarios {
+  site = """
+    layer 1 dump
+    layer 2 pit
+    layer 3 pit
+    layer 4 floor
+    layer 5 wall
+    1 covers 2
+    2 equals 3
+    3 covers 4
+    4 covers 5
+    find P pot in 2
+    find C1 coin in 3
+    find C2 coin in 2
+    find C3 coin in 1
+    """
+  script = """
+    ask "With a pot" all finds | where kind = coin and has(found_in | finds | where kind = pot)
+    ask "Near the wall" all layers | where has(below | repeat(covers) max 1 | where kind = wall)
+    """
+  stdout = """
+    == With a pot
+    C1 coin
+        start at C1
+        C1 was found in 3 (line 11)
+        3 equals 2 (line 7)
+        2 holds P (line 10)
+        back to C1
+    C2 coin
+        start at C2
+        C2 was found in 2 (line 12)
+        2 holds P (line 10)
+        back to C2
+    Total: 2 finds
+
+    == Near the wall
+    1 dump
+        start at 1
+        1 covers 2 (line 6)
+        2 equals 3 (line 7)
+        3 covers 4 (line 8)
+        4 covers 5 (line 9)
+        back to 1
+    2 pit = 3 pit
+        start at 2
+        2 equals 3 (line 7)
+        3 covers 4 (line 8)
+        4 covers 5 (line 9)
+        back to 3
+    Total: 2 places
+
+    """
+  with_tool(() => {
+    write_file("site", site)
+    write_file("script", script)
+    expect run_command("run site script") == CommandResult { stdout }
+  })
+}

@@ -348,6 +348,12 @@ test "the routes are the same when walkers go a long way over old ground" (seed:
   expect_plain_routes(written, "at L0 | below | first 8 | {repeat}")
 }
 
+test "the routes are the same when a round only changes a walker's memory" {
+  var rng = random.new(1)
+  repeat = "repeat(either(remember @m, covers)) max {each(2..6)}"
+  expect_plain_routes(draw_stack(edit rng, 12, 0), "at L0 | remember @m | below | {repeat}")
+}
+
 test "the table of dates is the model's" (seed: u64) {
   var rng = random.new(seed)
   for _ in 0..20 {
