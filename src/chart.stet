@@ -3,6 +3,7 @@
 // its route is only put together if it does get further.
 import ./filter { Judge }
 import ./flow { Flow }
+import ./frontier { StateNumber }
 import ./memory { Memory }
 import ./route { Detour }
 import ./script { Step, Walk }
@@ -13,23 +14,23 @@ import ./walker { State, Walker, is_on }
 // work, which a chart would repeat for each of them.
 const max_round_moves = 64
 
-// One way through a round. Its state is the number that the repeat has given to where it ends.
-data Leg { state: Size, end: Id, moves: Detour?, memory: Frozen<Memory> }
+// One way through a round, and where that leaves a walker.
+data Leg { state_number: StateNumber, end: Id, moves: Detour?, memory: Frozen<Memory> }
 
 // The positions of one round's legs in the chart.
 pub data Legs { first: Size, end: Size }
 
-// A route depends on which layer of its place a round starts from. It has no legs if it isn't to be
-// charted.
-data Round { start: Id, legs: Legs? }
+// The legs that lead from one layer or find, or none if its round has to be walked. A state may
+// have several of these, since a route depends on which layer of its place it starts from.
+data Departure { start: Id, legs: Legs? }
 
 // A walker, or the one that would follow a leg from the end of a logged trip.
 pub type Trip = walked(Walker) | charted(earlier: Size, leg: Size)
 
 pub type Chart {
   legs: List<Leg> = [],
-  rounds: List<List<Round>> = [],  // for each state's number
-  trips: List<Trip> = [],
+  departures: List<List<Departure>> = [],  // for each state's number
+  trips: List<Trip> = [],  // those that have been logged since the repeat's last walker arrived
 }
 
 pub fn Chart.new() -> Chart { Chart {} }
@@ -56,16 +57,16 @@ pub fn Chart.log(edit self, take trip: Trip) -> Size {
 
 pub fn Chart.clear_trips(edit self) { @trips.clear() }
 
-pub fn Chart.state_after(self, leg: Size) -> Size { @legs[leg].state }
+pub fn Chart.state_number_after(self, leg: Size) -> StateNumber { @legs[leg].state_number }
 
 // Returns the legs of a round from the end of a trip, or none if the round has to be walked. The
 // repeat has to have taken a round from that state before, and numbered all that went on from it.
 pub fn Chart.legs_from(
   edit self,
   trip: Trip,
-  state: Size,
+  state_number: StateNumber,
   body: Walk,
-  numbers: Map<State, Size>,
+  numbers: Map<State, StateNumber>,
   edit judge: Judge,
 ) -> Legs? {
   proved require @is_on(judge.site), trip.is_on(judge.site)
@@ -76,8 +77,10 @@ pub fn Chart.legs_from(
     :charted(_, leg) => @legs[leg].end
   }
 
-  @rounds.grow_to(state + 1, [])
-  if @rounds[state].first_where(round => round.start == start) is some(known) { return known.legs }
+  @departures.grow_to(state_number + 1, [])
+  if @departures[state_number].first_where(departure => departure.start == start) is some(known) {
+    return known.legs
+  }
 
   var legs: Legs? = none
   if not goes_far(body)
@@ -86,7 +89,7 @@ pub fn Chart.legs_from(
     @legs.extend(found)
   }
 
-  @rounds[state].push(Round { start, legs })
+  @departures[state_number].push(Departure { start, legs })
   legs
 }
 
@@ -100,13 +103,18 @@ fn goes_far(steps: [Frozen<Step>]) -> Bool {
 }
 
 // Takes a round afresh, so that none of its legs is left out for having been taken before.
-fn survey(body: Walk, start: Walker, numbers: Map<State, Size>, edit judge: Judge) -> List<Leg>? {
+fn survey(
+  body: Walk,
+  start: Walker,
+  numbers: Map<State, StateNumber>,
+  edit judge: Judge,
+) -> List<Leg>? {
   proved require is_on(start, judge.site)
   claim identical(judge.site, old judge.site)
   claim if result is some(legs) { are_on(legs, judge.site) }
 
-  var round = Flow(body, [start]), legs = List<Leg>(), move_count = 0
-  while round.next(edit judge) is some(finisher) {
+  var finishers = Flow(body, [start]), legs = List<Leg>(), move_count = 0
+  while finishers.next(edit judge) is some(finisher) {
     moves = finisher.route.detour_since(start.route)
     if moves is some(detour) {
       move_count += detour.size()
@@ -114,8 +122,8 @@ fn survey(body: Walk, start: Walker, numbers: Map<State, Size>, edit judge: Judg
     }
 
     // One that has no number has met the `until`, and goes no further.
-    if numbers.get(finisher.state()) is some(state) {
-      legs.push(Leg { state, end: finisher.route.end(), moves, memory: finisher.memory })
+    if numbers.get(finisher.state()) is some(state_number) {
+      legs.push(Leg { state_number, end: finisher.route.end(), moves, memory: finisher.memory })
     }
   }
 
