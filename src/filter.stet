@@ -3,7 +3,7 @@ part kept_answers
 
 import ./flow { Flow }
 import ./route { Detour, Way }
-import ./script { Comparison, Condition, Nested, Operand }
+import ./script { Comparison, Condition, Criterion, Nested, Operand }
 import ./site { Id, Site }
 import ./value { Value }
 import ./walker { State, Walker, are_on, is_on }
@@ -58,14 +58,8 @@ fn Judge.decide(
   proved require is_on(candidate, @site)
   claim is_on(result, @site), identical(@site, old @site)
 
-  dig = candidate.route.site
-  here = candidate.route.place()
   match condition {
-    :at(id) => keep_if(here == dig.place_of(id), candidate)
-    :at_remembered(name) => keep_if(here == candidate.recall(name.text), candidate)
-    :has_detail(detail) => keep_if(not dig.values(here, detail).is_empty(), candidate)
-    :compare(detail, comparison, operand) =>
-      keep_if(any_value_compares(detail, comparison, operand, candidate), candidate)
+    :meets(criterion) => keep_if(meets(criterion, candidate), candidate)
     :has(walk) => @scout(walk, none, candidate, needs_evidence)
     :reaches(walk, part) => @scout(walk, part, candidate, needs_evidence)
     :negated(inner) => keep_if(@decide(inner, candidate, needs_evidence: false) is none, candidate)
@@ -128,6 +122,18 @@ fn Judge.scout(
 
 fn keep_if(is_met: Bool, candidate: Walker) -> Walker? {
   if is_met { candidate } else { none }
+}
+
+pub fn meets(criterion: Criterion, candidate: Walker) -> Bool {
+  dig = candidate.route.site
+  here = candidate.route.place()
+  match criterion {
+    :at(id) => here == dig.place_of(id)
+    :at_remembered(name) => here == candidate.recall(name.text)
+    :has_detail(detail) => not dig.values(here, detail).is_empty()
+    :compare(detail, comparison, operand) =>
+      any_value_compares(detail, comparison, operand, candidate)
+  }
 }
 
 fn any_value_compares(

@@ -19,7 +19,7 @@ fn Parser.simple_condition(edit self) -> Condition {
   @size += 1
   if @eat("not") { return :negated(@simple_condition()) }
   if @eat("at") {
-    return if @is_at_memory_name() { :at_remembered(@memory_name()) } else { :at(@item()) }
+    return :meets(if @is_at_memory_name() { :at_remembered(@memory_name()) } else { :at(@item()) })
   }
 
   if @eat("has") { return :has(@nested_walk()) }
@@ -35,18 +35,18 @@ fn Parser.detail_condition(edit self) -> Condition {
   detail = @detail()
   if @input.eat_token("!=") {
     @check_no_range(detail)
-    return :negated(:compare(detail, :equal, @operand(detail, :equal)))
+    return :negated(:meets(:compare(detail, :equal, @operand(detail, :equal))))
   }
 
   for comparison in Comparison.all {
     if @input.eat_token(comparison.symbol) {
       @check_no_range(detail)
       if comparison is not :equal { @check_numbers(detail, offset) }
-      return :compare(detail, comparison, @operand(detail, comparison))
+      return :meets(:compare(detail, comparison, @operand(detail, comparison)))
     }
   }
 
-  :has_detail(detail)
+  :meets(:has_detail(detail))
 }
 
 // Otherwise `depth = 1..2` would be taken as text, and silently miss a depth of 1.5.

@@ -66,9 +66,7 @@ fn meet(condition: Condition, candidate: Walker) -> Walker? {
       for part in parts { survivor = try meet(part, survivor) }
       survivor
     }
-    else => {
-      var judge = Judge(candidate.route.site)
-      judge.apply(condition, candidate)
-    }
+    :meets(criterion) => if filter.meets(criterion, candidate) { candidate } else { none }
+    :reaches(_, _) => panic("no script can write this")
   }
 }

@@ -50,8 +50,7 @@ fn check_condition(condition: Condition, known: Set<Text>, is_recheck: Bool) {
   max_depth script.max_nesting
 
   match condition {
-    :at(_) | :has_detail(_) | :compare(_, _, :value(_)) => {}
-    :at_remembered(name) | :compare(_, _, :remembered(name, _)) => check_known(name, known)
+    :meets(criterion) => if criterion.name() is some(name) { check_known(name, known) }
     :has(walk) | :reaches(walk, _) => _ = after_walk(walk.steps, known, is_recheck)
     :negated(inner) => check_condition(inner, known, is_recheck)
     :all_of(parts) | :any_of(parts) => for part in parts {

@@ -65,10 +65,7 @@ pub type Extreme = highest | lowest
 pub data Repeat { body: Nested, max_rounds: Count? = none, until: Condition? = none }
 
 pub type Condition =
-  | at(Id)
-  | at_remembered(MemoryName)
-  | has_detail(Text)
-  | compare(detail: Text, Comparison, Operand)
+  | meets(Criterion)
   | has(Nested)
   | reaches(Nested, part: Size)  // a numbered part that ends a `has`, and leaves it to go back
   | negated(Condition)
@@ -77,11 +74,25 @@ pub type Condition =
 
 fn Condition.names(self) -> List<Text> {
   match self {
-    :at(_) | :has_detail(_) | :compare(_, _, :value(_)) => []
-    :at_remembered(name) | :compare(_, _, :remembered(name, _)) => [name.text]
+    :meets(criterion) => if criterion.name() is some(name) { [name.text] } else { [] }
     :has(walk) | :reaches(walk, _) => walk.names.keys()
     :negated(inner) => inner.names()
     :all_of(parts) | :any_of(parts) => parts.flat_map(part => part.names())
+  }
+}
+
+// A condition with no walk or other condition inside it.
+pub type Criterion =
+  | at(Id)
+  | at_remembered(MemoryName)
+  | has_detail(Text)
+  | compare(detail: Text, Comparison, Operand)
+
+// The @name that it needs, if any.
+pub fn Criterion.name(self) -> read MemoryName? {
+  match self {
+    :at(_) | :has_detail(_) | :compare(_, _, :value(_)) => none
+    :at_remembered(name) | :compare(_, _, :remembered(name, _)) => name
   }
 }
 
