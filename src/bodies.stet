@@ -4,7 +4,7 @@
 // copy.
 import ./branch { Branch }
 import ./filter { Judge }
-import ./script { Nested }
+import ./plan { Nested }
 import ./site { Site }
 import ./walker { Walker, is_on }
 

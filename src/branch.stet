@@ -1,19 +1,19 @@
 // The walk inside an `either` or a `repeat`, which walkers take one after another.
 import ./filter { Judge, Replay }
 import ./flow { Flow }
-import ./script { Nested }
+import ./plan { Nested, WalkId }
 import ./site { Site }
 import ./walker { Walker, are_on, is_on }
 
 // A walker that's taking the walk, and the answers that it has had so far.
-type Outing { offset: Size, start: Walker, answers: List<Walker> = [] }
+type Outing { id: WalkId, start: Walker, answers: List<Walker> = [] }
 
 // A walk that chooses has to start afresh for each walker, so one inside another would multiply the
 // work by the size of the site. But if it mentions no @name, its answers depend only on where it
 // starts, and the judge keeps them for the next walker to start there.
 pub type Branch {
   flow: Flow,
-  offset: Size?,  // the walk's, if its answers are to be kept
+  id: WalkId?,  // the walk's, if its answers are to be kept
   outing: Outing? = none,
   ready: Deque<Walker> = Deque(),
   replay: Replay? = none,
@@ -29,8 +29,8 @@ pub spec fn Branch.is_on(self, dig: Frozen<Site>) -> Bool {
 pub fn Branch.new(walk: Nested) -> Branch {
   claim every dig: Frozen<Site> { result.is_on(dig) }
 
-  offset = if script.is_choosy(walk.steps) and walk.names.is_empty() { walk.offset } else { none }
-  Branch { flow: Flow(walk.steps, []), offset }
+  id: WalkId? = if plan.is_choosy(walk.steps) and walk.names.is_empty() { walk.id } else { none }
+  Branch { flow: Flow(walk.steps, []), id }
 }
 
 // Sends another walker, once `next` has no more for the last one.
@@ -38,10 +38,10 @@ pub fn Branch.send(edit self, take start: Walker, judge: Judge) {
   proved require @is_on(judge.site), is_on(start, judge.site)
   claim @is_on(judge.site)
 
-  if @offset is some(offset) {
-    @replay = judge.recall_answers(:walk(offset), start)
+  if @id is some(id) {
+    @replay = judge.recall_answers(:walk(id), start)
     if @replay is not none { return }
-    @outing = Outing { offset, start }
+    @outing = Outing { id, start }
   }
 
   @flow.send(start)
@@ -60,7 +60,7 @@ pub fn Branch.next(edit self, edit judge: Judge) -> Walker? {
   // A `has` may never ask again, so the answers are kept as soon as they're all known.
   if @flow.has_chosen() and @outing.take() is some(done) {
     while @flow.next(edit judge) is some(answer) { @ready.push_back(answer) }
-    judge.keep_answers(:walk(done.offset), done.start, done.answers + @ready.map(answer => answer))
+    judge.keep_answers(:walk(done.id), done.start, done.answers + @ready.map(answer => answer))
   }
 
   found

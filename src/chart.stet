@@ -5,8 +5,8 @@ import ./filter { Judge }
 import ./flow { Flow }
 import ./frontier { StateNumber }
 import ./memory { Memory }
+import ./plan { Step, Walk }
 import ./route { Detour }
-import ./script { Step, Walk }
 import ./site { Id, Site }
 import ./walker { State, Walker, is_on }
 
@@ -94,8 +94,8 @@ pub fn Chart.legs_from(
 }
 
 // Whether walkers that take these steps in turn may share a long search.
-fn goes_far(steps: [Frozen<Step>]) -> Bool {
-  not script.is_choosy(steps) and steps.any(step => match step.value {
+fn goes_far(steps: [Step]) -> Bool {
+  not plan.is_choosy(steps) and steps.any(step => match step {
     :repeat(_) | :dated_by(_) => true
     :either(walks) => walks.any(walk => goes_far(walk.steps))
     else => false

@@ -2,8 +2,9 @@
 part kept_answers
 
 import ./flow { Flow }
+import ./plan { Condition, Nested, WalkId }
 import ./route { Detour, Way }
-import ./script { Comparison, Condition, Criterion, Nested, Operand }
+import ./script { Comparison, Criterion, Operand }
 import ./site { Id, Site }
 import ./value { Value }
 import ./walker { State, Walker, are_on, is_on }
@@ -12,7 +13,7 @@ import ./walker { State, Walker, are_on, is_on }
 // question runs. Without that, every level of nesting would multiply the work by the site's size.
 pub type Judge {
   pub readonly site: Frozen<Site>,
-  verdicts: Map<(Size?, Size?, State), Verdict> = Map(),  // by a walk's offset and part
+  verdicts: Map<(WalkId, State), Verdict> = Map(),
   walked: Set<(Source, Id)> = Set(),  // each source of answers, with the starts that it has had
   answers: Map<(Source, Id), KeptAnswers> = Map(),
   room_for_moves: Int = max_kept_moves,
@@ -60,8 +61,8 @@ fn Judge.decide(
 
   match condition {
     :meets(criterion) => keep_if(meets(criterion, candidate), candidate)
-    :has(walk) => @scout(walk, none, candidate, needs_evidence)
-    :reaches(walk, part) => @scout(walk, part, candidate, needs_evidence)
+    :has(walk) => @scout(walk, candidate, needs_evidence, comes_back: true)
+    :reaches(walk) => @scout(walk, candidate, needs_evidence, comes_back: false)
     :negated(inner) => keep_if(@decide(inner, candidate, needs_evidence: false) is none, candidate)
     :all_of(parts) => {
       var survivor = copy candidate
@@ -78,20 +79,20 @@ fn Judge.decide(
   }
 }
 
-// The evidence for a whole `has` comes back to the sender, and that for a part of one doesn't.
+// Returns the sender if the walk has an answer, with the way there as evidence, and perhaps back.
 fn Judge.scout(
   edit self,
   walk: Nested,
-  part: Size?,
   sender: Walker,
   needs_evidence: Bool,
+  comes_back: Bool,
 ) -> Walker? {
   proved require is_on(sender, @site)
   claim is_on(result, @site), identical(@site, old @site)
 
   // What the walk never mentions is the same for all its scouts, so it can't change the verdict.
   memory = Frozen.of(sender.memory.only(walk.names))
-  key = (walk.offset, part, State { place: sender.route.place(), memory })
+  key = (walk.id, State { place: sender.route.place(), memory })
   match @verdicts.get(key) {
     none => {}
     :unmet => return none
@@ -105,12 +106,12 @@ fn Judge.scout(
   }
 
   var scouts = Flow(walk.steps, [sender])
-  first_back = scouts.next(edit self) else {
+  first_answer = scouts.next(edit self) else {
     @verdicts[key] = :unmet
     return none
   }
 
-  shown = if part is none { sender.with_evidence(first_back) } else { first_back }
+  shown = if comes_back { sender.with_evidence(first_answer) } else { first_answer }
   if edit @verdicts.get(key) is some(verdict) {
     verdict.keep(shown.route.detour_since(sender.route))
   } else {

@@ -1,5 +1,6 @@
 import ./bypass { names, names_in, routes }
 import ./parser
+import ./planner
 import ./records
 import ./words { Mistake }
 
@@ -125,7 +126,8 @@ test "a name that a filter only overwrites can still change its verdict" {
 
 test "a walk's answers are kept only if there's room for them all" {
   dig = bypass.load()
-  walk = parser.parse_question(dig, "at 104 | each(below | finds | first 3)").walk
+  walk =
+    planner.plan_walk(parser.parse_question(dig, "at 104 | each(below | finds | first 3)").walk)
   room = each(0..20)
   var judge = Judge { site: dig, room_for_moves: room }
   for _ in 0..4 {

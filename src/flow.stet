@@ -3,10 +3,11 @@
 import ./branch { Branch }
 import ./descent { Descent }
 import ./filter { Judge, Replay }
-import ./plan
+import ./plan { Step, Walk }
+import ./planner
 import ./ranking
 import ./repetition { Repetition }
-import ./script { Question, Step, Walk }
+import ./script { Question }
 import ./site { Site }
 import ./walker { Sieve, Walker, are_on, is_on }
 
@@ -18,7 +19,7 @@ pub type Answers { flow: Flow, judge: Judge }
 pub fn answers(dig: Frozen<Site>, question: Question) -> Answers {
   var starts = question.starts.map(id => Walker(dig, id)), sieve = Sieve()
   starts.retain(start => sieve.admit(start))
-  Answers { flow: Flow(plan.rewrite(question.walk), starts), judge: Judge(dig) }
+  Answers { flow: Flow(planner.plan_walk(question.walk), starts), judge: Judge(dig) }
 }
 
 pub fn Answers.next(edit self) -> Walker? { @flow.next(edit @judge) }
@@ -85,7 +86,7 @@ pub fn Flow.next(edit self, edit judge: Judge) -> Walker? {
 type Poll = output(Walker?) | needs_input
 
 type Stage {
-  step: Frozen<Step>,
+  step: Step,
   has_input_ended: Bool = false,
   passed: Sieve = Sieve(),
   ready: Deque<Walker> = Deque(),
@@ -113,14 +114,14 @@ fn Stage.feed(edit self, take input: Walker?, edit judge: Judge) {
 
   arrival = input else {
     @has_input_ended = true
-    if @step.value is :best(extreme, detail) {
-      @ready = Deque.of(ranking.winners(replace(edit @entrants, []), extreme, detail))
+    if @step is :best(rule) {
+      @ready = Deque.of(ranking.winners(replace(edit @entrants, []), rule.extreme, rule.detail))
     }
 
     return
   }
 
-  match @step.value {
+  match @step {
     :follow(ways) => {
       // Following a link goes over all of a place's links, which each find of a hoard mustn't do.
       is_crowded = judge.site.is_crowded(arrival.route.place())
@@ -137,13 +138,13 @@ fn Stage.feed(edit self, take input: Walker?, edit judge: Judge) {
       for edit branch in @branches { branch.send(arrival, judge) }
     }
     :repeat(rule) => @repetition.feed(rule, arrival)
-    :filter(condition) => if judge.apply(condition, arrival) is some(kept) {
+    :act(:filter(condition)) => if judge.apply(condition, arrival) is some(kept) {
       @ready.push_back(kept)
     }
-    :remember(name) => @ready.push_back(arrival.remembering(name.text))
-    :back(name) => @ready.push_back(arrival.back_at(name.text))
-    :forget(name) => @ready.push_back(arrival.forgetting(name.text))
-    :best(_, _) => @entrants.push(arrival)
+    :act(:remember(name)) => @ready.push_back(arrival.remembering(name))
+    :act(:back(name)) => @ready.push_back(arrival.back_at(name))
+    :act(:forget(name)) => @ready.push_back(arrival.forgetting(name))
+    :best(_) => @entrants.push(arrival)
     :first(count) => {
       @ready.push_back(arrival)
       @has_input_ended = @passed.seen.size + 1 == count
@@ -174,8 +175,8 @@ fn Stage.next_candidate(edit self, edit judge: Judge) -> Walker? {
   claim @is_on(judge.site), is_on(result, judge.site), identical(judge.site, old judge.site)
   claim identical(@passed, old @passed)
 
-  if @step.value is :repeat(rule) { return @repetition.next(rule, edit judge) }
-  if @step.value is :dated_by(dates) { return @descent.next(dates.value) }
+  if @step is :repeat(rule) { return @repetition.next(rule, edit judge) }
+  if @step is :dated_by(dates) { return @descent.next(dates.value) }
 
   if edit @replay is some(replay) { return replay.next() }
 

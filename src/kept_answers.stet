@@ -6,7 +6,7 @@ part of filter
 // anew.
 const max_kept_moves = 4_000_000
 
-pub type Source = walk(offset: Size) | links(List<Way>)
+pub type Source = walk(WalkId) | links(Frozen<List<Way>>)
 
 // The moves that led to each answer, or none for one that didn't move.
 type KeptAnswers = Frozen<List<Detour?>>

@@ -137,7 +137,7 @@ fn Parser.walk(edit self) -> Walk {
 
 fn Parser.inner_walk(edit self) -> Nested {
   offset = @offset()
-  script.nest(@walk(), offset)
+  Nested { steps: @walk(), offset }
 }
 
 fn Parser.nested_walk(edit self) -> Nested {

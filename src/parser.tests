@@ -240,13 +240,6 @@ test "a repeat needs the same names as its walk does when it's written twice" (c
   }
 }
 
-test "a nested walk has the names of all the walks inside it, and no others" {
-  text = "let a = back @x let b = back @y "
-    + "ask at 104 | remember @x | remember @y | remember @z | where has(each(a | where has(back @z)))"
-  question = parse_script(bypass.load(), text)[0]
-  expect question.walk[3].value is :filter(:has(walk)) and walk.names == Set.of(["x", "z"])
-}
-
 const numeric_depths: List<Text> = ["2", "-0.5", "1.250", ".5", "3."]
 
 const other_depths: List<Text> = [

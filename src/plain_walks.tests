@@ -2,6 +2,7 @@
 // checks which answers there are, and this checks that no saving of time changes a route.
 import ./filter { Judge }
 import ./flow { Flow }
+import ./planner
 import ./script { Condition, Repeat, Step, Walk }
 import ./walker { Sieve, Walker }
 
@@ -29,7 +30,9 @@ fn take_step(step: Frozen<Step>, walkers: [Walker]) -> List<Walker> {
 // The program's own code will do for a step that has no walk in it.
 fn take_simple_step(step: Frozen<Step>, walkers: [Walker]) -> List<Walker> {
   first = walkers.first() else return []
-  var answers = Flow([step], walkers), judge = Judge(first.route.site), found = List<Walker>()
+  var answers = Flow(planner.plan_walk([step]), walkers)
+  var judge = Judge(first.route.site)
+  var found = List<Walker>()
   while answers.next(edit judge) is some(answer) { found.push(answer) }
   found
 }
@@ -67,6 +70,5 @@ fn meet(condition: Condition, candidate: Walker) -> Walker? {
       survivor
     }
     :meets(criterion) => if filter.meets(criterion, candidate) { candidate } else { none }
-    :reaches(_, _) => panic("no script can write this")
   }
 }

@@ -11,7 +11,7 @@ import ./bodies { Bodies }
 import ./chart { Chart }
 import ./filter { Judge }
 import ./frontier { Entrant, Frontier }
-import ./script { Repeat }
+import ./plan { Repeat }
 import ./site { Site }
 import ./walker { Walker, is_on }
 

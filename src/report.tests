@@ -7,10 +7,11 @@ import ./loops
 import ./model { World, find_count }
 import ./parser
 import ./plain_walks
+import ./plan { Walk }
+import ./planner
 import ./random_walks { Step }
 import ./records
 import ./route
-import ./script { Walk }
 import ./small_site { layer_count }
 import ./walker { Walker }
 
@@ -105,7 +106,8 @@ test "a walker's evidence is the same whoever has asked before it" (seed: u64) {
     dig = records.read(write_records(model.draw_world(edit rng)))
     walk = random_walks.write_walk(random_walks.draw_walk(edit rng, 1))
     question = parser.parse_question(dig, "at L0 | remember @m0 | remember @m1 | where has({walk})")
-    :filter(condition) = question.walk[2].value else panic("the third step is the filter")
+    :act(:filter(condition)) =
+      planner.plan_walk(question.walk)[2] else panic("the third step is the filter")
 
     var seasoned = Judge(dig)
     for candidate in crowd_in(dig) {
@@ -187,12 +189,13 @@ test "a walker's answers and routes are the same whoever has chosen before it" (
     choice = ["newest", "first 3"][rng.below(2)]
     question =
       parser.parse_question(dig, "at L0 | remember @m0 | remember @m1 | each({walk} | {choice})")
+    planned = planner.plan_walk(question.walk[2..])
 
     var seasoned = Judge(dig)
     for candidate in crowd_in(dig) {
       var fresh = Judge(dig)
-      expect walk_alone(question.walk[2..], candidate, edit seasoned)
-        == walk_alone(question.walk[2..], candidate, edit fresh)
+      expect walk_alone(planned, candidate, edit seasoned)
+        == walk_alone(planned, candidate, edit fresh)
     }
   }
 }

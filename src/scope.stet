@@ -51,7 +51,7 @@ fn check_condition(condition: Condition, known: Set<Text>, is_recheck: Bool) {
 
   match condition {
     :meets(criterion) => if criterion.name() is some(name) { check_known(name, known) }
-    :has(walk) | :reaches(walk, _) => _ = after_walk(walk.steps, known, is_recheck)
+    :has(walk) => _ = after_walk(walk.steps, known, is_recheck)
     :negated(inner) => check_condition(inner, known, is_recheck)
     :all_of(parts) | :any_of(parts) => for part in parts {
       check_condition(part, known, is_recheck)

@@ -7,20 +7,11 @@ import ./value { Value }
 // A walker sets out from each start, and those that finish the walk are the answers.
 pub data Question { starts: List<Id>, walk: Walk, title: Text? }
 
-// Steps are shared, since a nested walk is set up again for each walker that reaches it.
+// Steps are shared, since a named walk stands for its steps wherever it's used.
 pub type Walk = List<Frozen<Step>>
 
-// A walk in brackets, or one that a step such as `below` implies.
-pub data Nested {
-  steps: Walk,
-  offset: Size? = none,      // Where it's written in the script tells it from the others.
-  names: Set<Text> = Set(),  // all the @names in it, at any depth
-}
-
-pub fn nest(take steps: Walk, offset: Size?) -> Nested {
-  names = Set.of(steps.flat_map(step => step.names()))
-  Nested { steps, offset, names }
-}
+// A walk in brackets, with where it's written, or one that a step such as `below` implies.
+pub data Nested { steps: Walk, offset: Size? = none }
 
 // Nested walks are read and run by recursion, so this keeps them well within the stack.
 pub const max_nesting = 200
@@ -42,22 +33,6 @@ pub type Step =
   | best(Extreme, detail: Text)
   | first(Count)
 
-// Whether it chooses among walkers, so that what becomes of one depends on the others.
-pub fn Step.is_choosy(self) -> Bool { self is :first(_) | :best(_, _) }
-
-pub fn is_choosy(steps: [Frozen<Step>]) -> Bool { steps.any(step => step.is_choosy()) }
-
-// All the @names in it, at any depth.
-pub fn Step.names(self) -> List<Text> {
-  match self {
-    :follow(_) | :dated_by(_) | :best(_, _) | :first(_) => []
-    :remember(name) | :back(name) | :forget(name) => [name.text]
-    :either(walks) => walks.flat_map(walk => walk.names.keys())
-    :repeat(rule) => rule.body.names.keys() + (rule.until?.names() else [])
-    :filter(condition) => condition.names()
-  }
-}
-
 pub type Extreme = highest | lowest
 
 // Takes a walk once or more, and passes on the walkers that finish each round. With `until`, it
@@ -67,19 +42,9 @@ pub data Repeat { body: Nested, max_rounds: Count? = none, until: Condition? = n
 pub type Condition =
   | meets(Criterion)
   | has(Nested)
-  | reaches(Nested, part: Size)  // a numbered part that ends a `has`, and leaves it to go back
   | negated(Condition)
   | all_of(List<Condition>)
   | any_of(List<Condition>)
-
-fn Condition.names(self) -> List<Text> {
-  match self {
-    :meets(criterion) => if criterion.name() is some(name) { [name.text] } else { [] }
-    :has(walk) | :reaches(walk, _) => walk.names.keys()
-    :negated(inner) => inner.names()
-    :all_of(parts) | :any_of(parts) => parts.flat_map(part => part.names())
-  }
-}
 
 // A condition with no walk or other condition inside it.
 pub type Criterion =
