@@ -3,7 +3,7 @@
 // in an earlier round has more rounds to spare, and may need those answers, so it takes another
 // copy.
 import ./branch { Branch }
-import ./filter { Judge }
+import ./cache { Cache }
 import ./plan { Nested }
 import ./site { Site }
 import ./walker { Walker, is_on }
@@ -26,9 +26,9 @@ pub spec fn Bodies.is_on(self, dig: Frozen<Site>) -> Bool {
 }
 
 // Sends a walker on a round, once `next` has no more for the last one.
-pub fn Bodies.send(edit self, walk: Nested, round: Size, take start: Walker, judge: Judge) {
-  proved require @is_on(judge.site), is_on(start, judge.site)
-  claim @is_on(judge.site)
+pub fn Bodies.send(edit self, walk: Nested, round: Size, take start: Walker, cache: Cache) {
+  proved require @is_on(cache.site), is_on(start, cache.site)
+  claim @is_on(cache.site)
 
   if @copies.find_last_where(body => body.earliest_round <= round) is some(at) {
     @copies[at].earliest_round = round
@@ -39,16 +39,16 @@ pub fn Bodies.send(edit self, walk: Nested, round: Size, take start: Walker, jud
     @current = 0
   }
 
-  @copies[@current].branch.send(start, judge)
+  @copies[@current].branch.send(start, cache)
 }
 
 // Returns the next walker to finish the round that was last begun.
-pub fn Bodies.next(edit self, edit judge: Judge) -> Walker? {
-  proved require @is_on(judge.site)
-  claim @is_on(judge.site), is_on(result, judge.site), identical(judge.site, old judge.site)
+pub fn Bodies.next(edit self, edit cache: Cache) -> Walker? {
+  proved require @is_on(cache.site)
+  claim @is_on(cache.site), is_on(result, cache.site), identical(cache.site, old cache.site)
 
   edit body = @copies.get(@current) else return none
-  body.branch.next(edit judge)
+  body.branch.next(edit cache)
 }
 
 // Call this when no walker, in any round, has a use for the answers that were given before.

@@ -1,5 +1,5 @@
 // The walk inside an `either` or a `repeat`, which walkers take one after another.
-import ./filter { Judge, Replay }
+import ./cache { Cache, Replay }
 import ./flow { Flow }
 import ./plan { Nested, WalkId }
 import ./site { Site }
@@ -10,7 +10,7 @@ type Outing { id: WalkId, start: Walker, answers: List<Walker> = [] }
 
 // A walk that chooses has to start afresh for each walker, so one inside another would multiply the
 // work by the size of the site. But if it mentions no @name, its answers depend only on where it
-// starts, and the judge keeps them for the next walker to start there.
+// starts, and the cache keeps them for the next walker to start there.
 pub type Branch {
   flow: Flow,
   id: WalkId?,  // the walk's, if its answers are to be kept
@@ -34,12 +34,12 @@ pub fn Branch.new(walk: Nested) -> Branch {
 }
 
 // Sends another walker, once `next` has no more for the last one.
-pub fn Branch.send(edit self, take start: Walker, judge: Judge) {
-  proved require @is_on(judge.site), is_on(start, judge.site)
-  claim @is_on(judge.site)
+pub fn Branch.send(edit self, take start: Walker, cache: Cache) {
+  proved require @is_on(cache.site), is_on(start, cache.site)
+  claim @is_on(cache.site)
 
   if @id is some(id) {
-    @replay = judge.recall_answers(:walk(id), start)
+    @replay = cache.recall_answers(:walk(id), start)
     if @replay is not none { return }
     @outing = Outing { id, start }
   }
@@ -47,20 +47,20 @@ pub fn Branch.send(edit self, take start: Walker, judge: Judge) {
   @flow.send(start)
 }
 
-pub fn Branch.next(edit self, edit judge: Judge) -> Walker? {
-  proved require @is_on(judge.site)
-  claim @is_on(judge.site), is_on(result, judge.site), identical(judge.site, old judge.site)
+pub fn Branch.next(edit self, edit cache: Cache) -> Walker? {
+  proved require @is_on(cache.site)
+  claim @is_on(cache.site), is_on(result, cache.site), identical(cache.site, old cache.site)
 
   if edit @replay is some(replay) { return replay.next() }
   if @ready.pop_front() is some(answer) { return answer }
 
-  found = @flow.next(edit judge)
+  found = @flow.next(edit cache)
   if edit @outing is some(outing) and found is some(answer) { outing.answers.push(answer) }
 
   // A `has` may never ask again, so the answers are kept as soon as they're all known.
   if @flow.has_chosen() and @outing.take() is some(done) {
-    while @flow.next(edit judge) is some(answer) { @ready.push_back(answer) }
-    judge.keep_answers(:walk(done.id), done.start, done.answers + @ready.map(answer => answer))
+    while @flow.next(edit cache) is some(answer) { @ready.push_back(answer) }
+    cache.keep_answers(:walk(done.id), done.start, done.answers + @ready.map(answer => answer))
   }
 
   found

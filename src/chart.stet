@@ -1,7 +1,7 @@
 // Where each round of a `repeat` has led. Once its limit has stopped a walker, each later one may
 // have to go over the same ground to get a little further. With a chart that takes no steps, and
 // its route is only put together if it does get further.
-import ./filter { Judge }
+import ./cache { Cache }
 import ./flow { Flow }
 import ./frontier { StateNumber }
 import ./memory { Memory }
@@ -67,10 +67,10 @@ pub fn Chart.legs_from(
   state_number: StateNumber,
   body: Walk,
   numbers: Map<State, StateNumber>,
-  edit judge: Judge,
+  edit cache: Cache,
 ) -> Legs? {
-  proved require @is_on(judge.site), trip.is_on(judge.site)
-  claim @is_on(judge.site), identical(judge.site, old judge.site)
+  proved require @is_on(cache.site), trip.is_on(cache.site)
+  claim @is_on(cache.site), identical(cache.site, old cache.site)
 
   start = match trip {
     :walked(present) => present.route.end()
@@ -84,7 +84,7 @@ pub fn Chart.legs_from(
 
   var legs: Legs? = none
   if not goes_far(body)
-      and survey(body, @walker_after(trip, judge.site), numbers, edit judge) is some(found) {
+      and survey(body, @walker_after(trip, cache.site), numbers, edit cache) is some(found) {
     legs = Legs { first: @legs.size, end: @legs.size + found.size }
     @legs.extend(found)
   }
@@ -107,14 +107,14 @@ fn survey(
   body: Walk,
   start: Walker,
   numbers: Map<State, StateNumber>,
-  edit judge: Judge,
+  edit cache: Cache,
 ) -> List<Leg>? {
-  proved require is_on(start, judge.site)
-  claim identical(judge.site, old judge.site)
-  claim if result is some(legs) { are_on(legs, judge.site) }
+  proved require is_on(start, cache.site)
+  claim identical(cache.site, old cache.site)
+  claim if result is some(legs) { are_on(legs, cache.site) }
 
   var finishers = Flow(body, [start]), legs = List<Leg>(), move_count = 0
-  while finishers.next(edit judge) is some(finisher) {
+  while finishers.next(edit cache) is some(finisher) {
     moves = finisher.route.detour_since(start.route)
     if moves is some(detour) {
       move_count += detour.size()

@@ -1,77 +1,46 @@
 // Decides whether a walker meets a condition.
-part kept_answers
-
+import ./cache { Cache, Inquiry }
 import ./flow { Flow }
-import ./plan { Condition, Nested, WalkId }
-import ./route { Detour, Way }
+import ./plan { Condition, Nested }
 import ./script { Comparison, Criterion, Operand }
-import ./site { Id, Site }
 import ./value { Value }
-import ./walker { State, Walker, are_on, is_on }
-
-// Keeps the verdict of each `has`, and the answers of nested walks that choose, for as long as one
-// question runs. Without that, every level of nesting would multiply the work by the site's size.
-pub type Judge {
-  pub readonly site: Frozen<Site>,
-  verdicts: Map<(WalkId, State), Verdict> = Map(),
-  walked: Set<(Source, Id)> = Set(),  // each source of answers, with the starts that it has had
-  answers: Map<(Source, Id), KeptAnswers> = Map(),
-  room_for_moves: Int = max_kept_moves,
-}
-  claim every _, kept in @answers { are_kept_on(kept.value, @site) }
-  claim every _, verdict in @verdicts {
-    if verdict is :met(detours) {
-      every detour in detours { identical(detour.site, @site) }
-    }
-  }
-
-// A detour is only kept once it has been needed twice, since most never are, and they can be long.
-// There may be several, for walkers that came by different layers of a place.
-type Verdict = unmet | met_on_the_spot | met(List<Detour>)
-
-// Takes none if the walk found its answer without moving.
-fn Verdict.keep(edit self, take evidence: Detour?) {
-  detour = evidence else {
-    self = :met_on_the_spot
-    return
-  }
-
-  if edit self is :met(detours) { detours.push(detour) }
-}
-
-pub fn Judge.new(dig: Frozen<Site>) -> Judge { Judge { site: dig } }
+import ./walker { Walker, is_on }
 
 // Returns the walker if it meets the condition, with any nested walks that show it added to its
 // route.
-pub fn Judge.apply(edit self, condition: Condition, candidate: Walker) -> Walker? {
-  proved require is_on(candidate, @site)
-  claim is_on(result, @site), identical(@site, old @site)
+pub fn apply(condition: Condition, candidate: Walker, edit cache: Cache) -> Walker? {
+  proved require is_on(candidate, cache.site)
+  claim is_on(result, cache.site), identical(cache.site, old cache.site)
 
-  @decide(condition, candidate, needs_evidence: true)
+  decide(condition, candidate, edit cache, needs_evidence: true)
 }
 
-fn Judge.decide(
-  edit self,
+fn decide(
   condition: Condition,
   candidate: Walker,
+  edit cache: Cache,
   needs_evidence: Bool,
 ) -> Walker? {
-  proved require is_on(candidate, @site)
-  claim is_on(result, @site), identical(@site, old @site)
+  proved require is_on(candidate, cache.site)
+  claim is_on(result, cache.site), identical(cache.site, old cache.site)
 
   match condition {
     :meets(criterion) => keep_if(meets(criterion, candidate), candidate)
-    :has(walk) => @scout(walk, candidate, needs_evidence, comes_back: true)
-    :reaches(walk) => @scout(walk, candidate, needs_evidence, comes_back: false)
-    :negated(inner) => keep_if(@decide(inner, candidate, needs_evidence: false) is none, candidate)
+    :has(walk) => scout(walk, candidate, edit cache, needs_evidence, comes_back: true)
+    :reaches(walk) => scout(walk, candidate, edit cache, needs_evidence, comes_back: false)
+    :negated(inner) =>
+      keep_if(decide(inner, candidate, edit cache, needs_evidence: false) is none, candidate)
     :all_of(parts) => {
       var survivor = copy candidate
-      for part in parts { survivor = try @decide(part, survivor, needs_evidence) }
+      for part in parts {
+        survivor = try decide(part, survivor, edit cache, needs_evidence)
+      }
+
       survivor
     }
     :any_of(parts) => {
       for part in parts {
-        if @decide(part, candidate, needs_evidence) is some(survivor) { return survivor }
+        if decide(part, candidate, edit cache, needs_evidence) is some(survivor) { return survivor }
       }
 
       none
@@ -79,46 +48,25 @@ fn Judge.decide(
   }
 }
 
-// Returns the sender if the walk has an answer, with the way there as evidence, and perhaps back.
-fn Judge.scout(
-  edit self,
+// If the walk has an answer, returns the sender with the way there, and perhaps back, as evidence.
+fn scout(
   walk: Nested,
   sender: Walker,
+  edit cache: Cache,
   needs_evidence: Bool,
   comes_back: Bool,
 ) -> Walker? {
-  proved require is_on(sender, @site)
-  claim is_on(result, @site), identical(@site, old @site)
+  proved require is_on(sender, cache.site)
+  claim is_on(result, cache.site), identical(cache.site, old cache.site)
 
-  // What the walk never mentions is the same for all its scouts, so it can't change the verdict.
-  memory = Frozen.of(sender.memory.only(walk.names))
-  key = (walk.id, State { place: sender.route.place(), memory })
-  match @verdicts.get(key) {
-    none => {}
-    :unmet => return none
-    :met_on_the_spot => return sender
-    :met(detours) => {
-      if not needs_evidence { return sender }
-      for detour in detours {
-        if sender.with_detour(detour) is some(shown) { return shown }
-      }
-    }
-  }
+  inquiry = Inquiry(walk, sender)
+  if cache.recall_verdict(inquiry, sender, needs_evidence) is :outcome(known) { return known }
 
   var scouts = Flow(walk.steps, [sender])
-  first_answer = scouts.next(edit self) else {
-    @verdicts[key] = :unmet
-    return none
-  }
-
-  shown = if comes_back { sender.with_evidence(first_answer) } else { first_answer }
-  if edit @verdicts.get(key) is some(verdict) {
-    verdict.keep(shown.route.detour_since(sender.route))
-  } else {
-    @verdicts[key] = :met([])
-  }
-
-  shown
+  outcome = scouts.next(edit cache)
+    .map(answer => if comes_back { sender.with_evidence(answer) } else { answer })
+  cache.keep_verdict(inquiry, sender, outcome)
+  outcome
 }
 
 fn keep_if(is_met: Bool, candidate: Walker) -> Walker? {

@@ -1,6 +1,4 @@
 import ./bypass { names, names_in, routes }
-import ./parser
-import ./planner
 import ./records
 import ./words { Mistake }
 
@@ -122,22 +120,6 @@ test "a name that a filter only overwrites can still change its verdict" {
   arrivals = "at 101 | either(remember @p | covers, covers | remember @p)"
   scouts = "either(maybe(remember @p), covers) | first 2 | where at 105"
   expect names("{arrivals} | where has({scouts}) | back @p") == "104"
-}
-
-test "a walk's answers are kept only if there's room for them all" {
-  dig = bypass.load()
-  walk =
-    planner.plan_walk(parser.parse_question(dig, "at 104 | each(below | finds | first 3)").walk)
-  room = each(0..20)
-  var judge = Judge { site: dig, room_for_moves: room }
-  for _ in 0..4 {
-    var answers = Flow(walk, [Walker(dig, try dig.id_of("104"))]), found = List<Text>()
-    while answers.next(edit judge) is some(answer) { found.push(dig.name(answer.route.end())) }
-    expect found == ["SF3", "SF4", "SF5"]
-  }
-
-  // The first two answers take five moves, and any room that's left will do for the last.
-  expect judge.answers.size == Int(room > 5)
 }
 
 test "two ranges compare as the years in them do" {

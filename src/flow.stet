@@ -1,8 +1,9 @@
 // Runs a walk lazily. Each step is a stage, which only asks the one before it for a walker when it
 // has nothing more to pass on.
 import ./branch { Branch }
+import ./cache { Cache, Replay }
 import ./descent { Descent }
-import ./filter { Judge, Replay }
+import ./filter
 import ./plan { Step, Walk }
 import ./planner
 import ./ranking
@@ -12,17 +13,17 @@ import ./site { Site }
 import ./walker { Sieve, Walker, are_on, is_on }
 
 // The answers to a question, each of which is only worked out when it's asked for.
-pub type Answers { flow: Flow, judge: Judge }
+pub type Answers { flow: Flow, cache: Cache }
   // No walker leaves the site that was asked about, so one's evidence can serve for another.
-  claim @flow.is_on(@judge.site)
+  claim @flow.is_on(@cache.site)
 
 pub fn answers(dig: Frozen<Site>, question: Question) -> Answers {
   var starts = question.starts.map(id => Walker(dig, id)), sieve = Sieve()
   starts.retain(start => sieve.admit(start))
-  Answers { flow: Flow(planner.plan_walk(question.walk), starts), judge: Judge(dig) }
+  Answers { flow: Flow(planner.plan_walk(question.walk), starts), cache: Cache(dig) }
 }
 
-pub fn Answers.next(edit self) -> Walker? { @flow.next(edit @judge) }
+pub fn Answers.next(edit self) -> Walker? { @flow.next(edit @cache) }
 
 pub type Flow { starts: Deque<Walker>, stages: List<Stage> }
 
@@ -58,9 +59,9 @@ pub fn Flow.send(edit self, take start: Walker) {
 pub fn Flow.has_chosen(self) -> Bool { @stages.last() is some(last) and last.has_input_ended }
 
 // Does just enough work to find the next walker that finishes the walk.
-pub fn Flow.next(edit self, edit judge: Judge) -> Walker? {
-  proved require @is_on(judge.site)
-  claim @is_on(judge.site), is_on(result, judge.site), identical(judge.site, old judge.site)
+pub fn Flow.next(edit self, edit cache: Cache) -> Walker? {
+  proved require @is_on(cache.site)
+  claim @is_on(cache.site), is_on(result, cache.site), identical(cache.site, old cache.site)
 
   // The stages from this index on are waiting for a walker.
   var waiting = @stages.size
@@ -68,7 +69,7 @@ pub fn Flow.next(edit self, edit judge: Judge) -> Walker? {
     output = if waiting == 0 {
       @starts.pop_front()
     } else {
-      :output(polled) = @stages[waiting - 1].poll(edit judge) else {
+      :output(polled) = @stages[waiting - 1].poll(edit cache) else {
         waiting -= 1
         continue
       }
@@ -77,7 +78,7 @@ pub fn Flow.next(edit self, edit judge: Judge) -> Walker? {
     }
 
     if waiting == @stages.size { return output }
-    @stages[waiting].feed(output, edit judge)
+    @stages[waiting].feed(output, edit cache)
     waiting += 1
   }
 }
@@ -107,9 +108,9 @@ spec fn Stage.is_on(self, dig: Frozen<Site>) -> Bool {
 }
 
 // Takes the next walker from the stage before, or none if there are no more.
-fn Stage.feed(edit self, take input: Walker?, edit judge: Judge) {
-  proved require @is_on(judge.site), is_on(input, judge.site)
-  claim @is_on(judge.site), identical(judge.site, old judge.site)
+fn Stage.feed(edit self, take input: Walker?, edit cache: Cache) {
+  proved require @is_on(cache.site), is_on(input, cache.site)
+  claim @is_on(cache.site), identical(cache.site, old cache.site)
   claim identical(@passed, old @passed)
 
   arrival = input else {
@@ -124,21 +125,21 @@ fn Stage.feed(edit self, take input: Walker?, edit judge: Judge) {
   match @step {
     :follow(ways) => {
       // Following a link goes over all of a place's links, which each find of a hoard mustn't do.
-      is_crowded = judge.site.is_crowded(arrival.route.place())
-      @replay = if is_crowded { judge.recall_answers(:links(ways), arrival) } else { none }
+      is_crowded = cache.site.is_crowded(arrival.route.place())
+      @replay = if is_crowded { cache.recall_answers(:links(ways), arrival) } else { none }
       if @replay is not none { return }
 
       onward = arrival.follow(ways)
-      if is_crowded { judge.keep_answers(:links(ways), arrival, onward) }
+      if is_crowded { cache.keep_answers(:links(ways), arrival, onward) }
       @ready = Deque.of(onward)
     }
     :dated_by(dates) => @descent.feed(dates.value, arrival)
     :either(walks) => {
       if @branches.is_empty() { @branches = walks.map(walk => Branch(walk)) }
-      for edit branch in @branches { branch.send(arrival, judge) }
+      for edit branch in @branches { branch.send(arrival, cache) }
     }
     :repeat(rule) => @repetition.feed(rule, arrival)
-    :act(:filter(condition)) => if judge.apply(condition, arrival) is some(kept) {
+    :act(:filter(condition)) => if filter.apply(condition, arrival, edit cache) is some(kept) {
       @ready.push_back(kept)
     }
     :act(:remember(name)) => @ready.push_back(arrival.remembering(name))
@@ -154,34 +155,34 @@ fn Stage.feed(edit self, take input: Walker?, edit judge: Judge) {
 
 // Walkers that meet in the same state go on as one, by the route of the first to arrive. That's
 // what counts each find once, and keeps a site's many diamonds from multiplying the work.
-fn Stage.poll(edit self, edit judge: Judge) -> Poll {
-  proved require @is_on(judge.site)
-  claim @is_on(judge.site), identical(judge.site, old judge.site)
-  claim if result is :output(found) { is_on(found, judge.site) }
+fn Stage.poll(edit self, edit cache: Cache) -> Poll {
+  proved require @is_on(cache.site)
+  claim @is_on(cache.site), identical(cache.site, old cache.site)
+  claim if result is :output(found) { is_on(found, cache.site) }
   claim every state in old @passed.seen { @passed.seen.has(state) }
   claim if result is :output(some(found)) {
     @passed.seen.has(found.state()) and not (old @passed.seen).has(found.state())
   }
 
-  while @next_candidate(edit judge) is some(candidate) {
+  while @next_candidate(edit cache) is some(candidate) {
     if @passed.admit(candidate) { return :output(candidate) }
   }
 
   if @has_input_ended { :output(none) } else { :needs_input }
 }
 
-fn Stage.next_candidate(edit self, edit judge: Judge) -> Walker? {
-  proved require @is_on(judge.site)
-  claim @is_on(judge.site), is_on(result, judge.site), identical(judge.site, old judge.site)
+fn Stage.next_candidate(edit self, edit cache: Cache) -> Walker? {
+  proved require @is_on(cache.site)
+  claim @is_on(cache.site), is_on(result, cache.site), identical(cache.site, old cache.site)
   claim identical(@passed, old @passed)
 
-  if @step is :repeat(rule) { return @repetition.next(rule, edit judge) }
+  if @step is :repeat(rule) { return @repetition.next(rule, edit cache) }
   if @step is :dated_by(dates) { return @descent.next(dates.value) }
 
   if edit @replay is some(replay) { return replay.next() }
 
   for edit branch in @branches {
-    if branch.next(edit judge) is some(found) { return found }
+    if branch.next(edit cache) is some(found) { return found }
   }
 
   @ready.pop_front()

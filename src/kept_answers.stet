@@ -1,6 +1,6 @@
-// The answers of nested walks that choose, and of links from crowded places, which the judge keeps
+// The answers of nested walks that choose, and of links from crowded places, which are kept
 // for the next walker to start in the same layer or find.
-part of filter
+part of cache
 
 // Keeping an answer copies its moves, and these take about 130 MB. After that, walks are taken
 // anew.
@@ -19,7 +19,7 @@ spec fn are_kept_on(kept: [Detour?], dig: Frozen<Site>) -> Bool {
 
 // Takes all the answers that the source gave a walker. As with a `has`, they are only copied once
 // they have been needed twice.
-pub fn Judge.keep_answers(edit self, source: Source, start: Walker, answers: [Walker]) {
+pub fn Cache.keep_answers(edit self, source: Source, start: Walker, answers: [Walker]) {
   proved require are_on(answers, @site)
   claim identical(@site, old @site)
 
@@ -38,7 +38,7 @@ pub fn Judge.keep_answers(edit self, source: Source, start: Walker, answers: [Wa
 }
 
 // Returns what the source would give this walker, if that has been kept.
-pub fn Judge.recall_answers(self, source: Source, start: Walker) -> Replay? {
+pub fn Cache.recall_answers(self, source: Source, start: Walker) -> Replay? {
   proved require is_on(start, @site)
   claim if result is some(replay) { replay.is_on(@site) }
 

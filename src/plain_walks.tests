@@ -1,6 +1,7 @@
 // Gives the answers and routes that walkers would find if none shared another's work. The model
 // checks which answers there are, and this checks that no saving of time changes a route.
-import ./filter { Judge }
+import ./cache { Cache }
+import ./filter
 import ./flow { Flow }
 import ./planner
 import ./script { Condition, Repeat, Step, Walk }
@@ -31,9 +32,9 @@ fn take_step(step: Frozen<Step>, walkers: [Walker]) -> List<Walker> {
 fn take_simple_step(step: Frozen<Step>, walkers: [Walker]) -> List<Walker> {
   first = walkers.first() else return []
   var answers = Flow(planner.plan_walk([step]), walkers)
-  var judge = Judge(first.route.site)
+  var cache = Cache(first.route.site)
   var found = List<Walker>()
-  while answers.next(edit judge) is some(answer) { found.push(answer) }
+  while answers.next(edit cache) is some(answer) { found.push(answer) }
   found
 }
 

@@ -8,8 +8,9 @@
 //   only does once a `max` has stopped another. That round has nothing new to pass on, so it's
 //   enough to look up where it leads, and offer those states to the frontier.
 import ./bodies { Bodies }
+import ./cache { Cache }
 import ./chart { Chart }
-import ./filter { Judge }
+import ./filter
 import ./frontier { Entrant, Frontier }
 import ./plan { Repeat }
 import ./site { Site }
@@ -43,14 +44,16 @@ pub fn Repetition.feed(edit self, rule: Repeat, take arrival: Walker) {
 }
 
 // Returns the next walker to pass on, or none if it needs another to be fed in.
-pub fn Repetition.next(edit self, rule: Repeat, edit judge: Judge) -> Walker? {
-  proved require @is_on(judge.site)
-  claim @is_on(judge.site), is_on(result, judge.site), identical(judge.site, old judge.site)
+pub fn Repetition.next(edit self, rule: Repeat, edit cache: Cache) -> Walker? {
+  proved require @is_on(cache.site)
+  claim @is_on(cache.site), is_on(result, cache.site), identical(cache.site, old cache.site)
   claim (old @frontier.sent).is_prefix_of(@frontier.sent)
 
   loop {
-    finisher = try @next_finisher(rule, edit judge)
-    if rule.until is some(goal) and judge.apply(goal, finisher) is some(arrived) { return arrived }
+    finisher = try @next_finisher(rule, edit cache)
+    if rule.until is some(goal) and filter.apply(goal, finisher, edit cache) is some(arrived) {
+      return arrived
+    }
 
     @frontier.offer_walker(finisher, @round, rule.max_rounds)
     if rule.until is none { return finisher }
@@ -58,26 +61,26 @@ pub fn Repetition.next(edit self, rule: Repeat, edit judge: Judge) -> Walker? {
 }
 
 // Returns the next walker to finish a round.
-fn Repetition.next_finisher(edit self, rule: Repeat, edit judge: Judge) -> Walker? {
-  proved require @is_on(judge.site)
-  claim @is_on(judge.site), is_on(result, judge.site), identical(judge.site, old judge.site)
+fn Repetition.next_finisher(edit self, rule: Repeat, edit cache: Cache) -> Walker? {
+  proved require @is_on(cache.site)
+  claim @is_on(cache.site), is_on(result, cache.site), identical(cache.site, old cache.site)
   claim (old @frontier.sent).is_prefix_of(@frontier.sent)
 
   loop {
-    if @bodies.next(edit judge) is some(finisher) { return finisher }
+    if @bodies.next(edit cache) is some(finisher) { return finisher }
 
-    entrant = try @next_uncharted(rule, edit judge)
+    entrant = try @next_uncharted(rule, edit cache)
     @round = entrant.rounds_taken + 1
-    @bodies.send(rule.body, @round, @chart.walker_after(entrant.trip, judge.site), judge)
+    @bodies.send(rule.body, @round, @chart.walker_after(entrant.trip, cache.site), cache)
   }
 }
 
 // Returns the next entrant that has to walk its round. Those before it take theirs on the chart,
 // since all that finish those rounds have been passed on already.
-fn Repetition.next_uncharted(edit self, rule: Repeat, edit judge: Judge) -> Entrant? {
-  proved require @is_on(judge.site)
-  claim @is_on(judge.site), identical(judge.site, old judge.site)
-  claim if result is some(next) { next.trip.is_on(judge.site) }
+fn Repetition.next_uncharted(edit self, rule: Repeat, edit cache: Cache) -> Entrant? {
+  proved require @is_on(cache.site)
+  claim @is_on(cache.site), identical(cache.site, old cache.site)
+  claim if result is some(next) { next.trip.is_on(cache.site) }
   claim (old @frontier.sent).is_prefix_of(@frontier.sent)
 
   loop {
@@ -88,7 +91,7 @@ fn Repetition.next_uncharted(edit self, rule: Repeat, edit judge: Judge) -> Entr
       entrant.state_number,
       rule.body.steps,
       @frontier.numbers,
-      edit judge,
+      edit cache,
     ) else return entrant
     earlier = @chart.log(entrant.trip)
     for leg in legs.first..legs.end {

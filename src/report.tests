@@ -1,7 +1,8 @@
 // Asks random questions about random sites, which often have loops, and checks the printed answers.
 import random { Rng }
+import ./cache { Cache }
 import ./date_table
-import ./filter { Judge }
+import ./filter
 import ./flow { Flow }
 import ./loops
 import ./model { World, find_count }
@@ -109,11 +110,11 @@ test "a walker's evidence is the same whoever has asked before it" (seed: u64) {
     :act(:filter(condition)) =
       planner.plan_walk(question.walk)[2] else panic("the third step is the filter")
 
-    var seasoned = Judge(dig)
+    var seasoned = Cache(dig)
     for candidate in crowd_in(dig) {
-      var fresh = Judge(dig)
-      expect seasoned.apply(condition, candidate)?.route.moves()
-        == fresh.apply(condition, candidate)?.route.moves()
+      var fresh = Cache(dig)
+      expect filter.apply(condition, candidate, edit seasoned)?.route.moves()
+        == filter.apply(condition, candidate, edit fresh)?.route.moves()
     }
   }
 }
@@ -175,9 +176,9 @@ test "the random questions aren't trivial" {
   expect with_several > 100
 }
 
-fn walk_alone(walk: Walk, start: Walker, edit judge: Judge) -> List<Text> {
+fn walk_alone(walk: Walk, start: Walker, edit cache: Cache) -> List<Text> {
   var answers = Flow(walk, [start]), printed = List<Text>()
-  while answers.next(edit judge) is some(found) { printed.push(answer(found)) }
+  while answers.next(edit cache) is some(found) { printed.push(answer(found)) }
   printed
 }
 
@@ -191,9 +192,9 @@ test "a walker's answers and routes are the same whoever has chosen before it" (
       parser.parse_question(dig, "at L0 | remember @m0 | remember @m1 | each({walk} | {choice})")
     planned = planner.plan_walk(question.walk[2..])
 
-    var seasoned = Judge(dig)
+    var seasoned = Cache(dig)
     for candidate in crowd_in(dig) {
-      var fresh = Judge(dig)
+      var fresh = Cache(dig)
       expect walk_alone(planned, candidate, edit seasoned)
         == walk_alone(planned, candidate, edit fresh)
     }
