@@ -1,29 +1,21 @@
 // The walk inside an `either` or a `repeat`, which walkers take one after another.
-import ./cache { Cache, Replay }
+import ./cache { Cache, Lookup }
 import ./flow { Flow }
 import ./plan { Nested, WalkId }
 import ./site { Site }
-import ./walker { Walker, are_on, is_on }
-
-// A walker that's taking the walk, and the answers that it has had so far.
-type Outing { id: WalkId, start: Walker, answers: List<Walker> = [] }
+import ./walker { Walker, is_on }
 
 // A walk that chooses has to start afresh for each walker, so one inside another would multiply the
 // work by the size of the site. But if it mentions no @name, its answers depend only on where it
 // starts, and the cache keeps them for the next walker to start there.
 pub type Branch {
   flow: Flow,
-  id: WalkId?,  // the walk's, if its answers are to be kept
-  outing: Outing? = none,
-  ready: Deque<Walker> = Deque(),
-  replay: Replay? = none,
+  id: WalkId?,             // the walk's, if its answers are to be kept
+  lookup: Lookup? = none,  // in that case, what the cache has for the last walker
 }
 
 pub spec fn Branch.is_on(self, dig: Frozen<Site>) -> Bool {
-  @flow.is_on(dig)
-    and are_on(@ready.items(), dig)
-    and (if @replay is some(replay) { replay.is_on(dig) })
-    and if @outing is some(outing) { are_on(outing.answers, dig) }
+  @flow.is_on(dig) and if @lookup is some(lookup) { lookup.is_on(dig) }
 }
 
 pub fn Branch.new(walk: Nested) -> Branch {
@@ -38,29 +30,25 @@ pub fn Branch.send(edit self, take start: Walker, cache: Cache) {
   proved require @is_on(cache.site), is_on(start, cache.site)
   claim @is_on(cache.site)
 
-  if @id is some(id) {
-    @replay = cache.recall_answers(:walk(id), start)
-    if @replay is not none { return }
-    @outing = Outing { id, start }
-  }
-
-  @flow.send(start)
+  if @id is some(id) { @lookup = cache.look_up_answers(:walk(id), start) }
+  if @lookup is not :known(_) { @flow.send(start) }
 }
 
 pub fn Branch.next(edit self, edit cache: Cache) -> Walker? {
   proved require @is_on(cache.site)
   claim @is_on(cache.site), is_on(result, cache.site), identical(cache.site, old cache.site)
 
-  if edit @replay is some(replay) { return replay.next() }
-  if @ready.pop_front() is some(answer) { return answer }
+  if edit @lookup is :known(answers) { return answers.next() }
 
   found = @flow.next(edit cache)
-  if edit @outing is some(outing) and found is some(answer) { outing.answers.push(answer) }
+  if edit @lookup is :unknown(recording) {
+    if found is some(answer) { recording.add(answer) }
 
-  // A `has` may never ask again, so the answers are kept as soon as they're all known.
-  if @flow.has_chosen() and @outing.take() is some(done) {
-    while @flow.next(edit cache) is some(answer) { @ready.push_back(answer) }
-    cache.keep_answers(:walk(done.id), done.start, done.answers + @ready.map(answer => answer))
+    // A `has` may never ask again, so the answers are kept as soon as the rest take no work. They
+    // don't once a ranking or a `first` that ends the walk has had its last walker.
+    if @flow.has_last_input_ended() {
+      @lookup = :known(cache.finish_recording(recording, @flow.rest(edit cache)))
+    }
   }
 
   found

@@ -2,6 +2,7 @@
 // level of nesting would multiply the work by the size of the site.
 part kept_answers, kept_verdicts
 
+import ./batch { Batch, KeptAnswers, are_kept_on }
 import ./plan { Nested, WalkId }
 import ./route { Detour, Way }
 import ./site { Id, Site }

@@ -1,9 +1,11 @@
 // Runs a walk lazily. Each step is a stage, which only asks the one before it for a walker when it
 // has nothing more to pass on.
+import ./batch { Batch }
 import ./branch { Branch }
-import ./cache { Cache, Replay }
+import ./cache { Cache }
 import ./descent { Descent }
 import ./filter
+import ./links
 import ./plan { Step, Walk }
 import ./planner
 import ./ranking
@@ -55,8 +57,10 @@ pub fn Flow.send(edit self, take start: Walker) {
   @starts.push_back(start)
 }
 
-// Whether the last step has made its choice, so that any more answers take no work.
-pub fn Flow.has_chosen(self) -> Bool { @stages.last() is some(last) and last.has_input_ended }
+// Whether the last stage has been given all the walkers that it will take.
+pub fn Flow.has_last_input_ended(self) -> Bool {
+  @stages.last() is some(last) and last.has_input_ended
+}
 
 // Does just enough work to find the next walker that finishes the walk.
 pub fn Flow.next(edit self, edit cache: Cache) -> Walker? {
@@ -83,6 +87,16 @@ pub fn Flow.next(edit self, edit cache: Cache) -> Walker? {
   }
 }
 
+// Finds all the walkers that `next` still has to give.
+pub fn Flow.rest(edit self, edit cache: Cache) -> List<Walker> {
+  proved require @is_on(cache.site)
+  claim @is_on(cache.site), are_on(result, cache.site), identical(cache.site, old cache.site)
+
+  var found = List<Walker>()
+  while @next(edit cache) is some(answer) { found.push(answer) }
+  found
+}
+
 // An output of none means that the stage has finished.
 type Poll = output(Walker?) | needs_input
 
@@ -90,8 +104,7 @@ type Stage {
   step: Step,
   has_input_ended: Bool = false,
   passed: Sieve = Sieve(),
-  ready: Deque<Walker> = Deque(),
-  replay: Replay? = none,       // takes the place of `ready` for a link from a crowded place
+  ready: Batch = Batch.of([]),
   branches: List<Branch> = [],  // one for each walk of an `either`
   repetition: Repetition = Repetition(),
   descent: Descent = Descent(),
@@ -99,8 +112,7 @@ type Stage {
 }
 
 spec fn Stage.is_on(self, dig: Frozen<Site>) -> Bool {
-  are_on(@ready.items(), dig)
-    and (if @replay is some(replay) { replay.is_on(dig) })
+  @ready.is_on(dig)
     and are_on(@entrants, dig)
     and @repetition.is_on(dig)
     and @descent.is_on(dig)
@@ -116,23 +128,14 @@ fn Stage.feed(edit self, take input: Walker?, edit cache: Cache) {
   arrival = input else {
     @has_input_ended = true
     if @step is :best(rule) {
-      @ready = Deque.of(ranking.winners(replace(edit @entrants, []), rule.extreme, rule.detail))
+      @ready = Batch.of(ranking.winners(replace(edit @entrants, []), rule.extreme, rule.detail))
     }
 
     return
   }
 
   match @step {
-    :follow(ways) => {
-      // Following a link goes over all of a place's links, which each find of a hoard mustn't do.
-      is_crowded = cache.site.is_crowded(arrival.route.place())
-      @replay = if is_crowded { cache.recall_answers(:links(ways), arrival) } else { none }
-      if @replay is not none { return }
-
-      onward = arrival.follow(ways)
-      if is_crowded { cache.keep_answers(:links(ways), arrival, onward) }
-      @ready = Deque.of(onward)
-    }
+    :follow(ways) => @ready = links.follow(ways, arrival, edit cache)
     :dated_by(dates) => @descent.feed(dates.value, arrival)
     :either(walks) => {
       if @branches.is_empty() { @branches = walks.map(walk => Branch(walk)) }
@@ -140,14 +143,14 @@ fn Stage.feed(edit self, take input: Walker?, edit cache: Cache) {
     }
     :repeat(rule) => @repetition.feed(rule, arrival)
     :act(:filter(condition)) => if filter.apply(condition, arrival, edit cache) is some(kept) {
-      @ready.push_back(kept)
+      @ready = Batch.of([kept])
     }
-    :act(:remember(name)) => @ready.push_back(arrival.remembering(name))
-    :act(:back(name)) => @ready.push_back(arrival.back_at(name))
-    :act(:forget(name)) => @ready.push_back(arrival.forgetting(name))
+    :act(:remember(name)) => @ready = Batch.of([arrival.remembering(name)])
+    :act(:back(name)) => @ready = Batch.of([arrival.back_at(name)])
+    :act(:forget(name)) => @ready = Batch.of([arrival.forgetting(name)])
     :best(_) => @entrants.push(arrival)
     :first(count) => {
-      @ready.push_back(arrival)
+      @ready = Batch.of([arrival])
       @has_input_ended = @passed.seen.size + 1 == count
     }
   }
@@ -179,11 +182,9 @@ fn Stage.next_candidate(edit self, edit cache: Cache) -> Walker? {
   if @step is :repeat(rule) { return @repetition.next(rule, edit cache) }
   if @step is :dated_by(dates) { return @descent.next(dates.value) }
 
-  if edit @replay is some(replay) { return replay.next() }
-
   for edit branch in @branches {
     if branch.next(edit cache) is some(found) { return found }
   }
 
-  @ready.pop_front()
+  @ready.next()
 }

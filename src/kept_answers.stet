@@ -1,5 +1,5 @@
-// The answers of nested walks that choose, and of links from crowded places, which are kept
-// for the next walker to start in the same layer or find.
+// The answers of nested walks that choose, and of links from crowded places, which are kept for the
+// next walker to start in the same layer or find.
 part of cache
 
 // Keeping an answer copies its moves, and these take about 130 MB. After that, walks are taken
@@ -8,23 +8,45 @@ const max_kept_moves = 4_000_000
 
 pub type Source = walk(WalkId) | links(Frozen<List<Way>>)
 
-// The moves that led to each answer, or none for one that didn't move.
-type KeptAnswers = Frozen<List<Detour?>>
+// If a walker's answers aren't known, it has to find them itself, and record them for the cache.
+pub type Lookup = known(Batch) | unknown(Recording)
 
-spec fn are_kept_on(kept: [Detour?], dig: Frozen<Site>) -> Bool {
-  every moves in kept {
-    if moves is some(detour) { identical(detour.site, dig) }
+pub spec fn Lookup.is_on(self, dig: Frozen<Site>) -> Bool {
+  match self {
+    :known(batch) => batch.is_on(dig)
+    :unknown(recording) => are_on(recording.given, dig)
   }
 }
 
-// Takes all the answers that the source gave a walker. As with a `has`, they are only copied once
-// they have been needed twice.
-pub fn Cache.keep_answers(edit self, source: Source, start: Walker, answers: [Walker]) {
+pub fn Cache.look_up_answers(self, source: Source, start: Walker) -> Lookup {
+  proved require is_on(start, @site)
+  claim result.is_on(@site)
+
+  kept = @answers.get((source, start.route.end())) else return :unknown(Recording { source, start })
+  :known(Batch.replay(start, kept))
+}
+
+// A walker, and the answers that it has been given so far.
+pub type Recording { source: Source, start: Walker, pub readonly given: List<Walker> = [] }
+
+pub fn Recording.add(edit self, answer: Walker) { @given.push(answer) }
+
+// Takes the answers that are still to be given, and returns them. As with a `has`, answers are only
+// kept once they have been needed twice.
+pub fn Cache.finish_recording(edit self, recording: Recording, take rest: List<Walker>) -> Batch {
+  proved require are_on(recording.given, @site), are_on(rest, @site)
+  claim result.is_on(@site), identical(@site, old @site)
+
+  if not @walked.add((recording.source, recording.start.route.end())) {
+    @keep_answers(recording.source, recording.start, recording.given + rest)
+  }
+
+  Batch.of(rest)
+}
+
+fn Cache.keep_answers(edit self, source: Source, start: Walker, answers: [Walker]) {
   proved require are_on(answers, @site)
   claim identical(@site, old @site)
-
-  key = (source, start.route.end())
-  if @walked.add(key) { return }
 
   var kept = List<Detour?>()
   for answer in answers {
@@ -34,28 +56,5 @@ pub fn Cache.keep_answers(edit self, source: Source, start: Walker, answers: [Wa
     kept.push(moves)
   }
 
-  @answers[key] = Frozen.of(kept)
-}
-
-// Returns what the source would give this walker, if that has been kept.
-pub fn Cache.recall_answers(self, source: Source, start: Walker) -> Replay? {
-  proved require is_on(start, @site)
-  claim if result is some(replay) { replay.is_on(@site) }
-
-  Replay { start, kept: try @answers.get((source, start.route.end())) }
-}
-
-// Gives kept answers one at a time, so that those which aren't asked for cost nothing.
-pub type Replay { start: Walker, kept: KeptAnswers, given: Size = 0 }
-  claim are_kept_on(@kept.value, @start.route.site)
-
-pub spec fn Replay.is_on(self, dig: Frozen<Site>) -> Bool { @start.route.is_on(dig) }
-
-pub fn Replay.next(edit self) -> Walker? {
-  claim identical(@start, old @start), is_on(result, @start.route.site)
-
-  if @given == @kept.size { return none }
-  @given += 1
-  detour = @kept[@given - 1] else return @start
-  @start.with_detour(detour) else panic("a walk with no @name only goes back to its own stops")
+  @answers[(source, start.route.end())] = Frozen.of(kept)
 }

@@ -4,6 +4,7 @@ import ./cache { Cache }
 import ./date_table
 import ./filter
 import ./flow { Flow }
+import ./links
 import ./loops
 import ./model { World, find_count }
 import ./parser
@@ -305,7 +306,7 @@ test "the routes are the same when a place is crowded" (seed: u64) {
   var rng = random.new(seed)
   written = draw_stack(edit rng, 3, 200)
   dig = records.read(written)
-  expect dig.places(:layer).any(place => dig.is_crowded(place))
+  expect dig.places(:layer).any(place => links.is_crowded(dig, place))
 
   walk = expand(edit rng, "found_in | S | S", about_finds, 2)
   expect_plain_routes(written, "all finds | first 9 | remember @m | {walk}")

@@ -233,14 +233,6 @@ pub fn Site.members_of(self, place: Place) -> [Id] {
   @members[place.first_member]
 }
 
-// A layer with up to this many links is so quickly gone over that there's no need to keep the
-// result.
-const few_links = 64
-
-pub fn Site.is_crowded(self, place: Place) -> Bool {
-  @members_of(place).any(id => @exits[id].size > few_links)
-}
-
 // The places of all the layers, or of all the finds, in the order that they were recorded.
 pub fn Site.places(self, sort: Sort) -> List<Place> {
   claim every id, item in @items {
