@@ -1,17 +1,11 @@
 // Runs a walk lazily. Each step is a stage, which only asks the one before it for a walker when it
 // has nothing more to pass on.
-import ./batch { Batch }
-import ./branch { Branch }
 import ./cache { Cache }
-import ./descent { Descent }
-import ./filter
-import ./links
 import ./plan { Step, Walk }
 import ./planner
-import ./ranking
-import ./repetition { Repetition }
 import ./script { Question }
 import ./site { Site }
+import ./task { Task }
 import ./walker { Sieve, Walker, are_on, is_on }
 
 // The answers to a question, each of which is only worked out when it's asked for.
@@ -39,7 +33,7 @@ pub fn Flow.new(walk: Walk, take starts: List<Walker>) -> Flow {
     if are_on(old starts, dig) { result.is_on(dig) }
   }
 
-  Flow { starts: Deque.of(starts), stages: walk.map(step => Stage { step }) }
+  Flow { starts: Deque.of(starts), stages: walk.map(step => Stage(step)) }
 }
 
 // Sends another walker through a nested walk, once `next` has no more for the last one. Answers
@@ -51,7 +45,7 @@ pub fn Flow.send(edit self, take start: Walker) {
 
   is_choosy = @stages.any(stage => stage.step.is_choosy())
   for edit stage in @stages {
-    if is_choosy { stage = Stage { step: stage.step } } else { stage.has_input_ended = false }
+    if is_choosy { stage = Stage(stage.step) } else { stage.has_input_ended = false }
   }
 
   @starts.push_back(start)
@@ -100,24 +94,15 @@ pub fn Flow.rest(edit self, edit cache: Cache) -> List<Walker> {
 // An output of none means that the stage has finished.
 type Poll = output(Walker?) | needs_input
 
-type Stage {
-  step: Step,
-  has_input_ended: Bool = false,
-  passed: Sieve = Sieve(),
-  ready: Batch = Batch.of([]),
-  branches: List<Branch> = [],  // one for each walk of an `either`
-  repetition: Repetition = Repetition(),
-  descent: Descent = Descent(),
-  entrants: List<Walker> = [],  // the walkers that a `best` holds until it has seen them all
+type Stage { step: Step, task: Task, has_input_ended: Bool = false, passed: Sieve = Sieve() }
+
+fn Stage.new(step: Step) -> Stage {
+  claim every dig: Frozen<Site> { result.is_on(dig) }
+
+  Stage { step, task: Task.for_step(step) }
 }
 
-spec fn Stage.is_on(self, dig: Frozen<Site>) -> Bool {
-  @ready.is_on(dig)
-    and are_on(@entrants, dig)
-    and @repetition.is_on(dig)
-    and @descent.is_on(dig)
-    and every branch in @branches { branch.is_on(dig) }
-}
+spec fn Stage.is_on(self, dig: Frozen<Site>) -> Bool { @task.is_on(dig) }
 
 // Takes the next walker from the stage before, or none if there are no more.
 fn Stage.feed(edit self, take input: Walker?, edit cache: Cache) {
@@ -125,34 +110,12 @@ fn Stage.feed(edit self, take input: Walker?, edit cache: Cache) {
   claim @is_on(cache.site), identical(cache.site, old cache.site)
   claim identical(@passed, old @passed)
 
-  arrival = input else {
+  if take input is some(arrival) {
+    @task.feed(arrival, edit cache)
+    @has_input_ended = @task.is_full()
+  } else {
+    @task.end_input()
     @has_input_ended = true
-    if @step is :best(rule) {
-      @ready = Batch.of(ranking.winners(replace(edit @entrants, []), rule.extreme, rule.detail))
-    }
-
-    return
-  }
-
-  match @step {
-    :follow(ways) => @ready = links.follow(ways, arrival, edit cache)
-    :dated_by(dates) => @descent.feed(dates.value, arrival)
-    :either(walks) => {
-      if @branches.is_empty() { @branches = walks.map(walk => Branch(walk)) }
-      for edit branch in @branches { branch.send(arrival, cache) }
-    }
-    :repeat(rule) => @repetition.feed(rule, arrival)
-    :act(:filter(condition)) => if filter.apply(condition, arrival, edit cache) is some(kept) {
-      @ready = Batch.of([kept])
-    }
-    :act(:remember(name)) => @ready = Batch.of([arrival.remembering(name)])
-    :act(:back(name)) => @ready = Batch.of([arrival.back_at(name)])
-    :act(:forget(name)) => @ready = Batch.of([arrival.forgetting(name)])
-    :best(_) => @entrants.push(arrival)
-    :first(count) => {
-      @ready = Batch.of([arrival])
-      @has_input_ended = @passed.seen.size + 1 == count
-    }
   }
 }
 
@@ -167,24 +130,9 @@ fn Stage.poll(edit self, edit cache: Cache) -> Poll {
     @passed.seen.has(found.state()) and not (old @passed.seen).has(found.state())
   }
 
-  while @next_candidate(edit cache) is some(candidate) {
+  while @task.next(edit cache) is some(candidate) {
     if @passed.admit(candidate) { return :output(candidate) }
   }
 
   if @has_input_ended { :output(none) } else { :needs_input }
-}
-
-fn Stage.next_candidate(edit self, edit cache: Cache) -> Walker? {
-  proved require @is_on(cache.site)
-  claim @is_on(cache.site), is_on(result, cache.site), identical(cache.site, old cache.site)
-  claim identical(@passed, old @passed)
-
-  if @step is :repeat(rule) { return @repetition.next(rule, edit cache) }
-  if @step is :dated_by(dates) { return @descent.next(dates.value) }
-
-  for edit branch in @branches {
-    if branch.next(edit cache) is some(found) { return found }
-  }
-
-  @ready.next()
 }
