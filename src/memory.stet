@@ -1,50 +1,50 @@
 // The places that a walker remembers, by name.
 import ./site { Place }
 
-pub data Mark { name: Text, place: Place }
+pub data Note { name: Text, place: Place }
 
-// The marks are sorted by name, so that the order in which they were made doesn't tell two
+// The notes are sorted by name, so that the order in which they were made doesn't tell two
 // memories apart.
-pub type Memory { pub readonly marks: List<Mark> }
-  claim every at, later in @marks {
-    every earlier in @marks[..at] { earlier.name < later.name }
+pub type Memory { pub readonly notes: List<Note> }
+  claim every at, later in @notes {
+    every earlier in @notes[..at] { earlier.name < later.name }
   }
 
-pub fn Memory.new() -> Memory { Memory { marks: [] } }
+pub fn Memory.new() -> Memory { Memory { notes: [] } }
 
 pub fn Memory.recall(self, name: Str) -> Place? {
-  claim every mark in @marks {
-    if mark.name == name { result == mark.place }
+  claim every note in @notes {
+    if note.name == name { result == note.place }
   }
 
-  claim (result is none) == every mark in @marks { mark.name != name }
+  claim (result is none) == every note in @notes { note.name != name }
 
-  @marks.first_where(mark => mark.name == name)?.place
+  @notes.first_where(note => note.name == name)?.place
 }
 
 pub fn Memory.without(self, name: Str) -> Memory {
-  claim every mark: Mark {
-    result.marks.has(mark) == (mark.name != name and @marks.has(mark))
+  claim every note: Note {
+    result.notes.has(note) == (note.name != name and @notes.has(note))
   }
 
-  Memory { marks: @marks.filter(mark => mark.name != name) }
+  Memory { notes: @notes.filter(note => note.name != name) }
 }
 
 pub fn Memory.only(self, names: Set<Text>) -> Memory {
-  claim every mark: Mark {
-    result.marks.has(mark) == (names.has(mark.name) and @marks.has(mark))
+  claim every note: Note {
+    result.notes.has(note) == (names.has(note.name) and @notes.has(note))
   }
 
-  Memory { marks: @marks.filter(mark => names.has(mark.name)) }
+  Memory { notes: @notes.filter(note => names.has(note.name)) }
 }
 
-pub fn Memory.with_mark(self, name: Str, place: Place) -> Memory {
-  // A name's old mark is replaced, so a loop can't make a memory grow for ever.
-  claim every mark: Mark {
-    result.marks.has(mark) == if mark.name == name { mark.place == place } else { @marks.has(mark) }
+pub fn Memory.with_note(self, name: Str, place: Place) -> Memory {
+  // A name's old note is replaced, so a loop can't make a memory grow for ever.
+  claim every note: Note {
+    result.notes.has(note) == if note.name == name { note.place == place } else { @notes.has(note) }
   }
 
-  var marks = @without(name).marks
-  marks.insert(marks.partition_point(mark => mark.name < name), Mark { name, place })
-  Memory { marks }
+  var notes = @without(name).notes
+  notes.insert(notes.partition_point(note => note.name < name), Note { name, place })
+  Memory { notes }
 }

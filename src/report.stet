@@ -26,9 +26,9 @@ pub fn contradiction(file_name: Str, tangle: Tangle) -> Text {
 pub fn answer(found: Walker) -> Text {
   dig = found.route.site
   var heading = describe_place(dig.value, found.route.place())
-  for mark in found.memory.marks {
+  for note in found.memory.notes {
     heading.add(
-      ", @{mark.name} is {dig.members_of(mark.place).map(id => dig.name(id)).join(" = ")}"
+      ", @{note.name} is {dig.members_of(note.place).map(id => dig.name(id)).join(" = ")}"
     )
   }
 

@@ -32,7 +32,7 @@ pub fn Walker.follow(self, ways: [Way]) -> List<Walker> {
 }
 
 pub fn Walker.remembering(self, name: Str) -> Walker {
-  Walker { route: @route, memory: Frozen.of(@memory.with_mark(name, @route.place())) }
+  Walker { route: @route, memory: Frozen.of(@memory.with_note(name, @route.place())) }
 }
 
 pub fn Walker.forgetting(self, name: Str) -> Walker {
