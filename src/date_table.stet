@@ -3,7 +3,8 @@ import ./dating { Clue, Dates }
 import ./loops { Tangle }
 import ./route { Route }
 import ./sequence
-import ./site { Id, Item, Place, Site }
+import ./site { Id, Place, Site }
+import ./value { Span }
 
 pub data Row {
   place: Place,
@@ -33,20 +34,17 @@ fn row_for(place: Place, dates: Dates, is_doubtful: Bool) -> Row {
     dating.is_date_of(date, place.first_member, dates.site.value) and result.dated_by == date?.find
   }
 
-  dig = dates.site
   date = dates.of(place.first_member)
-  finds = own_finds(dig, place)
-  undisturbed = finds.filter(id => not dates.disturbed_finds.has(id))
-  Row {
-    place,
-    dated_by: date?.find,
-    residual: undisturbed.filter(id => date is some(clue) and is_residual(dig.items[id], clue)),
-    intrusive: finds.filter(id => dating.is_intrusive(dig.items[id])),
-    disturbed: finds.filter(
-      id => dates.disturbed_finds.has(id) and not dating.is_intrusive(dig.items[id])
-    ),
-    is_doubtful,
+  var residual = List<Id>(), intrusive = List<Id>(), disturbed = List<Id>()
+  for find in own_finds(dates.site, place) {
+    match dates.standing(find) {
+      :marked(:intrusive) => intrusive.push(find)
+      :marked(:disturbed) => disturbed.push(find)
+      :trusted(years) => if is_residual(years, date) { residual.push(find) }
+    }
   }
+
+  Row { place, dated_by: date?.find, residual, intrusive, disturbed, is_doubtful }
 }
 
 // Gives each find once, in the order of the records.
@@ -54,6 +52,6 @@ fn own_finds(dig: Frozen<Site>, place: Place) -> List<Id> {
   Route(dig, place.first_member).follow([route.to_finds]).map(found => found.end())
 }
 
-fn is_residual(find: Item, date: Clue) -> Bool {
-  dating.dating_years(find) is some(years) and years.last.is_less(date.year)
+fn is_residual(years: read Span?, date: read Clue?) -> Bool {
+  years is some(span) and date is some(clue) and span.last.is_less(clue.year)
 }

@@ -1,13 +1,14 @@
 // Works out how early each place can be, from the finds in it and below it.
+import ./marks { Mark }
 import ./sequence { lies_beneath }
 import ./site { Id, Item, Link, Place, Site }
 import ./value { Number, Span, Value }
 
-fn says_yes(item: Item, detail: Str) -> Bool {
-  item.details.get(detail) is some(value) and value.matches(Value.bare("yes"))
+spec fn is_intrusive_find(item: Item) -> Bool {
+  item.sort is :find
+    and item.details.get("intrusive") is some(value)
+    and value.matches(Value.bare("yes"))
 }
-
-pub fn is_intrusive(find: Item) -> Bool { says_yes(find, "intrusive") }
 
 spec fn is_disturbed_layer(item: Item) -> Bool {
   item.sort is :layer
@@ -33,7 +34,7 @@ fn disturbed_places(dig: Site) -> Set<Place> {
 
   var places = Set<Place>()
   for id, item in dig.items {
-    if item.sort is :layer and says_yes(item, "disturbed") { places.add(dig.place_of(id)) }
+    if item.sort is :layer and marks.is_marked(item) { places.add(dig.place_of(id)) }
   }
 
   places
@@ -51,10 +52,18 @@ fn disturbed_finds(dig: Site) -> Set<Id> {
   finds
 }
 
-// Returns none for an item that dates nothing, wherever it lies.
-pub fn dating_years(item: Item) -> read Span? {
-  if item.sort is :layer or is_intrusive(item) { return none }
-  (try item.details.get("year")).span else panic("the records refuse a year that's text")
+// What a find counts for. It's marked by its own mark or its place's, and then dates nothing.
+pub type Standing = marked(Mark) | trusted(years: read Span?)
+
+// A find that has both marks counts as intrusive.
+fn standing_of(find: Id, dig: Site, disturbed: Set<Id>) -> Standing {
+  from dig
+
+  item = dig.items[find]
+  if marks.is_marked(item) { return :marked(:intrusive) }
+  if disturbed.has(find) { return :marked(:disturbed) }
+  year = item.details.get("year") else return :trusted(none)
+  :trusted(year.span else panic("the records refuse a year that's text"))
 }
 
 // A find that can date a place, and its first year.
@@ -63,7 +72,7 @@ pub data Clue { find: Id, year: Number }
 spec fn is_clue(clue: Clue, dig: Site) -> Bool {
   clue.find < dig.items.size
     and dig.items[clue.find].sort is :find
-    and not is_intrusive(dig.items[clue.find])
+    and not is_intrusive_find(dig.items[clue.find])
     and not is_disturbed_find(clue.find, dig)
     and dig.items[clue.find].details.get("year") is some(given)
     and given.span is some(years)
@@ -84,7 +93,7 @@ pub spec fn is_date_of(date: Clue?, id: Id, dig: Site) -> Bool {
 
 pub type Dates {
   pub readonly site: Frozen<Site>,
-  pub readonly disturbed_finds: Set<Id>,
+  disturbed_finds: Set<Id>,
   clues: List<Clue>,   // The latest come first, and those that tie are in the order of the records.
   ranks: List<Size?>,  // for each item, the position of the first clue in or below it
 }
@@ -113,8 +122,9 @@ fn gather_clues(dig: Site, disturbed: Set<Id>) -> List<Clue> {
   for id, item in dig.items {
     invariant every clue: Clue { clues.has(clue) == (clue.find < id and is_clue(clue, dig)) }
 
-    if disturbed.has(id) { continue }
-    if dating_years(item) is some(years) { clues.push(Clue { find: id, year: years.first }) }
+    if item.sort is :find and standing_of(id, dig, disturbed) is :trusted(some(years)) {
+      clues.push(Clue { find: id, year: years.first })
+    }
   }
 
   clues
@@ -128,6 +138,10 @@ fn latest_first(take clues: List<Clue>) -> List<Clue> {
 
   clues.sort_with((a, b) => b.year.is_less(a.year))
   clues
+}
+
+pub fn Dates.standing(self, find: Id) -> Standing {
+  standing_of(find, @site.value, @disturbed_finds)
 }
 
 // The date of this layer's place, with the first find that gives it, or none if it's undated.

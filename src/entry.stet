@@ -1,5 +1,6 @@
 // One line of the records.
 import scan { Scanner }
+import ./marks
 import ./site { Item, Relation, Sort }
 import ./value { Value }
 import ./words { Mistake }
@@ -80,7 +81,7 @@ fn parse_details(edit input: Scanner, item_name: Str, sort: Sort, kind: Value) -
     words.expect_symbol(edit input, "=")
     value = words.read_value_of(edit input, name)
     if details.has(name) { fail Mistake { offset, message: "`{name}` is given twice" } }
-    if name == mark_of(sort) and not is_yes_or_no(value) {
+    if name == marks.mark_for(sort).name and marks.meaning_of(value) is :unclear {
       message = "a {sort.name}'s `{name}` has to be `yes` or `no`, "
         + "but this one has {name}={value.spelling}"
       fail Mistake { offset, message }
@@ -90,16 +91,6 @@ fn parse_details(edit input: Scanner, item_name: Str, sort: Sort, kind: Value) -
   }
 
   Item { name: item_name, sort, details }
-}
-
-// The detail that stops finds from dating anything.
-table mark_of(sort: Sort) -> Str {
-  :layer => "disturbed"
-  :find  => "intrusive"
-}
-
-fn is_yes_or_no(value: Value) -> Bool {
-  value.matches(Value.bare("yes")) or value.matches(Value.bare("no"))
 }
 
 fn parse_links(edit input: Scanner) -> Entry {
