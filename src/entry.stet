@@ -22,33 +22,11 @@ pub fn parse(line: Str) -> Entry? {
   // Dating trusts a find unless a mark says yes, so a mark that says anything else has to say no.
   claim if succeeds and result is :layer(item) | :find(item, _) { has_no_unclear_mark(item) }
 
-  var input = words.scanner(line)
+  var input = words.scanner(words.strip_record_comment(line))
   if words.is_finished(edit input) { return none }
-  check_comment(line)
   if words.eat_keyword(edit input, "layer") { return parse_layer(edit input) }
   if words.eat_keyword(edit input, "find") { return parse_find(edit input) }
   parse_links(edit input)
-}
-
-// Otherwise `ref=RIC #12 year=335` would silently lose its year to a comment.
-fn check_comment(line: Str) {
-  at = find_comment(line) else return
-  if line[..at].bytes.last() is not ' ' | '\t' or line.get(at + 1) is not none | ' ' | '\t' {
-    message = "put a space on each side of a `#` that begins a comment, "
-      + "or quotes around a value that has one"
-    fail Mistake { offset: at, message }
-  }
-}
-
-// Finds the first `#` that's outside quotes.
-fn find_comment(line: Str) -> Size? {
-  var is_quoted = false
-  for at, byte in line.bytes {
-    if byte == '"' { is_quoted = not is_quoted }
-    if byte == '#' and not is_quoted { return at }
-  }
-
-  none
 }
 
 fn parse_layer(edit input: Scanner) -> Entry {

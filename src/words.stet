@@ -1,4 +1,6 @@
 // The words and values that records and scripts are both written in, and mistakes in either.
+part comments
+
 import scan { Scanner }
 import unicode
 import ./value { Value }
@@ -46,13 +48,7 @@ fn read_chars(edit input: Scanner, wanted: Str, accepts: fn(Char) -> Bool) -> Te
   _ = input.skip_to_token()
   word: Text = input.eat_chars_while(accepts)
   if word.is_empty() { fail expected(edit input, wanted) }
-
-  // Otherwise `where ref = RIC#12 | newest` would silently lose its last step to a comment.
-  if input.peek_byte() == '#' {
-    message = "put a space before a comment, or quotes around a value that has a `#`"
-    fail Mistake { offset: input.offset(), message }
-  }
-
+  check_script_comment(input)
   word
 }
 
