@@ -57,7 +57,12 @@ fn parse_details(edit input: Scanner, item_name: Str, sort: Sort, kind: Value) -
     offset = words.next_offset(edit input)
     name = words.read_detail_name(edit input)
     words.expect_symbol(edit input, "=")
-    value = words.read_value_of(edit input, name)
+    value = if name == "year" {
+      words.read_year(edit input)
+    } else {
+      words.read_value(edit input, "a value")
+    }
+
     if details.has(name) { fail Mistake { offset, message: "`{name}` is given twice" } }
     if name == marks.mark_for(sort).name and marks.meaning_of(value) is :unclear {
       message = "a {sort.name}'s `{name}` has to be `yes` or `no`, "

@@ -33,29 +33,58 @@ fn Parser.simple_condition(edit self) -> Condition {
 fn Parser.detail_condition(edit self) -> Condition {
   offset = @offset()
   detail = @detail()
-  if @input.eat_token("!=") {
-    @check_no_range(detail)
-    return :negated(:meets(:compare(detail, :equal, @operand(detail, :equal))))
+  is_negated = @input.eat_token("!=")
+  comparison: Comparison = if is_negated {
+    :equal
+  } else {
+    @comparison() else return :meets(:has_detail(detail))
   }
 
-  for comparison in Comparison.all {
-    if @input.eat_token(comparison.symbol) {
-      @check_no_range(detail)
-      if comparison is not :equal { @check_numbers(detail, offset) }
-      return :meets(:compare(detail, comparison, @operand(detail, comparison)))
-    }
-  }
-
-  :meets(:has_detail(detail))
+  condition = Condition.meets(:compare(detail, comparison, @operand(detail, offset, comparison)))
+  if is_negated { :negated(condition) } else { condition }
 }
 
-// Otherwise `depth = 1..2` would be taken as text, and silently miss a depth of 1.5.
-fn Parser.check_no_range(edit self, detail: Str) {
-  if detail != "year" and words.peek_word(edit @input).contains("..") {
+fn Parser.comparison(edit self) -> Comparison? {
+  for comparison in Comparison.all {
+    if @input.eat_token(comparison.symbol) { return comparison }
+  }
+
+  none
+}
+
+// Reads what a detail is compared with. All the rules for that are here:
+// - `year` takes a year or a range of them, and no other detail takes a range.
+// - A comparison by size takes only numbers, on both of its sides.
+fn Parser.operand(edit self, detail: Str, detail_offset: Size, comparison: Comparison) -> Operand {
+  offset = @offset()
+  is_year = detail == "year"
+  is_by_size = comparison is not :equal
+
+  // Otherwise `depth = 1..2` would be taken as text, and silently miss a depth of 1.5.
+  if not is_year and words.peek_word(edit @input).contains("..") {
     message = "only `year` takes a range, so compare `{detail}` with each end, "
       + "using `>=` and `<=`, or put quotes around the value if it's text"
-    fail Mistake { offset: @offset(), message }
+    fail Mistake { offset, message }
   }
+
+  if is_by_size { @check_numbers(detail, detail_offset) }
+  if @is_at_memory_name() {
+    name = @memory_name()
+    words.expect_symbol(edit @input, ".")
+    return :remembered(name, if is_by_size { @numeric_detail() } else { @detail() })
+  }
+
+  value = if is_year {
+    words.read_year(edit @input)
+  } else {
+    words.read_value(edit @input, "a value")
+  }
+
+  if is_by_size and value.span is none {
+    fail Mistake { offset, message: "`{comparison.symbol}` only compares numbers" }
+  }
+
+  :value(value)
 }
 
 fn Parser.detail(edit self) -> Text {
@@ -89,20 +118,4 @@ fn Parser.check_numbers(edit self, detail: Str, offset: Size) {
   }
 
   @numeric_details.add(detail)
-}
-
-fn Parser.operand(edit self, detail: Str, comparison: Comparison) -> Operand {
-  if @is_at_memory_name() {
-    name = @memory_name()
-    words.expect_symbol(edit @input, ".")
-    return :remembered(name, if comparison is :equal { @detail() } else { @numeric_detail() })
-  }
-
-  offset = @offset()
-  value = words.read_value_of(edit @input, detail)
-  if comparison is not :equal and value.span is none {
-    fail Mistake { offset, message: "`{comparison.symbol}` only compares numbers" }
-  }
-
-  :value(value)
 }

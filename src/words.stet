@@ -114,14 +114,11 @@ pub fn read_value(edit input: Scanner, wanted: Str) -> Value {
 const how_to_write_a_year = "a year is one whole number, such as 335, or -44 for 44 BC, "
   + "or a range of them from first to last, such as 330..335 or -50..-20"
 
-// Reads a value for this detail, or one to compare it with.
-pub fn read_value_of(edit input: Scanner, detail: Str) -> Value {
+// Reads a year or a range of them. If anything else were kept as text, a coin with year=330-335
+// couldn't be ranked, and a question that asked for that year would find nothing.
+pub fn read_year(edit input: Scanner) -> Value {
   offset = next_offset(edit input)
   value = read_value(edit input, "a value")
-  if detail != "year" { return value }
-
-  // If it were kept as text, a coin with year=330-335 couldn't be ranked, and a question that asked
-  // for that year would find nothing.
   hint = if value.span is none { "" } else { ", and has no decimal point" }
   value.as_year() else fail Mistake { offset, message: how_to_write_a_year + hint }
 }
