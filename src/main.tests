@@ -16,39 +16,46 @@ const looped = """
   find C coin in 3 year=100
   """
 
-const loop_report = """
-  looped: contradictory loop among 1, 2, 3
-      start at 1
-      1 covers 2 (line 4)
-      2 equals 3 (line 5)
-      3 cuts 1 (line 6)
-
+fn loop_report(file_name: Str) -> Text {
   """
+    {file_name}: contradictory loop among 1, 2, 3
+        start at 1
+        1 covers 2 (line 4)
+        2 equals 3 (line 5)
+        3 cuts 1 (line 6)
 
-fn with_tool(scene: fn()) {
-  scenarios.run(main, autostart: false, () => {
-    write_file("bypass", bypass.contents)
-    write_file("looped", looped)
-    scene()
+    """
+}
+
+fn on_machine(scene: fn()) { scenarios.run(main, autostart: false, scene) }
+
+// Runs one command, on a machine that has the files `site` and `script`.
+pub fn run_dig(arguments: Str, site: [u8], script: [u8] = "") -> CommandResult {
+  var outcome = CommandResult {}
+  on_machine(() => {
+    write_file("site", site)
+    write_file("script", script)
+    outcome = run_command(arguments)
   })
+
+  outcome
 }
 
 test "check sums up sound records" with scenarios {
-  with_tool(() => {
-    expect run_command("check bypass")
-      == CommandResult { stdout: "14 layers in 11 places, 6 finds, 0 contradictions\n" }
-  })
+  expect run_dig("check site", bypass.contents)
+    == CommandResult { stdout: "14 layers in 11 places, 6 finds, 0 contradictions\n" }
 }
 
 test "check shows a loop, link by link" with scenarios {
-  with_tool(() => {
-    stdout = loop_report + "3 layers in 2 places, 1 find, 1 contradiction\n"
+  on_machine(() => {
+    write_file("looped", looped)
+    stdout = loop_report("looped") + "3 layers in 2 places, 1 find, 1 contradiction\n"
     expect run_command("check looped") == CommandResult { exit_code: 1, stdout }
   })
 }
 
 test "records that can't be used are explained" with scenarios {
-  with_tool(() => {
+  on_machine(() => {
     write_file("bad", "\u{feff}layer 1 wall\r\n1 covers 2, 3\r\n")
     stderr = "bad:2: there is no layer 2\nbad:2: there is no layer 3\n"
     expect run_command("check bad") == CommandResult { exit_code: 2, stderr }
@@ -58,8 +65,9 @@ test "records that can't be used are explained" with scenarios {
 }
 
 test "a reader that goes away ends the tool with 141" with scenarios {
-  with_tool(() => {
-    process = start_command("check bypass")
+  on_machine(() => {
+    write_file("site", bypass.contents)
+    process = start_command("check site")
     process.close_output()
     expect process.wait_for_exit(1m) == 141
   })
@@ -79,10 +87,9 @@ test "ask prints each answer with its route" with scenarios {
     Total: 2 finds
 
     """
-  with_tool(() => {
-    expect run_command("ask bypass 'at 105 | covers | finds'") == CommandResult { stdout }
-    expect run_command("ask bypass 'at 107 | covers'") == CommandResult { stdout: "No answers\n" }
-  })
+  expect run_dig("ask site 'at 105 | covers | finds'", bypass.contents) == CommandResult { stdout }
+  expect run_dig("ask site 'at 107 | covers'", bypass.contents)
+    == CommandResult { stdout: "No answers\n" }
 }
 
 test "a place is shown with all its layers" with scenarios {
@@ -93,31 +100,23 @@ test "a place is shown with all its layers" with scenarios {
     Total: 1 place
 
     """
-  with_tool(() => {
-    expect run_command("ask bypass 'at SF3 | found_in'") == CommandResult { stdout }
-  })
+  expect run_dig("ask site 'at SF3 | found_in'", bypass.contents) == CommandResult { stdout }
 }
 
 test "a loop is reported even if the question doesn't touch it" with scenarios {
-  with_tool(() => {
-    stdout = "C coin (year=100)\n    start at C\nTotal: 1 find\n"
-    expect run_command("ask looped 'all finds'")
-      == CommandResult { exit_code: 1, stdout, stderr: loop_report }
-  })
+  stdout = "C coin (year=100)\n    start at C\nTotal: 1 find\n"
+  expect run_dig("ask site 'all finds'", looped)
+    == CommandResult { exit_code: 1, stdout, stderr: loop_report("site") }
 }
 
 test "a mistake in a question is located" with scenarios {
-  with_tool(() => {
-    expect run_command("ask bypass 'at 104 | cover'")
-      == CommandResult { exit_code: 2, stderr: "question:1:10: there is no step `cover`\n" }
-  })
+  expect run_dig("ask site 'at 104 | cover'", bypass.contents)
+    == CommandResult { exit_code: 2, stderr: "question:1:10: there is no step `cover`\n" }
 }
 
 test "the records can't control the terminal" with scenarios {
-  with_tool(() => {
-    write_file("odd", "layer 1 \"a\u{1b}[2J\"")
-    expect run_command("ask odd 'at 1'").stdout.starts_with("1 \"a\u{fffd}[2J\"\n")
-  })
+  expect run_dig("ask site 'at 1'", "layer 1 \"a\u{1b}[2J\"").stdout
+    .starts_with("1 \"a\u{fffd}[2J\"\n")
 }
 
 test "a find that's reached with two memories is counted once" with scenarios {
@@ -133,34 +132,27 @@ test "a find that's reached with two memories is counted once" with scenarios {
     Total: 1 find
 
     """
-  with_tool(() => {
-    expect run_command("ask bypass 'at 104, 200 | remember @top | covers | finds | where grams'")
-      == CommandResult { stdout }
-  })
+  expect run_dig(
+    "ask site 'at 104, 200 | remember @top | covers | finds | where grams'",
+    bypass.contents,
+  ) == CommandResult { stdout }
 }
 
 test "run answers each question in a script" with scenarios {
-  with_tool(() => {
-    write_file("dating", dating_script)
-    expect run_command("run bypass dating") == CommandResult { stdout: dating_output.utf8_lossy() }
-  })
+  expect run_dig("run site script", bypass.contents, dating_script)
+    == CommandResult { stdout: dating_output.utf8_lossy() }
 }
 
 test "a script with a mistake answers nothing" with scenarios {
-  with_tool(() => {
-    write_file("script", "ask at 104\nask at 999\n")
-    expect run_command("run bypass script")
-      == CommandResult { exit_code: 2, stderr: "script:2:8: there is no layer or find 999\n" }
-  })
+  expect run_dig("run site script", bypass.contents, "ask at 104\nask at 999\n")
+    == CommandResult { exit_code: 2, stderr: "script:2:8: there is no layer or find 999\n" }
 }
 
 test "a comment ends at a carriage return" with scenarios {
-  with_tool(() => {
-    write_file("mac", "# Trench A\rlayer 1 wall\r1 covers 1\r")
-    result = run_command("check mac")
-    expect result.stdout.ends_with("1 layer in 1 place, 0 finds, 1 contradiction\n")
-    expect result.exit_code == 1
-  })
+  site = "# Trench A\rlayer 1 wall\r1 covers 1\r"
+  result = run_dig("check site", site)
+  expect result.stdout.ends_with("1 layer in 1 place, 0 finds, 1 contradiction\n")
+  expect result.exit_code == 1
 }
 
 table LineEnd | text: Str {
@@ -179,14 +171,13 @@ fn with_line_ends(text: Str, ends: [LineEnd]) -> Text {
 }
 
 test "it makes no difference how lines end" (ends: [LineEnd; 3]) with scenarios {
-  with_tool(() => {
-    write_file("site", with_line_ends(bypass.contents.utf8_lossy(), ends))
-    write_file("dating", with_line_ends(dating_script.utf8_lossy(), ends))
-    expect run_command("run site dating") == CommandResult { stdout: dating_output.utf8_lossy() }
+  site = with_line_ends(bypass.contents.utf8_lossy(), ends)
+  script = with_line_ends(dating_script.utf8_lossy(), ends)
+  expect run_dig("run site script", site, script)
+    == CommandResult { stdout: dating_output.utf8_lossy() }
 
-    question = with_line_ends("at 104\n| below\n| finds\n| cover", ends)
-    expect run_command("ask site '{question}'").stderr == "question:4:3: there is no step `cover`\n"
-  })
+  question = with_line_ends("at 104\n| below\n| finds\n| cover", ends)
+  expect run_dig("ask site '{question}'", site).stderr == "question:4:3: there is no step `cover`\n"
 }
 
 const with_a_unit = """
@@ -198,24 +189,18 @@ const with_a_unit = """
   """
 
 test "the deepest layer isn't passed over for having a unit" with scenarios {
-  with_tool(() => {
-    write_file("site", with_a_unit)
-    message = "`depth` has to be a number here, but layer 2 has depth=1.5m"
-    expect run_command("ask site 'all layers | highest depth'")
-      == CommandResult { exit_code: 2, stderr: "question:1:22: {message}\n" }
-    expect run_command("ask site 'all layers | where depth > 1'")
-      == CommandResult { exit_code: 2, stderr: "question:1:20: {message}\n" }
-  })
+  message = "`depth` has to be a number here, but layer 2 has depth=1.5m"
+  expect run_dig("ask site 'all layers | highest depth'", with_a_unit)
+    == CommandResult { exit_code: 2, stderr: "question:1:22: {message}\n" }
+  expect run_dig("ask site 'all layers | where depth > 1'", with_a_unit)
+    == CommandResult { exit_code: 2, stderr: "question:1:20: {message}\n" }
 }
 
 test "a value with a unit can still be recorded and matched" with scenarios {
-  with_tool(() => {
-    write_file("site", with_a_unit)
-    expect run_command("check site")
-      == CommandResult { stdout: "3 layers in 3 places, 0 finds, 0 contradictions\n" }
-    expect run_command("ask site 'all layers | where depth = 1.5m'")
-      == CommandResult { stdout: "2 pit (depth=1.5m)\n    start at 2\nTotal: 1 place\n" }
-  })
+  expect run_dig("check site", with_a_unit)
+    == CommandResult { stdout: "3 layers in 3 places, 0 finds, 0 contradictions\n" }
+  expect run_dig("ask site 'all layers | where depth = 1.5m'", with_a_unit)
+    == CommandResult { stdout: "2 pit (depth=1.5m)\n    start at 2\nTotal: 1 place\n" }
 }
 
 test "the first value that isn't a number is named, even if no walker gets there" with scenarios {
@@ -226,12 +211,9 @@ test "the first value that isn't a number is named, even if no walker gets there
     find SF7 nail in 2 grams=unknown
     find SF8 pin in 2 grams=2g
     """
-  with_tool(() => {
-    write_file("site", site)
-    stderr = "question:1:22: `grams` has to be a number here, but find SF7 has grams=unknown\n"
-    expect run_command("ask site 'at 1 | finds | where grams < 5'")
-      == CommandResult { exit_code: 2, stderr }
-  })
+  stderr = "question:1:22: `grams` has to be a number here, but find SF7 has grams=unknown\n"
+  expect run_dig("ask site 'at 1 | finds | where grams < 5'", site)
+    == CommandResult { exit_code: 2, stderr }
 }
 
 test "a script that compares with remembered text by size answers nothing" with scenarios {
@@ -240,12 +222,9 @@ test "a script that compares with remembered text by size answers nothing" with 
     ask "Lower than its base" at 1 | remember @wall
       | where has(below | where top > @wall.base)
     """
-  with_tool(() => {
-    write_file("site", "layer 1 wall top=0.2 base=\"1.25\"\nlayer 2 floor top=1.3\n1 covers 2\n")
-    write_file("script", script)
-    stderr = "script:3:41: `base` has to be a number here, but layer 1 has base=\"1.25\"\n"
-    expect run_command("run site script") == CommandResult { exit_code: 2, stderr }
-  })
+  site = "layer 1 wall top=0.2 base=\"1.25\"\nlayer 2 floor top=1.3\n1 covers 2\n"
+  stderr = "script:3:41: `base` has to be a number here, but layer 1 has base=\"1.25\"\n"
+  expect run_dig("run site script", site, script) == CommandResult { exit_code: 2, stderr }
 }
 
 test "a ranking isn't stopped by a missing detail, or by text in another" with scenarios {
@@ -264,32 +243,24 @@ test "a ranking isn't stopped by a missing detail, or by text in another" with s
     Total: 1 place
 
     """
-  with_tool(() => {
-    write_file("site", site)
-    expect run_command("ask site 'at 1 | below | highest depth'") == CommandResult { stdout }
-  })
+  expect run_dig("ask site 'at 1 | below | highest depth'", site) == CommandResult { stdout }
 }
 
 const coin_and_axe = "layer 1 fill\nfind A coin in 1 year=-20\nfind B axe in 1 year="
 const no_point = "{how_to_write_a_year}, and has no decimal point"
 
 test "an axe of -2.000 isn't taken to be of 2 BC" with scenarios {
-  with_tool(() => {
-    write_file("site", coin_and_axe + "-2.000")
-    expect run_command(each("ask site 'at 1 | finds | newest'", "check site"))
-      == CommandResult { exit_code: 2, stderr: "site:3: {no_point}\n" }
-  })
+  expect run_dig(each("ask site 'at 1 | finds | newest'", "check site"), coin_and_axe + "-2.000")
+    == CommandResult { exit_code: 2, stderr: "site:3: {no_point}\n" }
 }
 
 test "a question has to write its year without a point too" with scenarios {
-  with_tool(() => {
-    write_file("site", coin_and_axe + "-2000")
-    expect run_command("ask site 'all finds | where year < -1.000'")
-      == CommandResult { exit_code: 2, stderr: "question:1:26: {no_point}\n" }
+  expect run_dig("ask site 'all finds | where year < -1.000'", coin_and_axe + "-2000")
+    == CommandResult { exit_code: 2, stderr: "question:1:26: {no_point}\n" }
 
-    stdout = "B axe (year=-2000)\n    start at 1\n    1 holds B (line 3)\nTotal: 1 find\n"
-    expect run_command("ask site 'at 1 | finds | where year < -1000'") == CommandResult { stdout }
-  })
+  stdout = "B axe (year=-2000)\n    start at 1\n    1 holds B (line 3)\nTotal: 1 find\n"
+  expect run_dig("ask site 'at 1 | finds | where year < -1000'", coin_and_axe + "-2000")
+    == CommandResult { stdout }
 }
 
 const with_ranges = """
@@ -328,11 +299,7 @@ test "all that could be the newest or the oldest are given, as they were written
     Total: 2 finds
 
     """
-  with_tool(() => {
-    write_file("site", with_ranges)
-    write_file("script", script)
-    expect run_command("run site script") == CommandResult { stdout }
-  })
+  expect run_dig("run site script", with_ranges, script) == CommandResult { stdout }
 }
 
 test "ranges are compared by their ends" {
@@ -346,15 +313,12 @@ test "ranges are compared by their ends" {
 }
 
 test "a range that's miswritten is answered with how to write one" with scenarios {
-  with_tool(() => {
-    write_file("site", "layer 1 fill\nfind A coin in 1 year=-20..-50\n")
-    expect run_command("check site")
-      == CommandResult { exit_code: 2, stderr: "site:2: {how_to_write_a_year}\n" }
+  site = "layer 1 fill\nfind A coin in 1 year=-20..-50\n"
+  expect run_dig("check site", site)
+    == CommandResult { exit_code: 2, stderr: "site:2: {how_to_write_a_year}\n" }
 
-    write_file("site", with_ranges)
-    expect run_command("ask site 'all finds | where year = 330-335'")
-      == CommandResult { exit_code: 2, stderr: "question:1:26: {how_to_write_a_year}\n" }
-  })
+  expect run_dig("ask site 'all finds | where year = 330-335'", with_ranges)
+    == CommandResult { exit_code: 2, stderr: "question:1:26: {how_to_write_a_year}\n" }
 }
 
 test "dates takes each place's date from the latest find in or below it" with scenarios {
@@ -373,20 +337,15 @@ test "dates takes each place's date from the latest find in or below it" with sc
     Total: 11 places, 10 dated
 
     """
-  with_tool(() => {
-    expect run_command("dates bypass") == CommandResult { stdout }
-  })
+  expect run_dig("dates site", bypass.contents) == CommandResult { stdout }
 }
 
 test "dates counts no places, or one" with scenarios {
-  with_tool(() => {
-    write_file("site", "")
-    expect run_command("dates site") == CommandResult { stdout: "Total: 0 places, 0 dated\n" }
+  expect run_dig("dates site", "") == CommandResult { stdout: "Total: 0 places, 0 dated\n" }
 
-    write_file("site", "layer 1 fill year=900\nfind A pot in 1 year=0330..0335")
-    stdout = "1 fill (year=900): 0330 or later, by A\nTotal: 1 place, 1 dated\n"
-    expect run_command("dates site") == CommandResult { stdout }
-  })
+  site = "layer 1 fill year=900\nfind A pot in 1 year=0330..0335"
+  stdout = "1 fill (year=900): 0330 or later, by A\nTotal: 1 place, 1 dated\n"
+  expect run_dig("dates site", site) == CommandResult { stdout }
 }
 
 test "dates gives no table for records with a mistake" with scenarios {
@@ -397,11 +356,8 @@ test "dates gives no table for records with a mistake" with scenarios {
     find A coin in 1 year=330..335
     find A coin in 2 year=330..337
     """
-  with_tool(() => {
-    write_file("site", site)
-    stderr = "site:5: find A was already entered with other details\n"
-    expect run_command("dates site") == CommandResult { exit_code: 2, stderr }
-  })
+  stderr = "site:5: find A was already entered with other details\n"
+  expect run_dig("dates site", site) == CommandResult { exit_code: 2, stderr }
 }
 
 const with_leftovers = """
@@ -441,10 +397,7 @@ test "dates lists each place's residual and intrusive finds" with scenarios {
     Total: 6 places, 5 dated
 
     """
-  with_tool(() => {
-    write_file("site", with_leftovers)
-    expect run_command("dates site") == CommandResult { stdout }
-  })
+  expect run_dig("dates site", with_leftovers) == CommandResult { stdout }
 }
 
 test "dates doubts the places that are on a loop or above one" with scenarios {
@@ -476,10 +429,7 @@ test "dates doubts the places that are on a loop or above one" with scenarios {
         3 cuts 2 (line 7)
 
     """
-  with_tool(() => {
-    write_file("site", site)
-    expect run_command("dates site") == CommandResult { exit_code: 1, stdout, stderr }
-  })
+  expect run_dig("dates site", site) == CommandResult { exit_code: 1, stdout, stderr }
 }
 
 test "dated_by shows the way to each find that gives a date" with scenarios {
@@ -521,11 +471,7 @@ test "dated_by shows the way to each find that gives a date" with scenarios {
     No answers
 
     """
-  with_tool(() => {
-    write_file("site", with_leftovers)
-    write_file("script", script)
-    expect run_command("run site script") == CommandResult { stdout }
-  })
+  expect run_dig("run site script", with_leftovers, script) == CommandResult { stdout }
 }
 
 const with_disturbed_fill = """
@@ -550,10 +496,7 @@ test "dated_by goes through a disturbed layer, and past its finds" with scenario
     Total: 1 find
 
     """
-  with_tool(() => {
-    write_file("site", with_disturbed_fill)
-    expect run_command("ask site 'at 101 | dated_by'") == CommandResult { stdout }
-  })
+  expect run_dig("ask site 'at 101 | dated_by'", with_disturbed_fill) == CommandResult { stdout }
 }
 
 test "other steps still see the finds of a disturbed layer" with scenarios {
@@ -565,10 +508,8 @@ test "other steps still see the finds of a disturbed layer" with scenarios {
     Total: 1 find
 
     """
-  with_tool(() => {
-    write_file("site", with_disturbed_fill)
-    expect run_command("ask site 'at 101 | below | finds | newest'") == CommandResult { stdout }
-  })
+  expect run_dig("ask site 'at 101 | below | finds | newest'", with_disturbed_fill)
+    == CommandResult { stdout }
 }
 
 test "a disturbed layer doesn't make its finds intrusive" with scenarios {
@@ -584,11 +525,8 @@ test "a disturbed layer doesn't make its finds intrusive" with scenarios {
     Total: 1 find
 
     """
-  with_tool(() => {
-    write_file("site", site)
-    expect run_command("ask site 'at 2 | finds | where intrusive = yes'")
-      == CommandResult { stdout }
-  })
+  expect run_dig("ask site 'at 2 | finds | where intrusive = yes'", site)
+    == CommandResult { stdout }
 }
 
 test "disturbed=no on a layer, and disturbed=yes on a find, change no date" with scenarios {
@@ -606,10 +544,7 @@ test "disturbed=no on a layer, and disturbed=yes on a find, change no date" with
     Total: 2 places, 2 dated
 
     """
-  with_tool(() => {
-    write_file("site", site)
-    expect run_command("dates site") == CommandResult { stdout }
-  })
+  expect run_dig("dates site", site) == CommandResult { stdout }
 }
 
 test "dates lists a disturbed layer's finds, with or without a year" with scenarios {
@@ -632,10 +567,7 @@ test "dates lists a disturbed layer's finds, with or without a year" with scenar
     Total: 3 places, 3 dated
 
     """
-  with_tool(() => {
-    write_file("site", site)
-    expect run_command("dates site") == CommandResult { stdout }
-  })
+  expect run_dig("dates site", site) == CommandResult { stdout }
 }
 
 test "dates lists disturbed finds in an undated place, apart from intrusive ones" with scenarios {
@@ -656,10 +588,7 @@ test "dates lists disturbed finds in an undated place, apart from intrusive ones
     Total: 3 places, 0 dated
 
     """
-  with_tool(() => {
-    write_file("site", site)
-    expect run_command("dates site") == CommandResult { stdout }
-  })
+  expect run_dig("dates site", site) == CommandResult { stdout }
 }
 
 test "the disturbed finds come after the intrusive ones, and before doubtful" with scenarios {
@@ -688,10 +617,7 @@ test "the disturbed finds come after the intrusive ones, and before doubtful" wi
         3 cuts 2 (line 6)
 
     """
-  with_tool(() => {
-    write_file("site", site)
-    expect run_command("dates site") == CommandResult { exit_code: 1, stdout, stderr }
-  })
+  expect run_dig("dates site", site) == CommandResult { exit_code: 1, stdout, stderr }
 }
 
 test "dates lists each find of a disturbed place once, whichever layer it's in" with scenarios {
@@ -713,10 +639,7 @@ test "dates lists each find of a disturbed place once, whichever layer it's in" 
     Total: 2 places, 2 dated
 
     """
-  with_tool(() => {
-    write_file("site", site)
-    expect run_command("dates site") == CommandResult { stdout }
-  })
+  expect run_dig("dates site", site) == CommandResult { stdout }
 }
 
 test "a mark that's neither yes nor no is refused" with scenarios {
@@ -734,11 +657,8 @@ test "a mark that's neither yes nor no is refused" with scenarios {
     site:6: a find's `intrusive` has to be `yes` or `no`, but this one has intrusive=y
 
     """
-  with_tool(() => {
-    write_file("site", site)
-    expect run_command(each("dates site", "check site", "ask site 'at 1 | dated_by'"))
-      == CommandResult { exit_code: 2, stderr }
-  })
+  expect run_dig(each("dates site", "check site", "ask site 'at 1 | dated_by'"), site)
+    == CommandResult { exit_code: 2, stderr }
 }
 
 test "a layer's intrusive and a find's disturbed are ordinary details" with scenarios {
@@ -760,22 +680,14 @@ test "a layer's intrusive and a find's disturbed are ordinary details" with scen
     Total: 3 places, 3 dated
 
     """
-  with_tool(() => {
-    write_file("site", site)
-    expect run_command("dates site") == CommandResult { stdout }
-  })
+  expect run_dig("dates site", site) == CommandResult { stdout }
 }
 
 test "a catalogue number doesn't hide a year" with scenarios {
   ref = each("RIC #12", `"RIC"#12`, `"RIC"# 12`)
-  with_tool(() => {
-    write_file(
-      "site",
-      "layer 1 fill\nfind A coin in 1 ref={ref} year=335\nfind B coin in 1 year=100",
-    )
-    expect run_command(each("ask site 'at 1 | finds | newest'", "dates site"))
-      == CommandResult { exit_code: 2, stderr: "site:2: {bypass.how_to_write_a_comment}\n" }
-  })
+  site = "layer 1 fill\nfind A coin in 1 ref={ref} year=335\nfind B coin in 1 year=100"
+  expect run_dig(each("ask site 'at 1 | finds | newest'", "dates site"), site)
+    == CommandResult { exit_code: 2, stderr: "site:2: {bypass.how_to_write_a_comment}\n" }
 }
 
 test "a line that's only a comment, or a script's comment, needs no spaces" with scenarios {
@@ -798,19 +710,14 @@ test "a line that's only a comment, or a script's comment, needs no spaces" with
     Total: 1 find
 
     """
-  with_tool(() => {
-    write_file("site", site)
-    write_file("script", script)
-    expect run_command("run site script") == CommandResult { stdout }
-  })
+  expect run_dig("run site script", site, script) == CommandResult { stdout }
 }
 
 test "a range of depths is refused" with scenarios {
-  with_tool(() => {
-    write_file("site", "layer 1 fill depth=1.5")
-    expect run_command("ask site 'all layers | where depth {each("= ", "!=")} 1..2'")
-      == CommandResult { exit_code: 2, stderr: "question:1:29: {bypass.no_range_of("depth")}\n" }
-  })
+  expect run_dig(
+    "ask site 'all layers | where depth {each("= ", "!=")} 1..2'",
+    "layer 1 fill depth=1.5",
+  ) == CommandResult { exit_code: 2, stderr: "question:1:29: {bypass.no_range_of("depth")}\n" }
 }
 
 test "finds that share their layer's evidence each show their own way to it" with scenarios {
@@ -865,9 +772,5 @@ test "finds that share their layer's evidence each show their own way to it" wit
     Total: 2 places
 
     """
-  with_tool(() => {
-    write_file("site", site)
-    write_file("script", script)
-    expect run_command("run site script") == CommandResult { stdout }
-  })
+  expect run_dig("run site script", site, script) == CommandResult { stdout }
 }
