@@ -1,5 +1,5 @@
 import ./bypass
-import ./flow { Flow }
+import ./flow
 import ./parser
 import ./planner
 
@@ -10,9 +10,8 @@ test "a walk's answers are kept only if there's room for them all" {
   room = each(0..20)
   var cache = Cache { site: dig, room_for_moves: room }
   for _ in 0..4 {
-    var answers = Flow(walk, [Walker(dig, try dig.id_of("104"))]), found = List<Text>()
-    while answers.next(edit cache) is some(answer) { found.push(dig.name(answer.route.end())) }
-    expect found == ["SF3", "SF4", "SF5"]
+    found = flow.gather(walk, [Walker(dig, try dig.id_of("104"))], edit cache)
+    expect found.map(answer => dig.name(answer.route.end())) == ["SF3", "SF4", "SF5"]
   }
 
   // The first two answers take five moves, and any room that's left will do for the last.

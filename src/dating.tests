@@ -1,4 +1,4 @@
-import ./bypass
+import ./asking { names_in }
 import ./records { BadRecords }
 
 // The find that dates the first layer, which is named top.
@@ -71,9 +71,9 @@ test "a mark is understood just as `=` would read it, or else refused" (parts: [
   if value.is_empty() { return }
 
   as_detail = records.read("layer a x note={value}")
-  expected = if bypass.names_in(as_detail, "at a | where note = yes") == "a" {
+  expected = if names_in(as_detail, "at a | where note = yes") == "a" {
     "nothing"
-  } else if bypass.names_in(as_detail, "at a | where note = no") == "a" {
+  } else if names_in(as_detail, "at a | where note = no") == "a" {
     "a"
   } else {
     "refused"

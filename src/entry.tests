@@ -1,4 +1,4 @@
-import ./bypass { how_to_write_a_year }
+import ./messages { how_to_write_a_year, no_point_in_a_year }
 
 fn complaint(line: Str) -> Text {
   _ = parse(line) catch mistake { return mistake.message }
@@ -32,8 +32,7 @@ test "a malformed line is explained" {
 test "a year that can't be compared is refused" {
   expect complaint("find C1 coin in 106 year={each("330-335", "c.330", `"335"`)}")
     == how_to_write_a_year
-  expect complaint("find C1 coin in 106 year=3.5")
-    == "{how_to_write_a_year}, and has no decimal point"
+  expect complaint("find C1 coin in 106 year=3.5") == no_point_in_a_year
 }
 
 test "a range needs two whole years, in order" {
@@ -59,7 +58,7 @@ test "a range may be one year long, or cross into AD, or be of any length" {
 }
 
 test "a # in the middle of a value doesn't hide the year" {
-  expect complaint("find C1 coin in 106 ref=RIC#12 year=335") == bypass.how_to_write_a_comment
+  expect complaint("find C1 coin in 106 ref=RIC#12 year=335") == messages.how_to_write_a_comment
 }
 
 // A line with a slip in it may be refused, but mustn't be accepted without some of its details.
@@ -99,7 +98,7 @@ test "wherever a # is put, it's part of a value, a plain comment or a mistake" {
       expect outcome == complaint(before)
       if outcome == "accepted" { expect parse(written) == parse(before) }
     } else {
-      expect outcome == bypass.how_to_write_a_comment
+      expect outcome == messages.how_to_write_a_comment
     }
   }
 }

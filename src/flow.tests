@@ -1,6 +1,13 @@
-import ./bypass { names, names_in, routes }
+import ./asking { names_in }
+import ./bypass { names, routes }
 import ./parser
 import ./records
+
+// All the answers that a planned walk gives these walkers.
+pub fn gather(walk: Walk, starts: [Walker], edit cache: Cache) -> List<Walker> {
+  var answers = Flow(walk, starts)
+  answers.rest(edit cache)
+}
 
 test "each sort of link is followed both ways" {
   expect names("at 101 | covers") == "104" and names("at 104 | covered_by") == "101"

@@ -4,8 +4,7 @@ import ./small_site { Fact, layer_count }
 // The layers that each tangle's example passes.
 fn loops_in(links: Str) -> List<Text> {
   dig = records.read("layer a x\nlayer b x\nlayer c x\nlayer d x\n{links}")
-  find_tangles(dig)
-    .map(tangle => tangle.example.moves().map(move => dig.name(move.end())).join(" "))
+  find_tangles(dig).map(tangle => route.stops(tangle.example))
 }
 
 test "a loop may be made of any kinds of link" {

@@ -1,6 +1,8 @@
 // These tests run the real main on a simulated machine.
 import server/scenarios { CommandResult, run_command, start_command, write_file }
-import ./bypass { how_to_write_a_year }
+import ./asking { names_in }
+import ./bypass
+import ./messages { how_to_write_a_year, no_point_in_a_year }
 import ./records
 
 const dating_script: [u8] = embed "../examples/dating.walk"
@@ -247,16 +249,15 @@ test "a ranking isn't stopped by a missing detail, or by text in another" with s
 }
 
 const coin_and_axe = "layer 1 fill\nfind A coin in 1 year=-20\nfind B axe in 1 year="
-const no_point = "{how_to_write_a_year}, and has no decimal point"
 
 test "an axe of -2.000 isn't taken to be of 2 BC" with scenarios {
   expect run_dig(each("ask site 'at 1 | finds | newest'", "check site"), coin_and_axe + "-2.000")
-    == CommandResult { exit_code: 2, stderr: "site:3: {no_point}\n" }
+    == CommandResult { exit_code: 2, stderr: "site:3: {no_point_in_a_year}\n" }
 }
 
 test "a question has to write its year without a point too" with scenarios {
   expect run_dig("ask site 'all finds | where year < -1.000'", coin_and_axe + "-2000")
-    == CommandResult { exit_code: 2, stderr: "question:1:26: {no_point}\n" }
+    == CommandResult { exit_code: 2, stderr: "question:1:26: {no_point_in_a_year}\n" }
 
   stdout = "B axe (year=-2000)\n    start at 1\n    1 holds B (line 3)\nTotal: 1 find\n"
   expect run_dig("ask site 'at 1 | finds | where year < -1000'", coin_and_axe + "-2000")
@@ -305,11 +306,11 @@ test "all that could be the newest or the oldest are given, as they were written
 test "ranges are compared by their ends" {
   dig = records.read(with_ranges)
   coins = "at 1 | finds | where kind = coin"
-  expect bypass.names_in(dig, "{coins} | where year < 335") == "C"
-  expect bypass.names_in(dig, "{coins} | where year = 335") == "A B"
-  expect bypass.names_in(dig, "{coins} | where year <= 330") == "A C"
-  expect bypass.names_in(dig, "{coins} | where year > 320..330") == "B"
-  expect bypass.names_in(dig, "{coins} | where year != 334..335") == "D"
+  expect names_in(dig, "{coins} | where year < 335") == "C"
+  expect names_in(dig, "{coins} | where year = 335") == "A B"
+  expect names_in(dig, "{coins} | where year <= 330") == "A C"
+  expect names_in(dig, "{coins} | where year > 320..330") == "B"
+  expect names_in(dig, "{coins} | where year != 334..335") == "D"
 }
 
 test "a range that's miswritten is answered with how to write one" with scenarios {
@@ -687,7 +688,7 @@ test "a catalogue number doesn't hide a year" with scenarios {
   ref = each("RIC #12", `"RIC"#12`, `"RIC"# 12`)
   site = "layer 1 fill\nfind A coin in 1 ref={ref} year=335\nfind B coin in 1 year=100"
   expect run_dig(each("ask site 'at 1 | finds | newest'", "dates site"), site)
-    == CommandResult { exit_code: 2, stderr: "site:2: {bypass.how_to_write_a_comment}\n" }
+    == CommandResult { exit_code: 2, stderr: "site:2: {messages.how_to_write_a_comment}\n" }
 }
 
 test "a line that's only a comment, or a script's comment, needs no spaces" with scenarios {
@@ -717,7 +718,7 @@ test "a range of depths is refused" with scenarios {
   expect run_dig(
     "ask site 'all layers | where depth {each("= ", "!=")} 1..2'",
     "layer 1 fill depth=1.5",
-  ) == CommandResult { exit_code: 2, stderr: "question:1:29: {bypass.no_range_of("depth")}\n" }
+  ) == CommandResult { exit_code: 2, stderr: "question:1:29: {messages.no_range_of("depth")}\n" }
 }
 
 test "finds that share their layer's evidence each show their own way to it" with scenarios {

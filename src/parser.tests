@@ -1,5 +1,6 @@
-import ./bypass { how_to_write_a_year }
+import ./bypass
 import ./entry
+import ./messages { how_to_write_a_year, no_point_in_a_year }
 import ./records
 
 // The mistake in a question, after its offset.
@@ -45,7 +46,7 @@ test "brackets have to match, and can't overflow the stack" {
 test "mistakes in conditions are explained" {
   expect complaint("at 104 | where yaer > 3") == "15: no layer or find has a detail named `yaer`"
   expect complaint("at 104 | where grams > late") == "23: `>` only compares numbers"
-  expect complaint("at 104 | where grams > 1..2") == "23: {bypass.no_range_of("grams")}"
+  expect complaint("at 104 | where grams > 1..2") == "23: {messages.no_range_of("grams")}"
   expect complaint("at 104 | where year > late") == "22: {how_to_write_a_year}"
   expect complaint("at 104 | where kind == wall") == "21: expected a value, but found `=`"
   expect complaint("at 104 | where {"(".repeat(100_000)}") == "215: this is nested too deeply"
@@ -168,8 +169,7 @@ test "a year is digits after an optional minus, or a range, wherever it's writte
 test "only a year has to do without a point" {
   number = each("335.0", "335.", "-2.000", ".0", "3.5")
   symbol = each("=", "!=", "<", "<=", ">", ">=")
-  expect complaint("all finds | where year {symbol} {number}")
-    .ends_with(": {how_to_write_a_year}, and has no decimal point")
+  expect complaint("all finds | where year {symbol} {number}").ends_with(": {no_point_in_a_year}")
   expect complaint("all finds | where grams {symbol} {number}") == "accepted"
   expect is_recordable("find f coin in a years={number}")
 }
@@ -342,7 +342,7 @@ test "another detail is never compared with a bare `..`, wherever that's written
         expect mistake_in(dig, text.replace("X", "{detail} = \"{written}\"")) is none
         for symbol in ["=", "!=", "<", "<=", ">", ">="] {
           mistake = mistake_in(dig, text.replace("X", "{detail} {symbol} {written}"))
-          expect (mistake?.message == bypass.no_range_of(detail.lower_ascii()))
+          expect (mistake?.message == messages.no_range_of(detail.lower_ascii()))
             == written.contains("..")
         }
       }

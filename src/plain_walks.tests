@@ -2,7 +2,7 @@
 // checks which answers there are, and this checks that no saving of time changes a route.
 import ./cache { Cache }
 import ./filter
-import ./flow { Flow }
+import ./flow
 import ./planner
 import ./script { Condition, Repeat, Step, Walk }
 import ./walker { Sieve, Walker }
@@ -31,11 +31,8 @@ fn take_step(step: Frozen<Step>, walkers: [Walker]) -> List<Walker> {
 // The program's own code will do for a step that has no walk in it.
 fn take_simple_step(step: Frozen<Step>, walkers: [Walker]) -> List<Walker> {
   first = walkers.first() else return []
-  var answers = Flow(planner.plan_walk([step]), walkers)
   var cache = Cache(first.route.site)
-  var found = List<Walker>()
-  while answers.next(edit cache) is some(answer) { found.push(answer) }
-  found
+  flow.gather(planner.plan_walk([step]), walkers, edit cache)
 }
 
 fn repeat(rule: Repeat, start: Walker) -> List<Walker> {

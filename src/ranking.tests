@@ -1,4 +1,5 @@
-import ./bypass { names, names_in, routes }
+import ./asking { names_in }
+import ./bypass { names, routes }
 import ./records
 import ./words { Mistake }
 

@@ -1,4 +1,4 @@
-import ./bypass
+import ./asking { names_in }
 
 fn complaints(lines: [Str]) -> List<Text> {
   _ = read(lines.join("\n")) catch bad {
@@ -63,7 +63,7 @@ const weights: List<Text> = ["2", "2.0", "3", `"2"`, `"2.0"`, "heavy", "Heavy", 
 fn answers_by_weight(lines: [Text]) -> List<Text>? {
   dig = read("layer a x\nlayer b x\na equals b\n{lines.join("\n")}") catch _ { return none }
   steps = ["highest grams", "where grams > 1", "where grams = 2", "where grams = heavy"]
-  steps.map(step => bypass.names_in(dig, "all finds | {step}") catch _ { "refused" })
+  steps.map(step => names_in(dig, "all finds | {step}") catch _ { "refused" })
 }
 
 test "it makes no difference which of a find's two entries comes first" {

@@ -1,15 +1,15 @@
 // Asks random questions about random sites, which often have loops, and checks the printed answers.
 import random { Rng }
+import ./asking
 import ./cache { Cache }
 import ./date_table
 import ./filter
-import ./flow { Flow }
+import ./flow
 import ./links
 import ./loops
 import ./model { World, find_count }
 import ./parser
 import ./plain_walks
-import ./plan { Walk }
 import ./planner
 import ./random_walks { Step }
 import ./records
@@ -60,10 +60,7 @@ fn Trial.question(self) -> Text {
 }
 
 fn Trial.printed_answers(self) -> List<Text> {
-  dig = records.read(write_records(@world))
-  var answers = flow.answers(dig, parser.parse_question(dig, @question())), printed = List<Text>()
-  while answers.next() is some(found) { printed.push(answer(found)) }
-  printed
+  asking.printed(asking.walkers(records.read(write_records(@world)), @question()))
 }
 
 // Reads a heading such as "L1 fill = L2 fill, @m0 is L0, @m1 is F7".
@@ -177,12 +174,6 @@ test "the random questions aren't trivial" {
   expect with_several > 100
 }
 
-fn walk_alone(walk: Walk, start: Walker, edit cache: Cache) -> List<Text> {
-  var answers = Flow(walk, [start]), printed = List<Text>()
-  while answers.next(edit cache) is some(found) { printed.push(answer(found)) }
-  printed
-}
-
 test "a walker's answers and routes are the same whoever has chosen before it" (seed: u64) {
   var rng = random.new(seed)
   for _ in 0..10 {
@@ -196,8 +187,8 @@ test "a walker's answers and routes are the same whoever has chosen before it" (
     var seasoned = Cache(dig)
     for candidate in crowd_in(dig) {
       var fresh = Cache(dig)
-      expect walk_alone(planned, candidate, edit seasoned)
-        == walk_alone(planned, candidate, edit fresh)
+      expect asking.printed(flow.gather(planned, [candidate], edit seasoned))
+        == asking.printed(flow.gather(planned, [candidate], edit fresh))
     }
   }
 }
@@ -205,10 +196,8 @@ test "a walker's answers and routes are the same whoever has chosen before it" (
 fn expect_plain_routes(written: Str, asked: Str) {
   dig = records.read(written)
   question = parser.parse_question(dig, asked)
-  var answers = flow.answers(dig, question), printed = List<Text>()
-  while answers.next() is some(found) { printed.push(answer(found)) }
   plain = plain_walks.walk(question.walk, question.starts.map(id => Walker(dig, id)))
-  expect (asked, printed) == (asked, plain.map(found => answer(found)))
+  expect (asked, asking.printed(asking.walkers(dig, asked))) == (asked, asking.printed(plain))
 }
 
 test "the routes are those of walkers that share no work" (seed: u64) {

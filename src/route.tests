@@ -18,7 +18,8 @@ fn start_at(dig: Frozen<Site>, name: Str) -> Route {
   Route(dig, dig.id_of(name) else panic("the sample has no {name}"))
 }
 
-fn stops(route: Route) -> Text {
+// The names of the layers and finds on a route.
+pub fn stops(route: Route) -> Text {
   route.moves().map(move => route.site.name(move.end())).join(" ")
 }
 
