@@ -1,5 +1,8 @@
+import server/scenarios { CommandResult }
 import ./asking { names_in }
 import ./bypass { names, routes }
+import ./date_table { with_leftovers }
+import ./main { run_dig }
 import ./records
 
 test "a place leads down to the find that dates it" {
@@ -52,4 +55,46 @@ test "a disturbed find isn't given, even if it ties with the one that is" {
   dig = records.read(tied.replace("layer left x", "layer left x disturbed=yes"))
   expect names_in(dig, "at top | dated_by") == "deep east own"
   expect names_in(dig, "at left | dated_by") == "deep"
+}
+
+test "dated_by shows the way to each find that gives a date" with scenarios {
+  script = """
+    ask "Walls that we thought were older"
+      all layers | where kind = wall | remember @wall
+      | dated_by | where year > @wall.year
+    ask "The dump" at 106 | dated_by
+    ask "Its newest find" at 106 | finds | newest
+    ask "The natural" at 107 | dated_by
+    """
+  stdout = """
+    == Walls that we thought were older
+    C1 coin (year=330..335), @wall is 104
+        start at 104
+        104 covers 105 (line 9)
+        105 equals 201 (line 10)
+        201 covers 202 (line 11)
+        202 holds C1 (line 19)
+    C2 coin (year=330), @wall is 104
+        start at 104
+        104 covers 105 (line 9)
+        105 holds C2 (line 20)
+    Total: 2 finds
+
+    == The dump
+    C4 coin (year=-50..-20 intrusive=no)
+        start at 106
+        106 holds C4 (line 22)
+    Total: 1 find
+
+    == Its newest find
+    C3 coin (year=1971 intrusive=Yes)
+        start at 106
+        106 holds C3 (line 21)
+    Total: 1 find
+
+    == The natural
+    No answers
+
+    """
+  expect run_dig("run site script", with_leftovers, script) == CommandResult { stdout }
 }

@@ -75,36 +75,6 @@ test "a reader that goes away ends the tool with 141" with scenarios {
   })
 }
 
-test "ask prints each answer with its route" with scenarios {
-  stdout = """
-    SF4 coin (year=119 ruler=Hadrian)
-        start at 105
-        105 covers 106 (line 17)
-        106 holds SF4 (line 23)
-    SF5 coin (year=335 ruler="Constantine I")
-        start at 105
-        105 equals 201 (line 43)
-        201 covers 202 (line 33)
-        202 holds SF5 (line 39)
-    Total: 2 finds
-
-    """
-  expect run_dig("ask site 'at 105 | covers | finds'", bypass.contents) == CommandResult { stdout }
-  expect run_dig("ask site 'at 107 | covers'", bypass.contents)
-    == CommandResult { stdout: "No answers\n" }
-}
-
-test "a place is shown with all its layers" with scenarios {
-  stdout = """
-    105 floor (trench=A) = 201 floor (trench=B)
-        start at SF3
-        SF3 was found in 105 (line 22)
-    Total: 1 place
-
-    """
-  expect run_dig("ask site 'at SF3 | found_in'", bypass.contents) == CommandResult { stdout }
-}
-
 test "a loop is reported even if the question doesn't touch it" with scenarios {
   stdout = "C coin (year=100)\n    start at C\nTotal: 1 find\n"
   expect run_dig("ask site 'all finds'", looped)
@@ -114,30 +84,6 @@ test "a loop is reported even if the question doesn't touch it" with scenarios {
 test "a mistake in a question is located" with scenarios {
   expect run_dig("ask site 'at 104 | cover'", bypass.contents)
     == CommandResult { exit_code: 2, stderr: "question:1:10: there is no step `cover`\n" }
-}
-
-test "the records can't control the terminal" with scenarios {
-  expect run_dig("ask site 'at 1'", "layer 1 \"a\u{1b}[2J\"").stdout
-    .starts_with("1 \"a\u{fffd}[2J\"\n")
-}
-
-test "a find that's reached with two memories is counted once" with scenarios {
-  stdout = """
-    SF3 brooch (grams=12.5), @top is 104
-        start at 104
-        104 covers 105 (line 16)
-        105 holds SF3 (line 22)
-    SF3 brooch (grams=12.5), @top is 100 = 200
-        start at 200
-        200 covers 201 (line 32)
-        201 holds SF3 (line 38)
-    Total: 1 find
-
-    """
-  expect run_dig(
-    "ask site 'at 104, 200 | remember @top | covers | finds | where grams'",
-    bypass.contents,
-  ) == CommandResult { stdout }
 }
 
 test "run answers each question in a script" with scenarios {
@@ -322,368 +268,6 @@ test "a range that's miswritten is answered with how to write one" with scenario
     == CommandResult { exit_code: 2, stderr: "question:1:26: {how_to_write_a_year}\n" }
 }
 
-test "dates takes each place's date from the latest find in or below it" with scenarios {
-  stdout = """
-    100 topsoil (trench=A) = 200 topsoil (trench=B): 388 or later, by SF1
-    101 rubble (trench=A): 388 or later, by SF1
-    102 fill (trench=A): 335 or later, by SF5; residual SF2
-    103 pit (trench=A): 335 or later, by SF5
-    104 wall (trench=A note="flint, on a chalk footing"): 335 or later, by SF5
-    105 floor (trench=A) = 201 floor (trench=B): 335 or later, by SF5
-    106 dump (trench=A): 119 or later, by SF4
-    107 natural (trench=A) = 205 natural (trench=B): undated
-    202 hearth (trench=B): 335 or later, by SF5
-    203 wall (trench=B): -20 or later, by SF6
-    204 ditch (trench=B): -20 or later, by SF6
-    Total: 11 places, 10 dated
-
-    """
-  expect run_dig("dates site", bypass.contents) == CommandResult { stdout }
-}
-
-test "dates counts no places, or one" with scenarios {
-  expect run_dig("dates site", "") == CommandResult { stdout: "Total: 0 places, 0 dated\n" }
-
-  site = "layer 1 fill year=900\nfind A pot in 1 year=0330..0335"
-  stdout = "1 fill (year=900): 0330 or later, by A\nTotal: 1 place, 1 dated\n"
-  expect run_dig("dates site", site) == CommandResult { stdout }
-}
-
-test "dates gives no table for records with a mistake" with scenarios {
-  site = """
-    layer 1 floor
-    layer 2 floor
-    1 equals 2
-    find A coin in 1 year=330..335
-    find A coin in 2 year=330..337
-    """
-  stderr = "site:5: find A was already entered with other details\n"
-  expect run_dig("dates site", site) == CommandResult { exit_code: 2, stderr }
-}
-
-const with_leftovers = """
-  layer 100 topsoil
-  layer 104 wall year=100..199
-  layer 105 floor
-  layer 201 floor
-  layer 202 hearth
-  layer 106 dump
-  layer 107 natural year=-9000
-  100 covers 104
-  104 covers 105
-  105 equals 201
-  201 covers 202
-  105 covers 106
-  106 covers 107
-  find P1 pot in 100 year=270..400
-  find P2 pot in 201 year=120..200
-  find P2 pot in 105 year=120..200
-  find P3 pot in 105 year=240..330
-  find P4 pot in 105 year=329
-  find C1 coin in 202 year=330..335
-  find C2 coin in 105 year=330
-  find C3 coin in 106 year=1971 intrusive=Yes
-  find C4 coin in 106 year=-50..-20 intrusive=no
-  find N1 nail in 107 intrusive=yes
-  """
-
-test "dates lists each place's residual and intrusive finds" with scenarios {
-  stdout = """
-    100 topsoil: 330 or later, by C1
-    104 wall (year=100..199): 330 or later, by C1
-    105 floor = 201 floor: 330 or later, by C1; residual P2, P4
-    202 hearth: 330 or later, by C1
-    106 dump: -50 or later, by C4; intrusive C3
-    107 natural (year=-9000): undated; intrusive N1
-    Total: 6 places, 5 dated
-
-    """
-  expect run_dig("dates site", with_leftovers) == CommandResult { stdout }
-}
-
-test "dates doubts the places that are on a loop or above one" with scenarios {
-  site = """
-    layer 1 topsoil
-    layer 2 fill
-    layer 3 pit
-    layer 4 floor
-    1 covers 2
-    2 covers 3
-    3 cuts 2
-    3 cuts 4
-    find A coin in 2 year=364..378
-    find B pot in 3 year=150..250
-    find C coin in 4 year=119
-    """
-  stdout = """
-    1 topsoil: 364 or later, by A; doubtful
-    2 fill: 364 or later, by A; doubtful
-    3 pit: 364 or later, by A; residual B; doubtful
-    4 floor: 119 or later, by C
-    Total: 4 places, 4 dated
-
-    """
-  stderr = """
-    site: contradictory loop among 2, 3
-        start at 2
-        2 covers 3 (line 6)
-        3 cuts 2 (line 7)
-
-    """
-  expect run_dig("dates site", site) == CommandResult { exit_code: 1, stdout, stderr }
-}
-
-test "dated_by shows the way to each find that gives a date" with scenarios {
-  script = """
-    ask "Walls that we thought were older"
-      all layers | where kind = wall | remember @wall
-      | dated_by | where year > @wall.year
-    ask "The dump" at 106 | dated_by
-    ask "Its newest find" at 106 | finds | newest
-    ask "The natural" at 107 | dated_by
-    """
-  stdout = """
-    == Walls that we thought were older
-    C1 coin (year=330..335), @wall is 104
-        start at 104
-        104 covers 105 (line 9)
-        105 equals 201 (line 10)
-        201 covers 202 (line 11)
-        202 holds C1 (line 19)
-    C2 coin (year=330), @wall is 104
-        start at 104
-        104 covers 105 (line 9)
-        105 holds C2 (line 20)
-    Total: 2 finds
-
-    == The dump
-    C4 coin (year=-50..-20 intrusive=no)
-        start at 106
-        106 holds C4 (line 22)
-    Total: 1 find
-
-    == Its newest find
-    C3 coin (year=1971 intrusive=Yes)
-        start at 106
-        106 holds C3 (line 21)
-    Total: 1 find
-
-    == The natural
-    No answers
-
-    """
-  expect run_dig("run site script", with_leftovers, script) == CommandResult { stdout }
-}
-
-const with_disturbed_fill = """
-  layer 101 rubble
-  layer 102 fill disturbed=yes
-  layer 105 floor
-  101 covers 102
-  102 covers 105
-  find SF2 coin in 102 year=330
-  find SF3 coin in 102 year=1971
-  find SF5 coin in 105 year=330..335
-  find SF6 pot in 101 year=100..200
-  """
-
-test "dated_by goes through a disturbed layer, and past its finds" with scenarios {
-  stdout = """
-    SF5 coin (year=330..335)
-        start at 101
-        101 covers 102 (line 4)
-        102 covers 105 (line 5)
-        105 holds SF5 (line 8)
-    Total: 1 find
-
-    """
-  expect run_dig("ask site 'at 101 | dated_by'", with_disturbed_fill) == CommandResult { stdout }
-}
-
-test "other steps still see the finds of a disturbed layer" with scenarios {
-  stdout = """
-    SF3 coin (year=1971)
-        start at 101
-        101 covers 102 (line 4)
-        102 holds SF3 (line 7)
-    Total: 1 find
-
-    """
-  expect run_dig("ask site 'at 101 | below | finds | newest'", with_disturbed_fill)
-    == CommandResult { stdout }
-}
-
-test "a disturbed layer doesn't make its finds intrusive" with scenarios {
-  site = """
-    layer 2 sett disturbed=yes
-    find F1 coin in 2 year=388
-    find F2 coin in 2 year=1971 intrusive=yes
-    """
-  stdout = """
-    F2 coin (year=1971 intrusive=yes)
-        start at 2
-        2 holds F2 (line 3)
-    Total: 1 find
-
-    """
-  expect run_dig("ask site 'at 2 | finds | where intrusive = yes'", site)
-    == CommandResult { stdout }
-}
-
-test "disturbed=no on a layer, and disturbed=yes on a find, change no date" with scenarios {
-  site = """
-    layer 1 dump
-    layer 2 floor disturbed=no
-    1 covers 2
-    find F1 coin in 1 year=388 disturbed=yes
-    find F2 coin in 2 year=335
-    find F3 coin in 2 year=119
-    """
-  stdout = """
-    1 dump: 388 or later, by F1
-    2 floor (disturbed=no): 335 or later, by F2; residual F3
-    Total: 2 places, 2 dated
-
-    """
-  expect run_dig("dates site", site) == CommandResult { stdout }
-}
-
-test "dates lists a disturbed layer's finds, with or without a year" with scenarios {
-  site = """
-    layer 100 topsoil
-    layer 102 fill disturbed=yes
-    layer 105 floor
-    100 covers 102
-    102 covers 105
-    find SF1 pot in 100 year=340..400
-    find SF2 coin in 102 year=1971
-    find SF3 coin in 102 year=119
-    find SF4 bone in 102
-    find SF5 coin in 105 year=330..335
-    """
-  stdout = """
-    100 topsoil: 340 or later, by SF1
-    102 fill (disturbed=yes): 330 or later, by SF5; disturbed SF2, SF3, SF4
-    105 floor: 330 or later, by SF5
-    Total: 3 places, 3 dated
-
-    """
-  expect run_dig("dates site", site) == CommandResult { stdout }
-}
-
-test "dates lists disturbed finds in an undated place, apart from intrusive ones" with scenarios {
-  site = """
-    layer 1 topsoil
-    layer 2 sett disturbed=YES
-    layer 3 natural disturbed=yes
-    1 covers 2
-    2 cuts 3
-    find F9 coin in 2 year=388
-    find F2 coin in 2 year=1971 intrusive=yes
-    find F1 pot in 2 year=240..330
-    """
-  stdout = """
-    1 topsoil: undated
-    2 sett (disturbed=YES): undated; intrusive F2; disturbed F9, F1
-    3 natural (disturbed=yes): undated
-    Total: 3 places, 0 dated
-
-    """
-  expect run_dig("dates site", site) == CommandResult { stdout }
-}
-
-test "the disturbed finds come after the intrusive ones, and before doubtful" with scenarios {
-  site = """
-    layer 1 fill disturbed=yes
-    layer 2 floor
-    layer 3 pit
-    1 covers 2
-    2 covers 3
-    3 cuts 2
-    find F1 coin in 1 year=388
-    find F2 coin in 1 year=1971 intrusive=yes
-    find F3 coin in 3 year=119
-    """
-  stdout = """
-    1 fill (disturbed=yes): 119 or later, by F3; intrusive F2; disturbed F1; doubtful
-    2 floor: 119 or later, by F3; doubtful
-    3 pit: 119 or later, by F3; doubtful
-    Total: 3 places, 3 dated
-
-    """
-  stderr = """
-    site: contradictory loop among 2, 3
-        start at 2
-        2 covers 3 (line 5)
-        3 cuts 2 (line 6)
-
-    """
-  expect run_dig("dates site", site) == CommandResult { exit_code: 1, stdout, stderr }
-}
-
-test "dates lists each find of a disturbed place once, whichever layer it's in" with scenarios {
-  site = """
-    layer 1 fill
-    layer 2 fill disturbed=yes
-    layer 3 floor
-    1 equals 2
-    1 covers 3
-    find A coin in 2 year=119
-    find B coin in 1 year=1971
-    find C pot in 1 year=400
-    find C pot in 2 year=400
-    find D coin in 3 year=330
-    """
-  stdout = """
-    1 fill = 2 fill (disturbed=yes): 330 or later, by D; disturbed A, B, C
-    3 floor: 330 or later, by D
-    Total: 2 places, 2 dated
-
-    """
-  expect run_dig("dates site", site) == CommandResult { stdout }
-}
-
-test "a mark that's neither yes nor no is refused" with scenarios {
-  site = """
-    layer 1 wall
-    layer 2 fill disturbed=true
-    layer 3 floor
-    1 covers 2
-    2 covers 3
-    find A coin in 2 year=1971 Intrusive=y
-    find B coin in 3 year=330 intrusive=no
-    """
-  stderr = """
-    site:2: a layer's `disturbed` has to be `yes` or `no`, but this one has disturbed=true
-    site:6: a find's `intrusive` has to be `yes` or `no`, but this one has intrusive=y
-
-    """
-  expect run_dig(each("dates site", "check site", "ask site 'at 1 | dated_by'"), site)
-    == CommandResult { exit_code: 2, stderr }
-}
-
-test "a layer's intrusive and a find's disturbed are ordinary details" with scenarios {
-  site = """
-    layer 1 pit intrusive=perhaps
-    layer 2 fill disturbed="Yes"
-    layer 3 fill disturbed=NO
-    layer 4 floor
-    1 cuts 2
-    2 equals 3
-    3 covers 4
-    find A coin in 3 year=330
-    find B coin in 4 year=120 disturbed=partly intrusive="no"
-    """
-  stdout = """
-    1 pit (intrusive=perhaps): 120 or later, by B
-    2 fill (disturbed="Yes") = 3 fill (disturbed=NO): 120 or later, by B; disturbed A
-    4 floor: 120 or later, by B
-    Total: 3 places, 3 dated
-
-    """
-  expect run_dig("dates site", site) == CommandResult { stdout }
-}
-
 test "a catalogue number doesn't hide a year" with scenarios {
   ref = each("RIC #12", `"RIC"#12`, `"RIC"# 12`)
   site = "layer 1 fill\nfind A coin in 1 ref={ref} year=335\nfind B coin in 1 year=100"
@@ -719,59 +303,4 @@ test "a range of depths is refused" with scenarios {
     "ask site 'all layers | where depth {each("= ", "!=")} 1..2'",
     "layer 1 fill depth=1.5",
   ) == CommandResult { exit_code: 2, stderr: "question:1:29: {messages.no_range_of("depth")}\n" }
-}
-
-test "finds that share their layer's evidence each show their own way to it" with scenarios {
-  site = """
-    layer 1 dump
-    layer 2 pit
-    layer 3 pit
-    layer 4 floor
-    layer 5 wall
-    1 covers 2
-    2 equals 3
-    3 covers 4
-    4 covers 5
-    find P pot in 2
-    find C1 coin in 3
-    find C2 coin in 2
-    find C3 coin in 1
-    """
-  script = """
-    ask "With a pot" all finds | where kind = coin and has(found_in | finds | where kind = pot)
-    ask "Near the wall" all layers | where has(below | repeat(covers) max 1 | where kind = wall)
-    """
-  stdout = """
-    == With a pot
-    C1 coin
-        start at C1
-        C1 was found in 3 (line 11)
-        3 equals 2 (line 7)
-        2 holds P (line 10)
-        back to C1
-    C2 coin
-        start at C2
-        C2 was found in 2 (line 12)
-        2 holds P (line 10)
-        back to C2
-    Total: 2 finds
-
-    == Near the wall
-    1 dump
-        start at 1
-        1 covers 2 (line 6)
-        2 equals 3 (line 7)
-        3 covers 4 (line 8)
-        4 covers 5 (line 9)
-        back to 1
-    2 pit = 3 pit
-        start at 2
-        2 equals 3 (line 7)
-        3 covers 4 (line 8)
-        4 covers 5 (line 9)
-        back to 3
-    Total: 2 places
-
-    """
-  expect run_dig("run site script", site, script) == CommandResult { stdout }
 }

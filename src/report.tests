@@ -1,5 +1,62 @@
+import server/scenarios { CommandResult }
+import ./bypass
+import ./main { run_dig }
 import ./random_sites { number_of, write_records }
 import ./trials { draw_trials, read_heading }
+
+test "ask prints each answer with its route" with scenarios {
+  stdout = """
+    SF4 coin (year=119 ruler=Hadrian)
+        start at 105
+        105 covers 106 (line 17)
+        106 holds SF4 (line 23)
+    SF5 coin (year=335 ruler="Constantine I")
+        start at 105
+        105 equals 201 (line 43)
+        201 covers 202 (line 33)
+        202 holds SF5 (line 39)
+    Total: 2 finds
+
+    """
+  expect run_dig("ask site 'at 105 | covers | finds'", bypass.contents) == CommandResult { stdout }
+  expect run_dig("ask site 'at 107 | covers'", bypass.contents)
+    == CommandResult { stdout: "No answers\n" }
+}
+
+test "a place is shown with all its layers" with scenarios {
+  stdout = """
+    105 floor (trench=A) = 201 floor (trench=B)
+        start at SF3
+        SF3 was found in 105 (line 22)
+    Total: 1 place
+
+    """
+  expect run_dig("ask site 'at SF3 | found_in'", bypass.contents) == CommandResult { stdout }
+}
+
+test "a find that's reached with two memories is counted once" with scenarios {
+  stdout = """
+    SF3 brooch (grams=12.5), @top is 104
+        start at 104
+        104 covers 105 (line 16)
+        105 holds SF3 (line 22)
+    SF3 brooch (grams=12.5), @top is 100 = 200
+        start at 200
+        200 covers 201 (line 32)
+        201 holds SF3 (line 38)
+    Total: 1 find
+
+    """
+  expect run_dig(
+    "ask site 'at 104, 200 | remember @top | covers | finds | where grams'",
+    bypass.contents,
+  ) == CommandResult { stdout }
+}
+
+test "the records can't control the terminal" with scenarios {
+  expect run_dig("ask site 'at 1'", "layer 1 \"a\u{1b}[2J\"").stdout
+    .starts_with("1 \"a\u{fffd}[2J\"\n")
+}
 
 // Whether the cited line of the records says what a step of a route says.
 fn is_supported(a: Str, verb: Str, b: Str, cited: Str) -> Bool {
