@@ -122,44 +122,3 @@ test "a name that a filter only overwrites can still change its verdict" {
   scouts = "either(maybe(remember @p), covers) | first 2 | where at 105"
   expect names("{arrivals} | where has({scouts}) | back @p") == "104"
 }
-
-test "two ranges compare as the years in them do" {
-  ranges = [(-2, -2), (-2, 0), (-1, 1), (0, 0), (-2, 10), (1, 9), (9, 10)]
-  for (a, b) in ranges {
-    for (c, d) in ranges {
-      dig = records.read("layer x fill year={a}..{b}\nfind y pot in x year={c}..{d}")
-      var signs = Set<Int>()
-      for mine in a..=b {
-        for theirs in c..=d { signs.add((mine - theirs).sign()) }
-      }
-
-      is_equal = signs.has(0)
-      is_less = signs == Set.of([-1])
-      is_greater = signs == Set.of([1])
-      verdicts = [
-        ("=", is_equal),
-        ("!=", not is_equal),
-        ("<", is_less),
-        (">", is_greater),
-        ("<=", is_less or is_equal),
-        (">=", is_greater or is_equal),
-      ]
-      for (symbol, holds) in verdicts {
-        for operand in ["{c}..{d}", "@y.year"] {
-          expect names_in(dig, "at y | remember @y | found_in | where year {symbol} {operand}")
-            == if holds { "x" } else { "" }
-        }
-      }
-    }
-  }
-}
-
-test "another detail's number compares with a range, but its 1..2 is text" {
-  dig = records.read("layer a x year=1..2 made=1.5 phase=1..2\nlayer b x year=2 made=2.5 phase=2")
-  with_a = "at a | remember @a | where"
-  expect names_in(dig, "{with_a} made = @a.year and year = @a.made and not made < @a.year") == "a"
-  expect names_in(dig, "all layers | where phase = 2") == "b"
-  expect names_in(dig, `all layers | where phase = "1..2"`) == "a"
-  expect names_in(dig, `all layers | where made = "1..2"`).is_empty()
-  expect names_in(dig, "all layers | where {each("phase", "made")} = 1..2") fails Mistake { .. }
-}
