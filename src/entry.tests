@@ -1,3 +1,6 @@
+import server/scenarios { CommandResult }
+import ./main { run_dig }
+
 pub fn complaint(line: Str) -> Text {
   _ = parse(line) catch mistake { return mistake.message }
   "accepted"
@@ -33,4 +36,37 @@ test "a character that can't be seen is pointed out" {
     == "expected the name of a detail, but found the character U+FEFF"
   expect complaint("find C1 co\u{ad}in in 106") == "expected `in`, but found the character U+00AD"
   expect complaint("find C1 coin\u{a0}in 106") == "expected `in`, but found the character U+00A0"
+}
+
+test "a number in quotes is text, and neither a spaced # nor a misspelt name is noticed"
+    with scenarios {
+  site = """
+    layer 1 fill bag="2"
+    layer 2 fill bag=2.0
+    layer 3 fill bag="2.0"
+    find A coin in 1 ref=RIC # 12 year=335
+    find B coin in 1 yaer=335
+    find C coin in 1 year=100
+    """
+  script = """
+    ask "Bag 2" all layers | where bag = 2
+    ask "Undated" all finds | where not year
+    """
+  stdout = """
+    == Bag 2
+    1 fill (bag="2")
+        start at 1
+    2 fill (bag=2.0)
+        start at 2
+    Total: 2 places
+
+    == Undated
+    A coin (ref=RIC)
+        start at A
+    B coin (yaer=335)
+        start at B
+    Total: 2 finds
+
+    """
+  expect run_dig("run site script", site, script) == CommandResult { stdout }
 }

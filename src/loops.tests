@@ -1,3 +1,5 @@
+import server/scenarios { CommandResult }
+import ./main { run_dig }
 import ./records
 import ./small_site { Fact, layer_count }
 
@@ -51,4 +53,31 @@ test "the check on levels refuses a link that rises, or equal layers that are ap
     records.read("layer a x\nlayer b x\nlayer c x\na {each("covers", "cuts")} b\nb equals c").links
   expect are_levels([1, 0, 0], links)
   expect not are_levels([0, 1, 1], links) and not are_levels([2, 1, 0], links)
+}
+
+test "check shows each separate loop, even that of one layer" with scenarios {
+  site = """
+    layer 1 wall
+    layer 2 floor
+    layer 3 floor
+    layer 4 pit
+    1 covers 2
+    3 equals 2
+    3 cuts 1
+    4 cuts 4
+    find C coin in 3
+    """
+  stdout = """
+    site: contradictory loop among 1, 2, 3
+        start at 1
+        1 covers 2 (line 5)
+        2 equals 3 (line 6)
+        3 cuts 1 (line 7)
+    site: contradictory loop among 4
+        start at 4
+        4 cuts 4 (line 8)
+    4 layers in 3 places, 1 find, 2 contradictions
+
+    """
+  expect run_dig("check site", site) == CommandResult { exit_code: 1, stdout }
 }

@@ -1,4 +1,7 @@
+import server/scenarios { CommandResult }
 import ./bypass { names, routes }
+import ./main { run_dig }
+import ./repetition { two_walls }
 
 test "back returns to a remembered place, and the route shows it" {
   expect routes("at 104 | remember @w | covers | finds | back @w | covered_by")
@@ -34,4 +37,39 @@ test "the order of remembering doesn't keep walkers apart" {
 
 test "what a scout remembers stays with the scout" {
   expect names("at 104 | remember @p | where has(covers | remember @p) | covers | back @p") == "104"
+}
+
+test "a memory is printed with its answer, and so is the way back to it" with scenarios {
+  script = """
+    ask "Counted once" at 2, 3 | remember @top | either(covers, cuts) | finds
+    ask "There and back" at 2 | remember @top | covers | finds | back @top | forget @top | maybe(covered_by)
+    """
+  stdout = """
+    == Counted once
+    A coin (year=330), @top is 2
+        start at 2
+        2 covers 4 (line 9)
+        4 holds A (line 14)
+    A coin (year=330), @top is 3
+        start at 3
+        3 cuts 5 (line 10)
+        5 holds A (line 16)
+    Total: 1 find
+
+    == There and back
+    2 wall
+        start at 2
+        2 covers 4 (line 9)
+        4 holds A (line 14)
+        back to 2
+    1 topsoil
+        start at 2
+        2 covers 4 (line 9)
+        4 holds A (line 14)
+        back to 2
+        2 is covered by 1 (line 8)
+    Total: 2 places
+
+    """
+  expect run_dig("run site script", two_walls, script) == CommandResult { stdout }
 }

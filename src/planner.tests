@@ -78,3 +78,50 @@ test "finds that share their layer's evidence each show their own way to it" wit
     """
   expect run_dig("run site script", site, script) == CommandResult { stdout }
 }
+
+test "a find that shares its layer's ranking or branches still has its own evidence"
+    with scenarios {
+  site = """
+    layer 1 fill
+    layer 2 floor
+    1 covers 2
+    find A coin in 1 year=120
+    find B coin in 1 year=388
+    find C coin in 1 year=270
+    find D coin in 2 year=335
+    find P pot in 2 year=100..200
+    """
+  script = """
+    ask "Older than a find below" all finds | remember @f
+      | where has(found_in | below | finds | newest | where year > @f.year)
+    ask "A pot, or with one" all finds | where has(maybe(found_in | finds) | where kind = pot)
+    """
+  stdout = """
+    == Older than a find below
+    A coin (year=120), @f is A
+        start at A
+        A was found in 1 (line 4)
+        1 covers 2 (line 3)
+        2 holds D (line 7)
+        back to A
+    C coin (year=270), @f is C
+        start at C
+        C was found in 1 (line 6)
+        1 covers 2 (line 3)
+        2 holds D (line 7)
+        back to C
+    Total: 2 finds
+
+    == A pot, or with one
+    D coin (year=335)
+        start at D
+        D was found in 2 (line 7)
+        2 holds P (line 8)
+        back to D
+    P pot (year=100..200)
+        start at P
+    Total: 2 finds
+
+    """
+  expect run_dig("run site script", site, script) == CommandResult { stdout }
+}

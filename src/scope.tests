@@ -1,4 +1,7 @@
+import server/scenarios { CommandResult }
+import ./main { run_dig }
 import ./parser { complaint }
+import ./repetition { two_walls }
 
 test "a name has to be remembered on every way to its use" {
   walk = each(
@@ -55,4 +58,10 @@ test "a repeat needs the same names as its walk does when it's written twice" (c
     expect (complaint("at 104 | remember @a | {repeated}") == "accepted")
       == (complaint("at 104 | remember @a | {written_twice}") == "accepted")
   }
+}
+
+test "a question that may lack a name answers nothing" with scenarios {
+  stderr = "question:1:34: a walker can get here without remembering @w\n"
+  expect run_dig("ask site 'at 1 | maybe(remember @w) | back @w'", two_walls)
+    == CommandResult { exit_code: 2, stderr }
 }
