@@ -2,32 +2,16 @@
 # Runs the built program, $PROGRAM, on repeats that have a limit. Each question takes a second or two,
 # and would take over half a minute if each walker went over all that the one before it did.
 set -eu
+. "$(dirname "$0")/helpers.sh"
 
-# Prints a stack of $1 layers, with a coin in each.
-make_stack() {
-  awk -v count="$1" 'BEGIN {
-    for (i = 0; i < count; i++) {
-      print "layer " i " fill"
-      print "find C" i " coin in " i " year=" (1900 - i)
-      if (i > 0) print (i - 1) " covers " i
-    }
-  }'
-}
-
-# expect_total RECORDS QUESTION LAST_LINE
-expect_total() {
-  total=$(timeout 20 "$PROGRAM" ask "$1" "$2" 2> err | tail -n 1)
-  [ "$total" = "$3" ] || { echo "$1: $2: expected '$3', but got '$total'"; exit 1; }
-}
-
-make_stack 900 > deep
+make_stack 900 1 coin '1900 - i' > deep
 walls='where kind = wall'
 expect_total deep 'all layers | each(below | repeat(covers) max 900 | finds | newest)' \
   'Total: 898 finds'
 expect_total deep "all layers | where has(below | repeat(below) max 2 | $walls)" 'No answers'
 
 # A limit that stops no walker costs nothing, however large the site is.
-make_stack 50000 > huge
+make_stack 50000 1 coin '1900 - i' > huge
 expect_total huge "all layers | repeat(covers) max 50000 | $walls" 'No answers'
 expect_total huge "at 49999 | above | repeat(covered_by) max 99999 until kind = wall" 'No answers'
 expect_total huge "all layers | repeat(below) max 3 | $walls" 'No answers'
@@ -35,7 +19,7 @@ expect_total huge "all layers | repeat(below) max 3 | $walls" 'No answers'
 # Nor does one that stops them all after the first round.
 expect_total huge "all layers | repeat(below) max 1 | $walls" 'No answers'
 
-awk 'BEGIN { print "layer 1 pit"; for (i = 0; i < 50000; i++) print "find C" i " coin in 1" }' > hoard
+{ echo 'layer 1 pit'; make_coins; } > hoard
 expect_total hoard 'all finds | repeat(found_in | finds) max 2' 'Total: 50,000 finds'
 
 # Here each walker gets one layer further than the one before it. A third of the depth is the worst.

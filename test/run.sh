@@ -1,33 +1,22 @@
 #!/bin/sh
 # Tests the output and exit codes of the built program, $PROGRAM. It runs in an empty folder.
 set -eu
-
-# Runs a command, saves what it prints in the files out and err, and checks its exit code.
-expect_exit() {
-  expected_code=$1
-  shift
-  code=0
-  "$@" > out 2> err || code=$?
-  if [ "$code" != "$expected_code" ]; then
-    echo "$*: expected exit code $expected_code, but got $code: $(cat err)"
-    exit 1
-  fi
-}
+. "$(dirname "$0")/helpers.sh"
 
 expect_text() {
-  grep -qF -- "$2" "$1" || { echo "expected '$2' in $1, but got: $(cat "$1")"; exit 1; }
+  grep -qF -- "$2" "$1" || fail "expected '$2' in $1, but got: $(cat "$1")"
 }
 
 printf 'layer 1 wall\nlayer 2 floor\n1 covers 2\n' > records
-expect_exit 0 "$PROGRAM" check records
+expect_exit 0 check records
 expect_text out '2 layers in 2 places'
 
 echo '2 cuts 1' >> records
-expect_exit 1 "$PROGRAM" check records
+expect_exit 1 check records
 expect_text out 'contradictory loop among 1, 2'
 
-expect_exit 2 "$PROGRAM" check missing
+expect_exit 2 check missing
 expect_text err 'no such file or folder'
 
-expect_exit 0 "$PROGRAM" --help
+expect_exit 0 --help
 expect_text out usage
