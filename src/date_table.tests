@@ -112,3 +112,19 @@ test "dates doubts the places that are on a loop or above one" with scenarios {
     """
   expect run_dig("dates site", site) == CommandResult { exit_code: 1, stdout, stderr }
 }
+
+const trench: [u8] = embed "../examples/trench.dig"
+
+test "the table in README.md is that of its records" with scenarios {
+  stdout = """
+    101 rubble: 330 or later, by SF5; residual SF1
+    102 fill (disturbed=yes): 330 or later, by SF5; disturbed SF2, SF3
+    103 pit: 330 or later, by SF5; intrusive SF4
+    104 wall (note="flint, on chalk"): 330 or later, by SF5
+    105 floor (depth=1.25) = 201 floor: 330 or later, by SF5
+    107 natural: undated
+    Total: 6 places, 5 dated
+
+    """
+  expect run_dig("dates site", trench) == CommandResult { stdout }
+}
