@@ -1,7 +1,7 @@
 // Runs a `repeat` breadth first, so that each walker's nearest answers come first. It has three
 // parts, which all the walkers that arrive share:
 // - The frontier queues walkers for their next round, and turns away any that can find nothing new.
-//   That alone is what makes a repeat end. The other two parts only save time.
+//   That alone is what makes a repeat end.
 // - The bodies are where a walker from the frontier takes its round. Each walker that finishes the
 //   round is passed on, and is offered to the frontier for another.
 // - The chart stands in for the bodies when the frontier lets a walker return to a state, which it
